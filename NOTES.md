@@ -1,0 +1,22 @@
+# Notes
+
+## Open questions about the spec
+- **Which faults are harmless?** Repeated corners, spikes, rings with no area and rings that run the
+  wrong way are repaired. Everything else rejects the shape. That includes an open ring, which may
+  have been cut short, and a pinch or a ring that touches itself, where the ground is plain but it
+  would be a guess whether one piece or two was meant.
+- **What makes a hole stray, if the program works out the roles?** Nesting alone decides a ring's
+  role, and its direction never does. A file may also label a ring `shell` or `hole`, and a label
+  that the nesting contradicts rejects the shape. So only a labeled hole can be stray.
+- **Where do rejected shapes go in the repaired copy?** They stay, as comments. Nothing is lost, and
+  a program that reads the copy meets only sound shapes.
+- **How large is a whole number?** Any that fits in 64 bits with a sign. Areas and crossing points
+  have no limit.
+
+## Rules that must always hold
+1. A repair never changes which ground a shape encloses.
+2. A shape that would need guesswork is rejected, with the offending edges named.
+3. Every area is exact, and twice it is a whole number.
+4. Repairing a repaired file changes nothing.
+5. A fault is reported at its exact spot, and a sound shape is never said to have one.
+6. The file that I gave is never written over, and no shape goes missing from the copy.
