@@ -1,0 +1,3 @@
+# polycheck
+
+Checks polygons for faults, and repairs the harmless ones. SPEC.md says what it is to do.

@@ -1,0 +1,74 @@
+// Reads a file of shapes, in the format that README.md describes.
+import ./geometry { Point }
+
+pub type Role = shell | hole
+
+pub data Ring {
+  line: Size,    // counted from 1
+  label: Role?,  // what the file says that it is
+  points: List<Point>,
+} where points.size > 0
+
+pub data Shape { name: Text, line: Size, rings: List<Ring> }
+
+pub data SyntaxError { line: Size, problem: Problem }
+
+pub type Problem = unknown_keyword | missing_name | ring_before_shape | bad_corner(number: Int)
+
+pub SyntaxError is Shown {
+  fn text(self) -> Text {
+    reason = match @problem {
+      :unknown_keyword => "expected shape, ring, shell, hole or a # comment"
+      :missing_name => "a shape needs a name"
+      :ring_before_shape => "a ring needs a shape line above it"
+      :bad_corner(number) => "corner {number} isn't two whole numbers that fit in 64 bits"
+    }
+
+    "line {@line}: {reason}"
+  }
+}
+
+const blanks = ascii_set(" \t")
+pub const byte_order_mark = "\u{feff}"
+
+// Returns the lines that `line` fields count. Each keeps its CR, if it has one.
+pub fn lines_of(text: Str) -> List<Str> { text.trim_prefix(byte_order_mark).split('\n').list() }
+
+pub fn parse(text: Str) -> List<Shape> {
+  var shapes = List<Shape>()
+  for index, written in lines_of(text) {
+    line = index + 1
+    content = written.trim()
+    if content.is_empty() or content.starts_with("#") { continue }
+
+    keyword = content[..content.find_in(blanks) else content.size]
+    rest = content[keyword.size..].trim()
+    if keyword == "shape" {
+      if rest.is_empty() { fail SyntaxError { line, problem: :missing_name } }
+      shapes.push(Shape { name: rest, line, rings: [] })
+      continue
+    }
+
+    label = Role.from_name(keyword)
+    if label is none and keyword != "ring" { fail SyntaxError { line, problem: :unknown_keyword } }
+    edit shape = shapes.last() else fail SyntaxError { line, problem: :ring_before_shape }
+    shape.rings.push(Ring { line, label, points: parse_points(rest, line) })
+  }
+
+  shapes
+}
+
+fn parse_points(text: Str, line: Size) -> List<Point> {
+  var points = List<Point>()
+  for corner in text.split(',') {
+    problem = Problem.bad_corner(points.size + 1)
+    points.push(parse_point(corner.trim()) else fail SyntaxError { line, problem })
+  }
+
+  points
+}
+
+fn parse_point(text: Str) -> Point? {
+  gap = try text.find_in(blanks)
+  Point { x: try text[..gap].to_int(), y: try text[gap..].trim().to_int() }
+}
