@@ -1,0 +1,32 @@
+// Exact areas. A ring with whole-number corners has an area that's a multiple of a half, so the
+// program holds twice the area, and halves it only to print it.
+import big { Integer }
+import ./geometry { Point, cross }
+
+// The shoelace formula: twice the area of a closed ring, positive if it runs counterclockwise.
+pub spec fn shoelace(points: [Point]) -> Int {
+  if points.size < 2 { return 0 }
+  a = points[points.size - 2]
+  b = points[points.size - 1]
+  shoelace(points[..points.size - 1]) + a.x * b.y - b.x * a.y
+}
+
+pub fn twice_signed_area(points: [Point]) -> Integer {
+  claim result.value() == shoelace(points)
+
+  var total = Integer.from_int(0)
+  for at, point in points {
+    invariant total.value() == shoelace(points[..at])
+
+    if at > 0 {
+      total = total.add(Integer.from_i128(cross(points[at - 1], point)))
+    }
+  }
+
+  total
+}
+
+// Writes half of a number in decimal, as in "12" or "12.5".
+pub fn area_text(twice_area: big.Nat) -> Text {
+  "{twice_area.shr(1)}{if twice_area.is_odd() { ".5" } else { "" }}"
+}

@@ -1,0 +1,7 @@
+import ./geometry { Point }
+import ./shapes
+
+// Reads corners that are written as in a file.
+pub fn points(text: Str) -> List<Point> { shapes.parse("shape a\nring {text}")[0].rings[0].points }
+
+pub fn point(text: Str) -> Point { points(text)[0] }
