@@ -1,0 +1,90 @@
+// Takes the repeated corners and the spikes out of a closed ring.
+import ./geometry { Point, side }
+import ./ground { Spot, ray_crossing, winding }
+
+// The corners of a ring that are left, each with its number in the file, counted from 1.
+pub data Outline { points: List<Point>, numbers: List<Size> } where numbers.size == points.size
+
+// Whether a path through a, b and c turns straight back at b.
+pub fn is_spike(a: Point, b: Point, c: Point) -> Bool {
+  side(a, b, c) is :on_line and ((a < b and c < b) or (b < a and b < c))
+}
+
+pub spec fn is_closed(points: [Point]) -> Bool {
+  points.size > 0 and points[0] == points[points.size - 1]
+}
+
+// A ring that has no area shrinks to a single corner.
+pub fn tidy(points: [Point]) -> Outline {
+  require points.size > 0 and points[0] == points[points.size - 1]
+  claim is_closed(result.points)
+  claim every spot: Spot { winding(result.points, spot) == winding(points, spot) }
+
+  var kept = Outline { points: [points[0]], numbers: [1] }
+  for at in 1..points.size {
+    invariant kept.points.size > 0 and kept.points[0] == points[0]
+    invariant kept.points[kept.points.size - 1] == points[at - 1]
+    invariant every spot: Spot { winding(kept.points, spot) == winding(points[..at], spot) }
+
+    kept.extend(0, points[at], at + 1)
+  }
+
+  // The ring may start at the tip of a spike. If so, start it one corner later, which puts the tip
+  // where `extend` can cut it off.
+  var start: Size = 0
+  while kept.starts_at_spike(start) {
+    invariant start < kept.points.size and is_closed(kept.points[start..])
+    invariant every spot: Spot { winding(kept.points[start..], spot) == winding(points, spot) }
+
+    prove every spot: Spot {
+      winding(kept.points[start..], spot)
+        == ray_crossing(kept.points[start], kept.points[start + 1], spot)
+          + winding(kept.points[start + 1..], spot)
+    } by {
+      ground.without_first(kept.points[start..], spot)
+    }
+
+    start += 1
+    kept.extend(start, kept.points[start], kept.numbers[start])
+  }
+
+  Outline { points: kept.points[start..], numbers: kept.numbers[start..] }
+}
+
+fn Outline.starts_at_spike(self, start: Size) -> Bool {
+  @points.size - start >= 3
+    and is_spike(@points[@points.size - 2], @points[start], @points[start + 1])
+}
+
+// Continues the path that begins at `start` to the next corner, and cuts off any spike that makes.
+fn Outline.extend(edit self, start: Size, next: Point, number: Size) {
+  require start < @points.size
+  claim start < @points.size and @points[start] == old @points[start]
+  claim @points[@points.size - 1] == next
+  claim every spot: Spot {
+    winding(@points[start..], spot) == winding(old @points[start..] + [next], spot)
+  }
+
+  while @points.size - start >= 2
+      and is_spike(@points[@points.size - 2], @points[@points.size - 1], next) {
+    invariant start < @points.size and @points[start] == old @points[start]
+    invariant every spot: Spot {
+      winding(@points[start..] + [next], spot) == winding(old @points[start..] + [next], spot)
+    }
+
+    prove every spot: Spot {
+      winding(@points[start..@points.size - 1] + [next], spot)
+        == winding(@points[start..] + [next], spot)
+    } by {
+      ground.detour_on_line(@points[@points.size - 2], @points[@points.size - 1], next, spot)
+    }
+
+    @points.truncate(@points.size - 1)
+    @numbers.truncate(@numbers.size - 1)
+  }
+
+  if @points[@points.size - 1] != next {
+    @points.push(next)
+    @numbers.push(number)
+  }
+}
