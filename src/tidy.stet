@@ -14,16 +14,31 @@ pub spec fn is_closed(points: [Point]) -> Bool {
   points.size > 0 and points[0] == points[points.size - 1]
 }
 
+// From `start` on, the path neither stands still nor turns straight back.
+pub spec fn keeps_going(points: [Point], start: Size) -> Bool {
+  (every i in start + 1..points.size { points[i - 1] != points[i] })
+    and every i in start + 2..points.size { not is_spike(points[i - 2], points[i - 1], points[i]) }
+}
+
+// The ring has no repeated corner and no spike, even where it closes.
+pub spec fn is_tidy(points: [Point]) -> Bool {
+  keeps_going(points, 0)
+    and (points.size < 3 or not is_spike(points[points.size - 2], points[0], points[1]))
+}
+
 // A ring that has no area shrinks to a single corner.
 pub fn tidy(points: [Point]) -> Outline {
   require points.size > 0 and points[0] == points[points.size - 1]
-  claim is_closed(result.points)
+  claim is_closed(result.points) and is_tidy(result.points)
+  claim if is_tidy(points) { result.points == points }
   claim every spot: Spot { winding(result.points, spot) == winding(points, spot) }
 
   var kept = Outline { points: [points[0]], numbers: [1] }
   for at in 1..points.size {
     invariant kept.points.size > 0 and kept.points[0] == points[0]
     invariant kept.points[kept.points.size - 1] == points[at - 1]
+    invariant keeps_going(kept.points, 0)
+    invariant if is_tidy(points) { kept.points == points[..at] }
     invariant every spot: Spot { winding(kept.points, spot) == winding(points[..at], spot) }
 
     kept.extend(0, points[at], at + 1)
@@ -34,6 +49,8 @@ pub fn tidy(points: [Point]) -> Outline {
   var start: Size = 0
   while kept.starts_at_spike(start) {
     invariant start < kept.points.size and is_closed(kept.points[start..])
+    invariant keeps_going(kept.points, start)
+    invariant if is_tidy(points) { kept.points == points and start == 0 }
     invariant every spot: Spot { winding(kept.points[start..], spot) == winding(points, spot) }
 
     prove every spot: Spot {
@@ -61,13 +78,16 @@ fn Outline.extend(edit self, start: Size, next: Point, number: Size) {
   require start < @points.size
   claim start < @points.size and @points[start] == old @points[start]
   claim @points[@points.size - 1] == next
+  claim if keeps_going(old @points, start) { keeps_going(@points, start) }
+  claim if keeps_going(old @points + [next], start) { @points == old @points + [next] }
   claim every spot: Spot {
     winding(@points[start..], spot) == winding(old @points[start..] + [next], spot)
   }
 
   while @points.size - start >= 2
       and is_spike(@points[@points.size - 2], @points[@points.size - 1], next) {
-    invariant start < @points.size and @points[start] == old @points[start]
+    invariant start < @points.size and @points.is_prefix_of(old @points)
+    invariant if keeps_going(old @points + [next], start) { @points == old @points }
     invariant every spot: Spot {
       winding(@points[start..] + [next], spot) == winding(old @points[start..] + [next], spot)
     }
@@ -87,4 +107,9 @@ fn Outline.extend(edit self, start: Size, next: Point, number: Size) {
     @points.push(next)
     @numbers.push(number)
   }
+}
+
+pub proof fn tidying_twice_changes_nothing(points: [Point]) {
+  require is_closed(points)
+  claim tidy(tidy(points).points).points == tidy(points).points
 }
