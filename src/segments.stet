@@ -1,0 +1,114 @@
+// How two straight segments meet, and exactly where.
+import big { Integer }
+import ./geometry { Point, cross, side, turn }
+import ./ground { Spot, turn_to }
+
+pub data Segment { from: Point, to: Point }
+
+pub type Meeting =
+  | apart
+  | crossing      // at one spot that's inside both
+  | touch(Point)  // at one point, which is an end of at least one
+  | overlap(Segment)
+
+pub spec fn Segment.has_spot(self, spot: Spot) -> Bool {
+  turn_to(@from, @to, spot) == 0
+    and is_between(@from.x * spot.scale, spot.x, @to.x * spot.scale)
+    and is_between(@from.y * spot.scale, spot.y, @to.y * spot.scale)
+}
+
+spec fn is_between(a: Int, middle: Int, b: Int) -> Bool { a <= middle <= b or b <= middle <= a }
+
+// Whether the other segment's ends are on opposite sides of this one's line.
+spec fn Segment.divides(self, other: Segment) -> Bool {
+  from = turn(@from, @to, other.from)
+  to = turn(@from, @to, other.to)
+  from < 0 < to or to < 0 < from
+}
+
+pub fn meeting(a: Segment, b: Segment) -> Meeting {
+  require a.from != a.to and b.from != b.to
+  claim (result is :crossing) == (a.divides(b) and b.divides(a))
+
+  b_from = side(a.from, a.to, b.from)
+  b_to = side(a.from, a.to, b.to)
+  if b_from == b_to {
+    return if b_from is :on_line { meeting_on_line(a, b) } else { :apart }
+  }
+
+  a_from = side(b.from, b.to, a.from)
+  a_to = side(b.from, b.to, a.to)
+  if a_from == a_to { return :apart }
+  if b_from is :on_line { return :touch(b.from) }
+  if b_to is :on_line { return :touch(b.to) }
+  if a_from is :on_line { return :touch(a.from) }
+  if a_to is :on_line { return :touch(a.to) }
+  :crossing
+}
+
+fn meeting_on_line(a: Segment, b: Segment) -> Meeting {
+  from = later(earlier(a.from, a.to), earlier(b.from, b.to))
+  to = earlier(later(a.from, a.to), later(b.from, b.to))
+  if from < to {
+    :overlap(Segment { from, to })
+  } else if from == to {
+    :touch(from)
+  } else {
+    :apart
+  }
+}
+
+fn earlier(a: Point, b: Point) -> Point {
+  if a < b { a } else { b }
+}
+
+fn later(a: Point, b: Point) -> Point {
+  if a < b { b } else { a }
+}
+
+// The place (x / divisor, y / divisor).
+pub data Crossing { x: Integer, y: Integer, divisor: Integer }
+
+pub Crossing is Shown {
+  fn text(self) -> Text {
+    "{fraction_text(@x, @divisor)} {fraction_text(@y, @divisor)}"
+  }
+}
+
+spec fn Crossing.is_on_line_of(self, segment: Segment) -> Bool {
+  (segment.to.x - segment.from.x) * (@y.value() - segment.from.y * @divisor.value())
+    == (segment.to.y - segment.from.y) * (@x.value() - segment.from.x * @divisor.value())
+}
+
+// Returns where two segments cross.
+pub fn crossing(a: Segment, b: Segment) -> Crossing {
+  claim result.is_on_line_of(a) and result.is_on_line_of(b)
+  claim if b.divides(a) { result.divisor.value() != 0 }
+
+  // The crossing divides a in the ratio of its ends' distances from b's line.
+  from = exact_turn(b.from, b.to, a.from)
+  to = exact_turn(b.from, b.to, a.to)
+  Crossing {
+    x: from.mul_int(a.to.x).sub(to.mul_int(a.from.x)),
+    y: from.mul_int(a.to.y).sub(to.mul_int(a.from.y)),
+    divisor: from.sub(to),
+  }
+}
+
+fn exact_turn(a: Point, b: Point, c: Point) -> Integer {
+  claim result.value() == turn(a, b, c)
+
+  Integer.from_i128(cross(a, b))
+    .add(Integer.from_i128(cross(b, c)))
+    .add(Integer.from_i128(cross(c, a)))
+}
+
+// Writes a fraction in its lowest terms, as in "-5/2" or "3".
+fn fraction_text(dividend: Integer, divisor: Integer) -> Text {
+  common = dividend.magnitude.gcd(divisor.magnitude)
+  top = dividend.magnitude.div_rem(common) else panic("a crossing's divisor isn't 0")
+  bottom = divisor.magnitude.div_rem(common) else panic("a crossing's divisor isn't 0")
+  sign = if dividend.sign() * divisor.sign() < 0 { "-" } else { "" }
+  if bottom.quotient.to_u64() == 1 { return "{sign}{top.quotient}" }
+  "{sign}{top.quotient}/{bottom.quotient}"
+}
