@@ -3,6 +3,8 @@ import big { Integer }
 import ./geometry { Point, cross, side, turn }
 import ./ground { Spot, turn_to }
 
+part proofs/segments
+
 pub data Segment { from: Point, to: Point }
 
 pub type Meeting =
@@ -17,6 +19,12 @@ pub spec fn Segment.has_spot(self, spot: Spot) -> Bool {
     and is_between(@from.y * spot.scale, spot.y, @to.y * spot.scale)
 }
 
+pub spec fn Segment.has_point(self, point: Point) -> Bool {
+  turn(@from, @to, point) == 0
+    and is_between(@from.x, point.x, @to.x)
+    and is_between(@from.y, point.y, @to.y)
+}
+
 spec fn is_between(a: Int, middle: Int, b: Int) -> Bool { a <= middle <= b or b <= middle <= a }
 
 // Whether the other segment's ends are on opposite sides of this one's line.
@@ -26,9 +34,33 @@ spec fn Segment.divides(self, other: Segment) -> Bool {
   from < 0 < to or to < 0 < from
 }
 
+// Whether the other segment's ends are both on one side of this one's line, and off it.
+spec fn Segment.clears(self, other: Segment) -> Bool {
+  from = turn(@from, @to, other.from)
+  to = turn(@from, @to, other.to)
+  (from > 0 and to > 0) or (from < 0 and to < 0)
+}
+
 pub fn meeting(a: Segment, b: Segment) -> Meeting {
   require a.from != a.to and b.from != b.to
   claim (result is :crossing) == (a.divides(b) and b.divides(a))
+  claim if result is :touch(point) { a.has_point(point) and b.has_point(point) }
+  claim if result is :apart {
+    every spot: Spot { not (a.has_spot(spot) and b.has_spot(spot)) }
+  }
+
+  prove every spot: Spot {
+    if a.clears(b) or b.clears(a) { not (a.has_spot(spot) and b.has_spot(spot)) }
+  } by {
+    stays_off_line(a, b, spot)
+    stays_off_line(b, a, spot)
+  }
+
+  proof parallel_or_not(a, b)
+  proof end_on_line(a, b, b.from)
+  proof end_on_line(a, b, b.to)
+  proof end_on_line(b, a, a.from)
+  proof end_on_line(b, a, a.to)
 
   b_from = side(a.from, a.to, b.from)
   b_to = side(a.from, a.to, b.to)
@@ -47,6 +79,23 @@ pub fn meeting(a: Segment, b: Segment) -> Meeting {
 }
 
 fn meeting_on_line(a: Segment, b: Segment) -> Meeting {
+  proved require a.from != a.to
+    and turn(a.from, a.to, b.from) == 0
+    and turn(a.from, a.to, b.to) == 0
+  claim result is not :crossing
+  claim if result is :touch(point) { a.has_point(point) and b.has_point(point) }
+  claim if result is :apart {
+    every spot: Spot { not (a.has_spot(spot) and b.has_spot(spot)) }
+  }
+
+  prove every spot: Spot {
+    if later(a.from, a.to) < earlier(b.from, b.to) or later(b.from, b.to) < earlier(a.from, a.to) {
+      not (a.has_spot(spot) and b.has_spot(spot))
+    }
+  } by {
+    gap_on_line(a, b, spot)
+  }
+
   from = later(earlier(a.from, a.to), earlier(b.from, b.to))
   to = earlier(later(a.from, a.to), later(b.from, b.to))
   if from < to {
