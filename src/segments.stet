@@ -1,6 +1,6 @@
 // How two straight segments meet, and exactly where.
 import big { Integer }
-import ./geometry { Point, cross, side, turn }
+import ./geometry { Point, Side, cross, side, turn }
 import ./ground { Spot, turn_to }
 
 part proofs/segments
@@ -107,6 +107,11 @@ fn meeting_on_line(a: Segment, b: Segment) -> Meeting {
   }
 }
 
+// The same segment, running from its earlier end to its later one.
+pub fn Segment.forward(self) -> Segment {
+  Segment { from: earlier(@from, @to), to: later(@from, @to) }
+}
+
 fn earlier(a: Point, b: Point) -> Point {
   if a < b { a } else { b }
 }
@@ -115,7 +120,7 @@ fn later(a: Point, b: Point) -> Point {
   if a < b { b } else { a }
 }
 
-// The place (x / divisor, y / divisor).
+// The place (x / divisor, y / divisor). The divisor is positive.
 pub data Crossing { x: Integer, y: Integer, divisor: Integer }
 
 pub Crossing is Shown {
@@ -132,16 +137,43 @@ spec fn Crossing.is_on_line_of(self, segment: Segment) -> Bool {
 // Returns where two segments cross.
 pub fn crossing(a: Segment, b: Segment) -> Crossing {
   claim result.is_on_line_of(a) and result.is_on_line_of(b)
-  claim if b.divides(a) { result.divisor.value() != 0 }
+  claim if b.divides(a) { result.divisor.value() > 0 }
 
   // The crossing divides a in the ratio of its ends' distances from b's line.
   from = exact_turn(b.from, b.to, a.from)
   to = exact_turn(b.from, b.to, a.to)
-  Crossing {
-    x: from.mul_int(a.to.x).sub(to.mul_int(a.from.x)),
-    y: from.mul_int(a.to.y).sub(to.mul_int(a.from.y)),
-    divisor: from.sub(to),
+  x = from.mul_int(a.to.x).sub(to.mul_int(a.from.x))
+  y = from.mul_int(a.to.y).sub(to.mul_int(a.from.y))
+  divisor = from.sub(to)
+  if divisor.negative {
+    return Crossing { x: x.neg(), y: y.neg(), divisor: divisor.neg() }
   }
+
+  Crossing { x, y, divisor }
+}
+
+pub fn Crossing.at(point: Point) -> Crossing {
+  Crossing {
+    x: Integer.from_int(point.x),
+    y: Integer.from_int(point.y),
+    divisor: Integer.from_int(1),
+  }
+}
+
+// Negative, zero or positive, in the same order as Points have.
+pub fn Crossing.compare(self, other: Crossing) -> Int {
+  by_x = @x.mul(other.divisor).compare(other.x.mul(@divisor))
+  if by_x != 0 { by_x } else { @y.mul(other.divisor).compare(other.y.mul(@divisor)) }
+}
+
+// Says where this is, as seen by someone who walks along the segment.
+pub fn Crossing.side_of(self, segment: Segment) -> Side {
+  Segment { from, to } = segment
+  width = Integer.from_i128(i128(to.x) - from.x)
+  height = Integer.from_i128(i128(to.y) - from.y)
+  ahead = width.mul(@y.sub(@divisor.mul_int(from.y)))
+  order = ahead.compare(height.mul(@x.sub(@divisor.mul_int(from.x))))
+  if order > 0 { :left } else if order < 0 { :right } else { :on_line }
 }
 
 fn exact_turn(a: Point, b: Point, c: Point) -> Integer {
@@ -157,7 +189,7 @@ fn fraction_text(dividend: Integer, divisor: Integer) -> Text {
   common = dividend.magnitude.gcd(divisor.magnitude)
   top = dividend.magnitude.div_rem(common) else panic("a crossing's divisor isn't 0")
   bottom = divisor.magnitude.div_rem(common) else panic("a crossing's divisor isn't 0")
-  sign = if dividend.sign() * divisor.sign() < 0 { "-" } else { "" }
+  sign = if dividend.negative { "-" } else { "" }
   if bottom.quotient.to_u64() == 1 { return "{sign}{top.quotient}" }
   "{sign}{top.quotient}/{bottom.quotient}"
 }
