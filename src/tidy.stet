@@ -1,9 +1,23 @@
 // Takes the repeated corners and the spikes out of a closed ring.
+import ./faults { Edge }
 import ./geometry { Point, side }
 import ./ground { Spot, ray_crossing, winding }
+import ./segments { Segment }
 
 // The corners of a ring that are left, each with its number in the file, counted from 1.
 pub data Outline { points: List<Point>, numbers: List<Size> } where numbers.size == points.size
+
+pub fn Outline.is_collapsed(self) -> Bool { @points.size < 2 }
+
+pub fn Outline.edges(self, ring: Size) -> List<Edge> {
+  var edges = List<Edge>()
+  for at in 1..@points.size {
+    segment = Segment { from: @points[at - 1], to: @points[at] }
+    edges.push(Edge { ring, from_corner: @numbers[at - 1], to_corner: @numbers[at], segment })
+  }
+
+  edges
+}
 
 // Whether a path through a, b and c turns straight back at b.
 pub fn is_spike(a: Point, b: Point, c: Point) -> Bool {

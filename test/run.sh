@@ -18,10 +18,9 @@ expect_text() {
   grep -qF -- "$2" "$1" || { echo "expected '$2' in $1, but got: $(cat "$1")"; exit 1; }
 }
 
-printf 'shape a\n' > in
-printf '1 shape\n' > expected
+printf 'shape a\nring 0 0, 5 0, 0 5, 0 0\n' > in
 expect_exit 0 "$PROGRAM" in
-diff expected out
+expect_text out 'a (line 1): sound'
 
 expect_exit 2 "$PROGRAM" missing
 expect_text err 'no such file or folder'

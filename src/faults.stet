@@ -1,0 +1,19 @@
+// What can be wrong with a shape, and how a fault is pinned down.
+import ./geometry { Point }
+import ./segments { Segment }
+
+pub table Kind    | title: Str                    | is_harmless: Bool {
+  repeated_corner | "repeated corner"             | true
+  spike           | "spike"                       | true
+  collapsed_ring  | "collapsed ring"              | true
+  open_ring       | "open ring"                   | false
+  empty_shape     | "no ring encloses any ground" | false
+}
+
+// `ring` is an index in the shape's rings. The corners are numbered as in the file, from 1. They're
+// neighbors there, unless a spike or a repeated corner between them has been taken out.
+pub data Edge { ring: Size, from_corner: Size, to_corner: Size, segment: Segment }
+
+pub type Location = point(Point) | stretch(Segment) | whole_shape
+
+pub data Fault { kind: Kind, location: Location, edges: List<Edge> }

@@ -1,0 +1,40 @@
+// The words of the fault report.
+import printf
+import ./faults { Edge, Fault }
+import ./inspect { Inspection, Verdict }
+import ./shapes { Shape }
+
+pub fn shape_report(shape: Shape, inspection: Inspection) -> Text {
+  name = printf.replace_control_chars(shape.name)
+  var text = "{name} (line {shape.line}): {inspection.verdict().name}\n"
+  for fault in inspection.faults {
+    severity = if fault.kind.is_harmless { "harmless" } else { "fatal" }
+    text += "  {severity}: {fault_text(fault)}\n"
+    for edge in fault.edges { text += "    {edge_text(shape, edge)}\n" }
+  }
+
+  text
+}
+
+pub fn summary(inspections: [Inspection]) -> Text {
+  counts = Verdict.all.map(verdict => {
+    "{inspections.count(each => each.verdict() == verdict)} {verdict.name}"
+  })
+
+  "{inspections.size.with_noun("shape", "shapes")}: {counts.join(", ")}\n"
+}
+
+pub fn fault_text(fault: Fault) -> Text {
+  location = match fault.location {
+    :point(point) => " at ({point})"
+    :stretch(stretch) => " from ({stretch.from}) to ({stretch.to})"
+    :whole_shape => ""
+  }
+
+  "{fault.kind.title}{location}"
+}
+
+fn edge_text(shape: Shape, edge: Edge) -> Text {
+  ring = "ring {edge.ring + 1} (line {shape.rings[edge.ring].line})"
+  "{ring}, corners {edge.from_corner}-{edge.to_corner}: ({edge.segment.from}) to ({edge.segment.to})"
+}
