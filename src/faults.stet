@@ -1,12 +1,16 @@
 // What can be wrong with a shape, and how a fault is pinned down.
 import ./geometry { Point }
-import ./segments { Segment }
+import ./segments { Crossing, Segment }
 
 pub table Kind    | title: Str                    | is_harmless: Bool {
   repeated_corner | "repeated corner"             | true
   spike           | "spike"                       | true
   collapsed_ring  | "collapsed ring"              | true
   open_ring       | "open ring"                   | false
+  self_crossing   | "self-crossing"               | false
+  self_touch      | "ring touches itself"         | false
+  rings_cross     | "rings cross"                 | false
+  overlap         | "edges overlap"               | false
   empty_shape     | "no ring encloses any ground" | false
 }
 
@@ -14,6 +18,6 @@ pub table Kind    | title: Str                    | is_harmless: Bool {
 // neighbors there, unless a spike or a repeated corner between them has been taken out.
 pub data Edge { ring: Size, from_corner: Size, to_corner: Size, segment: Segment }
 
-pub type Location = point(Point) | stretch(Segment) | whole_shape
+pub type Location = point(Point) | crossing(Crossing) | stretch(Segment) | whole_shape
 
 pub data Fault { kind: Kind, location: Location, edges: List<Edge> }

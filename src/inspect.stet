@@ -1,7 +1,9 @@
 // Finds a shape's faults.
-import ./faults { Fault }
+import ./contacts { contact_faults }
+import ./faults { Edge, Fault }
 import ./rings { check_ring }
 import ./shapes { Shape }
+import ./sweep { sweep }
 import ./tidy { Outline }
 
 pub type Verdict = sound | repairable | rejected
@@ -28,7 +30,11 @@ pub fn inspect(shape: Shape) -> Inspection {
       else Outline { points: [], numbers: [] })
   }
 
-  if not needs_guesswork(faults) and outlines.all(outline => outline.is_collapsed()) {
+  var edges = List<Edge>()
+  for index, outline in outlines { edges.append(outline.edges(index)) }
+  sweep(edges.map(edge => edge.segment), stop => faults.append(contact_faults(edges, stop)))
+
+  if not needs_guesswork(faults) and edges.is_empty() {
     faults.push(Fault { kind: :empty_shape, location: :whole_shape, edges: [] })
   }
 

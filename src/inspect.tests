@@ -39,3 +39,41 @@ test "an open ring is rejected, with the edges at its loose ends" {
     == "rejected; open ring from (0 4) to (0 0) 1:1-2 1:3-4"
   expect findings([square, "ring 1 1, 2 2"]) == "rejected; open ring from (2 2) to (1 1) 2:1-2"
 }
+
+test "a self-crossing is found inside edges, at a corner on an edge, and where corners meet" {
+  expect findings(["ring 0 0, 5 5, 5 0, 0 5, 0 0"])
+    == "rejected; self-crossing at (5/2 5/2) 1:1-2 1:3-4"
+  expect findings(["ring 2 2, 4 4, 4 0, 0 4, 0 0, 2 2"])
+    == "rejected; self-crossing at (2 2) 1:5-6 1:1-2 1:3-4"
+  expect findings(["ring 0 0, 2 2, 4 4, 4 0, 2 2, 0 4, 0 0"])
+    == "rejected; self-crossing at (2 2) 1:1-2 1:2-3 1:4-5 1:5-6"
+}
+
+test "a ring may not touch itself" {
+  expect findings(["ring 0 0, 4 0, 4 4, 2 0, 0 4, 0 0"])
+    == "rejected; ring touches itself at (2 0) 1:1-2 1:3-4 1:4-5"
+}
+
+test "rings may touch, but not cross, even if they only meet at corners" {
+  expect findings([square, "ring 10 10, 12 10, 10 12, 10 10"]) == "sound"
+  expect findings([square, "ring 10 5, 12 4, 12 6, 10 5"]) == "sound"
+  expect findings([square, "ring 9 5, 12 4, 12 5, 9 5"])
+    == "rejected; rings cross at (10 14/3) 1:2-3 2:1-2; rings cross at (10 5) 1:2-3 2:3-4"
+  expect findings([square, "ring 9 5, 10 4, 11 5, 10 6, 9 5"])
+    == "rejected; rings cross at (10 4) 1:2-3 2:1-2 2:2-3; rings cross at (10 6) 1:2-3 2:3-4 2:4-5"
+}
+
+test "an overlap is named once, with both of its ends" {
+  expect findings([square, "ring 10 8, 12 8, 10 12, 10 8"])
+    == "rejected; edges overlap from (10 8) to (10 10) 1:2-3 2:3-4"
+}
+
+test "a spike that crosses an edge is still harmless" {
+  expect findings(["ring 0 0, 4 0, 0 4, 0 0, 9 9, 0 0"]) == "repairable; spike at (9 9) 1:4-5 1:5-6"
+}
+
+test "an open ring doesn't hide the faults of the others, whose corners keep their numbers" {
+  expect findings(["ring 0 1, 9 1", "ring 0 0, 0 0, 4 4, 4 0, 0 4, 0 0"])
+    == "rejected; open ring from (9 1) to (0 1) 1:1-2; repeated corner at (0 0) 2:1-2"
+      + "; self-crossing at (2 2) 2:1-3 2:4-5"
+}

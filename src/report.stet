@@ -27,6 +27,7 @@ pub fn summary(inspections: [Inspection]) -> Text {
 pub fn fault_text(fault: Fault) -> Text {
   location = match fault.location {
     :point(point) => " at ({point})"
+    :crossing(spot) => " at ({spot})"
     :stretch(stretch) => " from ({stretch.from}) to ({stretch.to})"
     :whole_shape => ""
   }

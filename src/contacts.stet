@@ -1,0 +1,114 @@
+// The faults where edges meet. Two rings may touch at a point, but edges may not cross or overlap,
+// and a ring may not touch itself. The edges are those of tidied rings, one ring after another.
+import ./faults { Edge, Fault, Kind }
+import ./geometry { Point, side }
+import ./segments { Crossing, meeting }
+import ./sweep { Stop }
+import ./tidy { is_spike }
+
+// One trip of a ring through a point. If the point is inside an edge, both edges are that one.
+data Pass { arrives: Edge, leaves: Edge }
+
+pub fn contact_faults(edges: [Edge], stop: Stop) -> List<Fault> {
+  match stop.place {
+    :crossing(spot) => crossings(edges, stop.through, spot)
+    // Every corner has its own two edges, and those meet nowhere else.
+    :corner(_) if stop.through.size == 2 => []
+    :corner(point) =>
+      overlaps(edges, stop.leaving, point) + corner_faults(edges, stop.through, point)
+  }
+}
+
+fn crossing_kind(a: Edge, b: Edge) -> Kind {
+  if a.ring == b.ring { :self_crossing } else { :rings_cross }
+}
+
+fn crossings(edges: [Edge], through: [Size], spot: Crossing) -> List<Fault> {
+  var faults = List<Fault>()
+  for at, first in through {
+    for second in through[at + 1..] {
+      (a, b) = (edges[first], edges[second])
+      if meeting(a.segment, b.segment) is :crossing {
+        faults.push(Fault { kind: crossing_kind(a, b), location: :crossing(spot), edges: [a, b] })
+      }
+    }
+  }
+
+  faults
+}
+
+// Returns the overlaps that begin at the point. Edges that leave in one direction are neighbors.
+fn overlaps(edges: [Edge], leaving: [Size], point: Point) -> List<Fault> {
+  var faults = List<Fault>()
+  for at, first in leaving {
+    for second in leaving[at + 1..] {
+      (a, b) = (edges[first], edges[second])
+      :overlap(stretch) = meeting(a.segment, b.segment) else break
+      if stretch.from == point {
+        faults.push(Fault { kind: :overlap, location: :stretch(stretch), edges: [a, b] })
+      }
+    }
+  }
+
+  faults
+}
+
+fn corner_faults(edges: [Edge], through: [Size], point: Point) -> List<Fault> {
+  var faults = List<Fault>()
+  passes = passes_through(edges, through, point)
+  for at, a in passes {
+    for b in passes[at + 1..] {
+      kind = pass_fault(a, b, point) else continue
+      var named: List<Edge> = [a.arrives, a.leaves, b.arrives, b.leaves]
+      named.dedup()
+      faults.push(Fault { kind, location: :point(point), edges: named })
+    }
+  }
+
+  faults
+}
+
+fn passes_through(edges: [Edge], through: [Size], point: Point) -> List<Pass> {
+  var passes = List<Pass>()
+  for id in through {
+    leaves = edges[id]
+    if leaves.segment.to == point { continue }
+
+    arrives = if leaves.segment.from != point {
+      id
+    } else if id > 0 and edges[id - 1].ring == leaves.ring {
+      id - 1
+    } else {
+      through.last_where(other => edges[other].ring == leaves.ring)
+        else panic("a ring closes where it starts")
+    }
+
+    passes.push(Pass { arrives: edges[arrives], leaves })
+  }
+
+  passes
+}
+
+fn pass_fault(a: Pass, b: Pass, point: Point) -> Kind? {
+  (from, to) = (b.arrives.segment.from, b.leaves.segment.to)
+
+  // Passes that share a direction are reported as an overlap.
+  if a.runs_toward(point, from) or a.runs_toward(point, to) { return none }
+  if a.has_on_left(point, from) != a.has_on_left(point, to) {
+    return crossing_kind(a.leaves, b.leaves)
+  }
+
+  if a.leaves.ring == b.leaves.ring { :self_touch } else { none }
+}
+
+fn Pass.runs_toward(self, point: Point, other: Point) -> Bool {
+  is_spike(@arrives.segment.from, point, other) or is_spike(@leaves.segment.to, point, other)
+}
+
+// Whether the direction from the point toward `other` is on the left of this pass.
+fn Pass.has_on_left(self, point: Point, other: Point) -> Bool {
+  (from, to) = (@arrives.segment.from, @leaves.segment.to)
+  before = side(from, point, other) is :left
+  after = side(point, to, other) is :left
+  if side(from, point, to) is :left { before and after } else { before or after }
+}
