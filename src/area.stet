@@ -26,7 +26,9 @@ pub fn twice_signed_area(points: [Point]) -> Integer {
   total
 }
 
-// Writes half of a number in decimal, as in "12" or "12.5".
-pub fn area_text(twice_area: big.Nat) -> Text {
-  "{twice_area.shr(1)}{if twice_area.is_odd() { ".5" } else { "" }}"
+// Writes half of a number in decimal, as in "12" or "-12.5".
+pub fn area_text(twice_area: Integer) -> Text {
+  sign = if twice_area.negative { "-" } else { "" }
+  half = if twice_area.magnitude.is_odd() { ".5" } else { "" }
+  "{sign}{twice_area.magnitude.shr(1)}{half}"
 }

@@ -6,11 +6,14 @@ pub table Kind    | title: Str                    | is_harmless: Bool {
   repeated_corner | "repeated corner"             | true
   spike           | "spike"                       | true
   collapsed_ring  | "collapsed ring"              | true
+  wrong_direction | "wrong direction"             | true
   open_ring       | "open ring"                   | false
   self_crossing   | "self-crossing"               | false
   self_touch      | "ring touches itself"         | false
   rings_cross     | "rings cross"                 | false
   overlap         | "edges overlap"               | false
+  stray_hole      | "stray hole"                  | false
+  nested_shell    | "shell inside a shell"        | false
   empty_shape     | "no ring encloses any ground" | false
 }
 

@@ -1,3 +1,4 @@
+import ./area
 import ./report
 import ./shapes
 
@@ -76,4 +77,44 @@ test "an open ring doesn't hide the faults of the others, whose corners keep the
   expect findings(["ring 0 1, 9 1", "ring 0 0, 0 0, 4 4, 4 0, 0 4, 0 0"])
     == "rejected; open ring from (9 1) to (0 1) 1:1-2; repeated corner at (0 0) 2:1-2"
       + "; self-crossing at (2 2) 2:1-3 2:4-5"
+}
+
+// Returns a shape's area, and what each ring turned out to be.
+fn roles(rings: [Str]) -> Text {
+  shape = shapes.parse("shape a\n{rings.join("\n")}")[0]
+  repaired = inspect(shape).repaired else return "rejected"
+  "{area.area_text(repaired.twice_area)}: {repaired.rings.map(ring => report.ring_text(ring)).join("; ")}"
+}
+
+const pond = "ring 2 2, 2 8, 8 8, 8 2, 2 2"
+
+test "nesting decides the roles, in whatever order the rings come" {
+  expect roles(["ring 4 4, 5 4, 4 5, 4 4", pond, "ring 3 3", square])
+    == "64.5: shell in ring 2, area 0.5; hole in ring 4, area 36; collapsed; shell, area 100"
+}
+
+test "rings that start at the same corner are nested correctly" {
+  expect roles([square, "ring 0 0, 2 4, 4 2, 0 0", "ring 0 0, 1 -4, 4 -1, 0 0"])
+    == "101.5: shell, area 100; hole in ring 1, area 6; shell, area 7.5"
+}
+
+test "a ring in another's bay is outside it" {
+  expect roles(["ring 0 0, 9 0, 1 4, 9 8, 0 8, 0 0", "ring 5 4, 6 4, 5 5, 5 4"])
+    == "40.5: shell, area 40; shell, area 0.5"
+}
+
+test "a ring that runs the wrong way keeps its role" {
+  rings = ["ring 0 0, 0 9, 9 0, 0 0", "ring 1 1, 2 1, 1 2, 1 1"]
+  expect findings(rings)
+    == "repairable; wrong direction at (0 0) 1:3-4; wrong direction at (1 1) 2:1-2"
+  expect roles(rings) == "40: shell, area 40.5; hole in ring 1, area 0.5"
+}
+
+test "a label that the nesting contradicts rejects the shape" {
+  expect findings([square, "hole 1 1, 1 2, 2 1, 1 1"]) == "sound"
+  expect findings([square, "hole 11 1, 11 2, 12 1, 11 1"]) == "rejected; stray hole at (11 1) 2:3-4"
+  expect findings([square, pond, "hole 4 4, 4 5, 5 4, 4 4"])
+    == "rejected; stray hole at (4 4) 3:3-4 2:4-5"
+  expect findings([square, "shell 4 4, 5 4, 4 5, 4 4"])
+    == "rejected; shell inside a shell at (4 4) 2:1-2 1:1-2"
 }

@@ -9,7 +9,8 @@ fn with_input(text: Str, scene: fn()) {
 test "reports each shape, and ends with 1 if any has a fault" with scenarios {
   with_input("shape a\nring 0 0, 4 0, 0 4, 0 0\nshape b\u{1b}\nring 0 0, 4 0, 0 4\n", () => {
     stdout = """
-      a (line 1): sound
+      a (line 1): sound, area 8
+        ring 1: shell, area 8
       b\u{fffd} (line 3): rejected
         fatal: open ring from (0 4) to (0 0)
           ring 1 (line 4), corners 1-2: (0 0) to (4 0)

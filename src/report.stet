@@ -1,12 +1,20 @@
 // The words of the fault report.
 import printf
+import ./area { area_text }
 import ./faults { Edge, Fault }
-import ./inspect { Inspection, Verdict }
+import ./inspect { Inspection, RepairedRing, Verdict }
 import ./shapes { Shape }
 
 pub fn shape_report(shape: Shape, inspection: Inspection) -> Text {
   name = printf.replace_control_chars(shape.name)
-  var text = "{name} (line {shape.line}): {inspection.verdict().name}\n"
+  var text = "{name} (line {shape.line}): {inspection.verdict().name}"
+  if inspection.repaired is some(repaired) {
+    text += ", area {area_text(repaired.twice_area)}\n"
+    for index, ring in repaired.rings { text += "  ring {index + 1}: {ring_text(ring)}\n" }
+  } else {
+    text += "\n"
+  }
+
   for fault in inspection.faults {
     severity = if fault.kind.is_harmless { "harmless" } else { "fatal" }
     text += "  {severity}: {fault_text(fault)}\n"
@@ -22,6 +30,12 @@ pub fn summary(inspections: [Inspection]) -> Text {
   })
 
   "{inspections.size.with_noun("shape", "shapes")}: {counts.join(", ")}\n"
+}
+
+pub fn ring_text(ring: RepairedRing) -> Text {
+  placement = ring.placement else return "collapsed"
+  inside = if placement.parent is some(parent) { " in ring {parent + 1}" } else { "" }
+  "{placement.role.name}{inside}, area {area_text(ring.twice_area.abs())}"
 }
 
 pub fn fault_text(fault: Fault) -> Text {

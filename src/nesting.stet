@@ -1,0 +1,70 @@
+// Works out which rings are shells and which are holes, from what lies just below each ring when
+// the sweep first meets it. The answers only mean something if no edges cross or overlap.
+import ./faults { Edge, Fault, Kind }
+import ./shapes { Role }
+import ./sweep { Stop }
+
+pub data Placement {
+  parent: Size?,  // the innermost ring around this one
+  role: Role,
+  first_edge: Edge,  // the lower of the two at its leftmost corner
+}
+
+// Each ring has a placement once the sweep has met it, so a ring with no edges has none.
+pub type Nesting { pub readonly placements: List<Placement?> }
+
+pub fn Nesting.new(ring_count: Size) -> Nesting {
+  Nesting { placements: List.filled_by(ring_count, _ => none) }
+}
+
+pub fn Nesting.visit(edit self, edges: [Edge], stop: Stop) {
+  for at, id in stop.leaving {
+    edge = edges[id]
+    if @placements[edge.ring] is not none { continue }
+
+    below: Size? = if at > 0 { stop.leaving[at - 1] } else { stop.below }
+    parent = if below is some(other) { @ring_above(edges[other]) } else { none }
+    role: Role = if parent is some(ring) and @placement(ring).role is :shell {
+      :hole
+    } else {
+      :shell
+    }
+
+    @placements[edge.ring] = Placement { parent, role, first_edge: edge }
+  }
+}
+
+pub fn Nesting.placement(self, ring: Size) -> Placement {
+  @placements[ring] else panic("the sweep has met this ring")
+}
+
+// Returns the innermost ring around the ground that's just above an edge. A ring's inside is above
+// its first edge, and so is above all of its edges that run the same way as that one.
+fn Nesting.ring_above(self, edge: Edge) -> Size? {
+  placement = @placement(edge.ring)
+  if runs_forward(edge) == runs_forward(placement.first_edge) {
+    edge.ring
+  } else {
+    placement.parent
+  }
+}
+
+fn runs_forward(edge: Edge) -> Bool { edge.segment.from < edge.segment.to }
+
+// A shell should run counterclockwise, and a hole clockwise.
+pub fn Placement.is_backward(self) -> Bool { runs_forward(@first_edge) != (@role is :shell) }
+
+// Compares a ring's role with its label, and if those agree, with its direction.
+pub fn Nesting.role_fault(self, ring: Size, label: Role?) -> Fault? {
+  placement = try @placements[ring]
+  corner = placement.first_edge.segment.forward().from
+  var edges: List<Edge> = [placement.first_edge]
+  if label is some(stated) and stated != placement.role {
+    if placement.parent is some(parent) { edges.push(@placement(parent).first_edge) }
+    kind: Kind = if stated is :hole { :stray_hole } else { :nested_shell }
+    return Fault { kind, location: :point(corner), edges }
+  }
+
+  if not placement.is_backward() { return none }
+  Fault { kind: :wrong_direction, location: :point(corner), edges }
+}
