@@ -9,11 +9,14 @@ import ./tidy { is_spike }
 // One trip of a ring through a point. If the point is inside an edge, both edges are that one.
 data Pass { arrives: Edge, leaves: Edge }
 
+// Whether nothing is here but a corner's own two edges, which meet nowhere else.
+pub fn is_lone_corner(stop: Stop) -> Bool { stop.place is :corner(_) and stop.through.size == 2 }
+
 pub fn contact_faults(edges: [Edge], stop: Stop) -> List<Fault> {
+  if is_lone_corner(stop) { return [] }
+
   match stop.place {
     :crossing(spot) => crossings(edges, stop.through, spot)
-    // Every corner has its own two edges, and those meet nowhere else.
-    :corner(_) if stop.through.size == 2 => []
     :corner(point) =>
       overlaps(edges, stop.leaving, point) + corner_faults(edges, stop.through, point)
   }

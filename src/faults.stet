@@ -14,6 +14,7 @@ pub table Kind    | title: Str                    | is_harmless: Bool {
   overlap         | "edges overlap"               | false
   stray_hole      | "stray hole"                  | false
   nested_shell    | "shell inside a shell"        | false
+  pinch           | "holes cut the shape apart"   | false
   empty_shape     | "no ring encloses any ground" | false
 }
 

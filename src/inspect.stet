@@ -1,10 +1,11 @@
 // Finds a shape's faults, and repairs it if they're all harmless.
 import big { Integer }
 import ./area { twice_signed_area }
-import ./contacts { contact_faults }
+import ./contacts { contact_faults, is_lone_corner }
 import ./faults { Edge, Fault }
 import ./geometry { Point }
 import ./nesting { Nesting, Placement }
+import ./pinches { Touch, pinch_faults }
 import ./rings { check_ring }
 import ./shapes { Shape }
 import ./sweep { sweep }
@@ -43,11 +44,14 @@ pub fn inspect(shape: Shape) -> Inspection {
 
 // Adds the faults in how the tidied rings lie.
 fn check_layout(shape: Shape, outlines: [Outline], edit faults: List<Fault>) -> Nesting {
-  var edges = List<Edge>(), nesting = Nesting.new(outlines.size)
+  var edges = List<Edge>(), nesting = Nesting.new(outlines.size), touches = List<Touch>()
   for index, outline in outlines { edges.append(outline.edges(index)) }
   sweep(edges.map(edge => edge.segment), stop => {
     faults.append(contact_faults(edges, stop))
     nesting.visit(edges, stop)
+    if stop.place is :corner(point) and not is_lone_corner(stop) {
+      touches.push(Touch { point, edges: stop.through.map(id => edges[id]) })
+    }
   })
 
   // While a ring is open or edges cross, there's no telling what's inside what.
@@ -61,6 +65,7 @@ fn check_layout(shape: Shape, outlines: [Outline], edit faults: List<Fault>) -> 
     if nesting.role_fault(index, ring.label) is some(fault) { faults.push(fault) }
   }
 
+  faults.append(pinch_faults(touches, nesting))
   nesting
 }
 

@@ -118,3 +118,27 @@ test "a label that the nesting contradicts rejects the shape" {
   expect findings([square, "shell 4 4, 5 4, 4 5, 4 4"])
     == "rejected; shell inside a shell at (4 4) 2:1-2 1:1-2"
 }
+
+test "a hole may touch its shell once, but twice cuts the shape apart" {
+  expect findings([square, "hole 0 5, 5 7, 5 3, 0 5"]) == "sound"
+  expect findings([square, "hole 0 5, 10 5, 5 3, 0 5"])
+    == "rejected; holes cut the shape apart at (0 5) 1:4-5 2:1-2 2:3-4"
+      + "; holes cut the shape apart at (10 5) 1:2-3 2:1-2 2:2-3"
+}
+
+test "a chain of holes is named at each link, but not where another hole only leans on it" {
+  chain = ["hole 0 5, 5 5, 3 3, 0 5", "hole 5 5, 10 5, 7 3, 5 5"]
+  expect findings([square, chain[0], chain[1], "hole 2 5, 1 7, 3 7, 2 5"])
+    == "rejected; holes cut the shape apart at (0 5) 1:4-5 2:1-2 2:3-4"
+      + "; holes cut the shape apart at (5 5) 2:1-2 2:2-3 3:1-2 3:3-4"
+      + "; holes cut the shape apart at (10 5) 1:2-3 3:1-2 3:2-3"
+}
+
+test "three holes that meet at one point cut nothing off" {
+  holes = ["hole 5 5, 4 8, 6 8, 5 5", "hole 5 5, 8 6, 8 4, 5 5", "hole 5 5, 2 4, 2 6, 5 5"]
+  expect findings([square, holes[0], holes[1], holes[2]]) == "sound"
+}
+
+test "an island may touch the edge of its pond many times" {
+  expect findings([square, pond, "shell 2 5, 5 2, 8 5, 5 8, 2 5"]) == "sound"
+}

@@ -34,7 +34,14 @@ pub fn Nesting.visit(edit self, edges: [Edge], stop: Stop) {
   }
 }
 
-pub fn Nesting.placement(self, ring: Size) -> Placement {
+// Returns the ring if it's a shell, or else the shell that it's a hole in.
+pub fn Nesting.shell_of(self, ring: Size) -> Size {
+  placement = @placement(ring)
+  if placement.role is :shell { return ring }
+  placement.parent else panic("a hole is inside a shell")
+}
+
+fn Nesting.placement(self, ring: Size) -> Placement {
   @placements[ring] else panic("the sweep has met this ring")
 }
 
