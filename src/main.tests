@@ -1,5 +1,5 @@
 // These tests run the real main on a simulated machine.
-import server/scenarios { CommandResult, run_command }
+import server/scenarios { CommandResult, check_all_or_nothing, read_file, run_command, write_file }
 
 // Runs a test's commands on a machine where the file "in" holds this text.
 fn with_input(text: Str, scene: fn()) {
@@ -39,5 +39,52 @@ test "input that can't be read ends with 2" with scenarios {
     expect run_command("x")
       == CommandResult { exit_code: 2, stderr: "polycheck: \"x\": no such file or folder\n" }
     expect run_command("").exit_code == 2
+  })
+}
+
+const spiky = "shape a\nring 0 0, 9 0, 4 0, 0 4, 0 0\n"
+
+test "harmless faults end with 1, unless they're repaired" with scenarios {
+  with_input(spiky, () => {
+    expect run_command("in").exit_code == 1
+    expect run_command("in --repaired out") == CommandResult { stdout: run_command("in").stdout }
+    expect read_file("out") == "shape a\nring 0 0, 4 0, 0 4, 0 0\n"
+    expect run_command("out").exit_code == 0
+  })
+}
+
+test "a rejected shape ends with 1, and the copy is still written" with scenarios {
+  with_input("shape a\n", () => {
+    expect run_command("in --repaired out").exit_code == 1
+    expect read_file("out") == "# rejected: shape a\n"
+  })
+}
+
+test "the input is never written over" with scenarios {
+  with_input(spiky, () => {
+    expect run_command("in --repaired ./in")
+      == CommandResult { exit_code: 2, stderr: "polycheck: --repaired names the input file\n" }
+    expect read_file("in") == spiky
+  })
+}
+
+test "bad input leaves an earlier copy alone" with scenarios {
+  with_input("oops", () => {
+    write_file("out", "earlier")
+    expect run_command("in --repaired out").exit_code == 2
+    expect read_file("out") == "earlier"
+  })
+}
+
+test "a copy that can't be written ends with 3" with scenarios {
+  with_input(spiky, () => {
+    expect run_command("in --repaired nowhere/out").exit_code == 3
+  })
+}
+
+test "whatever fails, the copy is the old one or the new one" with scenarios {
+  with_input(spiky, () => {
+    write_file("out", "shape earlier\n")
+    check_all_or_nothing("in --repaired out", reads: ["in", "out"])
   })
 }

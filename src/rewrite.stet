@@ -1,0 +1,37 @@
+// Makes the repaired copy of a file. It has the same lines, and only those of faulty shapes differ.
+import ./geometry { Point }
+import ./inspect { Inspection }
+import ./shapes { Ring, Shape, byte_order_mark, lines_of }
+
+// `shapes` are the ones in `text`, and each has its inspection.
+pub fn repaired_copy(text: Str, shapes: [Shape], inspections: [Inspection]) -> Text {
+  require inspections.size == shapes.size
+
+  var lines: List<Text> = lines_of(text).map(line => Text(line))
+  for index, shape in shapes {
+    repaired = inspections[index].repaired else {
+      lines[shape.line - 1].insert(0, "# rejected: ")
+      for ring in shape.rings { lines[ring.line - 1].insert(0, "# rejected: ") }
+      continue
+    }
+
+    for at, ring in shape.rings {
+      edit line = lines[ring.line - 1]
+      if repaired.rings[at].placement is none {
+        line.insert(0, "# collapsed: ")
+      } else if repaired.rings[at].points != ring.points {
+        line = with_points(line, ring, repaired.rings[at].points)
+      }
+    }
+  }
+
+  "{if text.starts_with(byte_order_mark) { byte_order_mark } else { "" }}{lines.join("\n")}"
+}
+
+// Keeps the line's indent, its keyword and its ending.
+fn with_points(line: Str, ring: Ring, points: [Point]) -> Text {
+  indent = line[..line.size - line.trim_start().size]
+  keyword = ring.label?.name else "ring"
+  ending = line[line.trim_end().size..]
+  "{indent}{keyword} {points.map(point => "{point}").join(", ")}{ending}"
+}
