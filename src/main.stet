@@ -11,9 +11,12 @@ import ./shapes
 data Options {
   file: cli.File,
   repaired: cli.File?,  // write a copy with the harmless faults repaired
+  areas: cli.File?,     // write the areas as a table
 }
 
-Options is cli.Cli { file as "FILE", repaired as "--repaired COPY" }
+Options is cli.Cli {
+  file as "FILE", repaired as "--repaired COPY", areas as "--areas CSV"
+}
 
 // The ways that a run can fail. Each one holds the message for the user.
 type Failure = bad_input(Text) | write_failed(Text)
@@ -25,10 +28,8 @@ fn run(options: Options) -> Bool {
   inspections = parsed.map(shape => inspect(shape))
 
   // Files come first, so that they're written even if the report's reader goes away.
-  if options.repaired is some(out) {
-    refuse_same_file(out, options.file, "--repaired names the input file")
-    save(out, repaired_copy(text, parsed, inspections))
-  }
+  if options.repaired is some(out) { save(options, out, repaired_copy(text, parsed, inspections)) }
+  if options.areas is some(out) { save(options, out, report.area_table(parsed, inspections)) }
 
   io.with_stdout(add => {
     for index, shape in parsed { add(report.shape_report(shape, inspections[index])) }
@@ -44,13 +45,19 @@ fn run(options: Options) -> Bool {
   })
 }
 
-fn refuse_same_file(out: cli.File, other: cli.File, message: Str) {
-  is_same = io.is_same_file(out.path(), other.path()) catch e { fail Failure.write_failed("{e}") }
-  if is_same { fail Failure.bad_input(message) }
+// The names are compared before each save, since two names for a new file only show as the same
+// once it exists.
+fn save(options: Options, out: cli.File, text: Str) {
+  refuse_same_file(options.repaired, options.file, "--repaired names the input file")
+  refuse_same_file(options.areas, options.file, "--areas names the input file")
+  refuse_same_file(options.areas, options.repaired, "--areas and --repaired name the same file")
+  io.save_or_print(out.path(), add => add(text)) catch e { fail Failure.write_failed("{e}") }
 }
 
-fn save(out: cli.File, text: Str) {
-  io.save_or_print(out.path(), add => add(text)) catch e { fail Failure.write_failed("{e}") }
+fn refuse_same_file(first: cli.File?, second: cli.File?, message: Str) {
+  (some(a), some(b)) = (first, second) else return
+  is_same = io.is_same_file(a.path(), b.path()) catch e { fail Failure.write_failed("{e}") }
+  if is_same { fail Failure.bad_input(message) }
 }
 
 // Prints the message on standard error, with any control characters escaped, and returns the code.

@@ -64,7 +64,10 @@ test "the input is never written over" with scenarios {
   with_input(spiky, () => {
     expect run_command("in --repaired ./in")
       == CommandResult { exit_code: 2, stderr: "polycheck: --repaired names the input file\n" }
+    expect run_command("in --repaired out --areas in")
+      == CommandResult { exit_code: 2, stderr: "polycheck: --areas names the input file\n" }
     expect read_file("in") == spiky
+    expect read_file("out") is none
   })
 }
 
@@ -86,5 +89,24 @@ test "whatever fails, the copy is the old one or the new one" with scenarios {
   with_input(spiky, () => {
     write_file("out", "shape earlier\n")
     check_all_or_nothing("in --repaired out", reads: ["in", "out"])
+  })
+}
+
+test "the table has the area of each shape that wasn't rejected" with scenarios {
+  with_input("{spiky}shape b\nshape \"c\", east\nring 0 0, 5 0, 0 5, 0 0\n", () => {
+    expect run_command("in --areas out").exit_code == 1
+    expect read_file("out")
+      == "shape,line,area,twice_area\na,1,8,16\n\"\"\"c\"\", east\",4,12.5,25\n"
+  })
+}
+
+test "the table is never written over the copy" with scenarios {
+  with_input(spiky, () => {
+    expect run_command("in --repaired out --areas ./out") == CommandResult {
+      exit_code: 2,
+      stderr: "polycheck: --areas and --repaired name the same file\n",
+    }
+
+    expect read_file("out") == "shape a\nring 0 0, 4 0, 0 4, 0 0\n"
   })
 }

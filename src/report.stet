@@ -1,4 +1,5 @@
-// The words of the fault report.
+// The words of the fault report, and the table of areas.
+import csv
 import printf
 import ./area { area_text }
 import ./faults { Edge, Fault }
@@ -30,6 +31,25 @@ pub fn summary(inspections: [Inspection]) -> Text {
   })
 
   "{inspections.size.with_noun("shape", "shapes")}: {counts.join(", ")}\n"
+}
+
+// Returns CSV with a row for each shape that wasn't rejected.
+pub fn area_table(shapes: [Shape], inspections: [Inspection]) -> Text {
+  require inspections.size == shapes.size
+
+  var writer = csv.Writer.for_programs(',', :lf)
+  writer.write_row(["shape", "line", "area", "twice_area"])
+  for index, shape in shapes {
+    repaired = inspections[index].repaired else continue
+    writer.write_row([
+      shape.name,
+      "{shape.line}",
+      area_text(repaired.twice_area),
+      "{repaired.twice_area}",
+    ])
+  }
+
+  writer.take_text()
 }
 
 pub fn ring_text(ring: RepairedRing) -> Text {
