@@ -111,8 +111,8 @@ fn expect_safe_repair(text: Str, shape: Shape, inspection: Inspection) {
 }
 
 test "random shapes are judged as the model judges them, and are repaired safely" {
-  var rng = random.new(each(0..4)), kinds = Set<Kind>()
-  for _ in 0..600 {
+  var rng = random.new(1), kinds = Set<Kind>()
+  for _ in 0..5_000 {
     text = random_shape(edit rng)
     shape = parse(text)[0]
     inspection = inspect(shape)
