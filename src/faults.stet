@@ -25,3 +25,5 @@ pub data Edge { ring: Size, from_corner: Size, to_corner: Size, segment: Segment
 pub type Location = point(Point) | crossing(Crossing) | stretch(Segment) | whole_shape
 
 pub data Fault { kind: Kind, location: Location, edges: List<Edge> }
+
+pub fn needs_guesswork(faults: [Fault]) -> Bool { faults.any(fault => not fault.kind.is_harmless) }

@@ -24,6 +24,13 @@ pub spec fn winding(points: [Point], spot: Spot) -> Int {
   winding(points[..last], spot) + ray_crossing(points[last - 1], points[last], spot)
 }
 
+// The two rings go around every spot equally often, in one direction or the other.
+pub spec fn same_ground(a: [Point], b: [Point]) -> Bool {
+  every spot: Spot {
+    winding(a, spot) == winding(b, spot) or winding(a, spot) == -winding(b, spot)
+  }
+}
+
 pub proof fn edge_reversed(a: Point, b: Point, spot: Spot) {
   claim ray_crossing(b, a, spot) == -ray_crossing(a, b, spot)
 

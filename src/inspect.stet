@@ -1,15 +1,16 @@
 // Finds a shape's faults, and repairs it if they're all harmless.
 import big { Integer }
-import ./area { twice_signed_area }
+import ./area { shoelace, twice_signed_area }
 import ./contacts { contact_faults, is_lone_corner }
-import ./faults { Edge, Fault }
+import ./faults { Edge, Fault, needs_guesswork }
 import ./geometry { Point }
+import ./ground { Spot, same_ground, winding }
 import ./nesting { Nesting, Placement }
 import ./pinches { Touch, pinch_faults }
 import ./rings { check_ring }
 import ./shapes { Shape }
 import ./sweep { sweep }
-import ./tidy { Outline }
+import ./tidy { Outline, is_closed }
 
 pub type Verdict = sound | repairable | rejected
 
@@ -19,6 +20,11 @@ pub data RepairedRing { points: List<Point>, placement: Placement?, twice_area: 
 // There's a ring here for each of the shape's. A hole's area is negative.
 pub data RepairedShape { rings: List<RepairedRing>, twice_area: Integer }
 
+pub spec fn RepairedShape.has_exact_areas(self) -> Bool {
+  @twice_area.value() == @rings.sum(ring => shoelace(ring.points))
+    and every ring in @rings { ring.twice_area.value() == shoelace(ring.points) }
+}
+
 // A shape that's rejected has no repair. A sound one's repair is the shape as it was.
 pub data Inspection { faults: List<Fault>, repaired: RepairedShape? }
 
@@ -27,11 +33,27 @@ pub fn Inspection.verdict(self) -> Verdict {
   if @faults.is_empty() { :sound } else { :repairable }
 }
 
-fn needs_guesswork(faults: [Fault]) -> Bool { faults.any(fault => not fault.kind.is_harmless) }
-
 pub fn inspect(shape: Shape) -> Inspection {
+  claim (result.repaired is none) == result.faults.any(fault => not fault.kind.is_harmless)
+  claim if result.repaired is some(repaired) {
+    repaired.rings.size == shape.rings.size
+      and repaired.has_exact_areas()
+      and every index, ring in shape.rings {
+        is_closed(ring.points)
+          and is_closed(repaired.rings[index].points)
+          and same_ground(repaired.rings[index].points, ring.points)
+      }
+  }
+
   var faults = List<Fault>(), outlines = List<Outline>()
   for index, ring in shape.rings {
+    invariant outlines.size == index
+    invariant needs_guesswork(faults) or every at in 0..index {
+      is_closed(shape.rings[at].points) and is_closed(outlines[at].points) and every spot: Spot {
+        winding(outlines[at].points, spot) == winding(shape.rings[at].points, spot)
+      }
+    }
+
     // An open ring takes no part in the later checks.
     outlines.push(check_ring(index, ring.points, edit faults)
       else Outline { points: [], numbers: [] })
@@ -44,9 +66,13 @@ pub fn inspect(shape: Shape) -> Inspection {
 
 // Adds the faults in how the tidied rings lie.
 fn check_layout(shape: Shape, outlines: [Outline], edit faults: List<Fault>) -> Nesting {
+  claim if needs_guesswork(old faults) { needs_guesswork(faults) }
+
   var edges = List<Edge>(), nesting = Nesting.new(outlines.size), touches = List<Touch>()
   for index, outline in outlines { edges.append(outline.edges(index)) }
   sweep(edges.map(edge => edge.segment), stop => {
+    invariant if needs_guesswork(old faults) { needs_guesswork(faults) }
+
     faults.append(contact_faults(edges, stop))
     nesting.visit(edges, stop)
     if stop.place is :corner(point) and not is_lone_corner(stop) {
@@ -70,8 +96,27 @@ fn check_layout(shape: Shape, outlines: [Outline], edit faults: List<Fault>) -> 
 }
 
 fn repair(outlines: [Outline], nesting: Nesting) -> RepairedShape {
+  claim result.rings.size == outlines.size and result.has_exact_areas()
+  claim every index, outline in outlines {
+    same_ground(result.rings[index].points, outline.points)
+      and if is_closed(outline.points) { is_closed(result.rings[index].points) }
+  }
+
   var rings = List<RepairedRing>(), total = Integer.from_int(0)
   for index, outline in outlines {
+    invariant rings.size == index and total.value() == rings.sum(ring => shoelace(ring.points))
+    invariant every at, ring in rings {
+      ring.twice_area.value() == shoelace(ring.points)
+        and same_ground(ring.points, outlines[at].points)
+        and if is_closed(outlines[at].points) { is_closed(ring.points) }
+    }
+
+    prove every spot: Spot {
+      winding(outline.points.reversed(), spot) == -winding(outline.points, spot)
+    } by {
+      ground.ring_reversed(outline.points, spot)
+    }
+
     placement = nesting.placements[index]
     is_backward = placement is some(found) and found.is_backward()
     points = if is_backward { outline.points.reversed() } else { outline.points }

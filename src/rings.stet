@@ -1,12 +1,20 @@
 // The faults that show in one ring's list of corners.
-import ./faults { Edge, Fault }
+import ./faults { Edge, Fault, needs_guesswork }
 import ./geometry { Point }
+import ./ground { Spot, winding }
 import ./segments { Segment }
-import ./tidy { Outline, is_spike, tidy }
+import ./tidy { Outline, is_closed, is_spike, tidy }
 
 // Returns the tidied ring, or none if it's open.
 pub fn check_ring(ring: Size, points: [Point], edit faults: List<Fault>) -> Outline? {
   require points.size > 0
+  claim (result is not none) == is_closed(points)
+  claim if result is some(outline) {
+    is_closed(outline.points)
+      and every spot: Spot { winding(outline.points, spot) == winding(points, spot) }
+  }
+
+  claim if result is none or needs_guesswork(old faults) { needs_guesswork(faults) }
 
   (first, last) = (points[0], points[points.size - 1])
   edges = Outline { points, numbers: List.filled_by(points.size, at => at + 1) }.edges(ring)
