@@ -139,3 +139,17 @@ test "a shape has the same faults when it's turned and stretched" {
     expect inspect(shape).faults.map(fault => fault.kind.name).sorted() == before
   }
 }
+
+// Changes one byte of a file, or cuts the file short there.
+test "a damaged file is refused, or else its repair settles" (position: u16, new_byte: u8?) {
+  var bytes =
+    copy "# map\r\nshape a\n shell 0 0, 9 0, 9 9, 0 9, 0 0\nhole 0 4, 4 6, 4 -0, 4 2, 0 4\n".bytes
+  index = Int(position) % bytes.size
+  if new_byte is some(byte) { bytes[index] = byte } else { bytes.truncate(index) }
+  text = bytes.utf8() else return
+  shapes = parse(text) catch _ { return }
+
+  repaired = repaired_copy(text, shapes, shapes.map(shape => inspect(shape)))
+  again = parse(repaired)
+  expect repaired_copy(repaired, again, again.map(shape => inspect(shape))) == repaired
+}

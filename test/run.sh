@@ -22,6 +22,19 @@ printf 'shape a\nring 0 0, 5 0, 0 5, 0 0\n' > in
 expect_exit 0 "$PROGRAM" in
 expect_text out 'a (line 1): sound'
 
+# A link to the input is the input.
+ln -s in soft
+ln in hard
+expect_exit 2 "$PROGRAM" in --repaired soft
+expect_exit 2 "$PROGRAM" in --areas hard
+expect_text in 'ring 0 0, 5 0, 0 5, 0 0'
+
+cat in | expect_exit 0 "$PROGRAM" /dev/stdin --areas areas.csv
+expect_text areas.csv 'a,1,12.5,25'
+
+printf 'shape \377\n' > latin
+expect_exit 2 "$PROGRAM" latin
+
 expect_exit 2 "$PROGRAM" missing
 expect_text err 'no such file or folder'
 
