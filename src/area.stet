@@ -16,8 +16,6 @@ pub fn twice_signed_area(points: [Point]) -> Integer {
 
   var total = Integer.from_int(0)
   for at, point in points {
-    invariant total.value() == shoelace(points[..at])
-
     if at > 0 {
       total = total.add(Integer.from_i128(cross(points[at - 1], point)))
     }

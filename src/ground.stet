@@ -31,12 +31,6 @@ pub spec fn same_ground(a: [Point], b: [Point]) -> Bool {
   }
 }
 
-pub proof fn edge_reversed(a: Point, b: Point, spot: Spot) {
-  claim ray_crossing(b, a, spot) == -ray_crossing(a, b, spot)
-
-  prove turn_to(b, a, spot) == -turn_to(a, b, spot)
-}
-
 // Going from a to c by way of any b on the same line is the same as going straight there.
 pub proof fn detour_on_line(a: Point, b: Point, c: Point, spot: Spot) {
   require turn(a, b, c) == 0
@@ -60,6 +54,5 @@ pub proof fn ring_reversed(points: [Point], spot: Spot) {
     ring_reversed(points[..last], spot)
     without_first(points.reversed(), spot)
     prove points.reversed()[1..] == points[..last].reversed()
-    edge_reversed(points[last - 1], points[last], spot)
   }
 }

@@ -47,7 +47,6 @@ pub fn inspect(shape: Shape) -> Inspection {
 
   var faults = List<Fault>(), outlines = List<Outline>()
   for index, ring in shape.rings {
-    invariant outlines.size == index
     invariant needs_guesswork(faults) or every at in 0..index {
       is_closed(shape.rings[at].points) and is_closed(outlines[at].points) and every spot: Spot {
         winding(outlines[at].points, spot) == winding(shape.rings[at].points, spot)
@@ -71,8 +70,6 @@ fn check_layout(shape: Shape, outlines: [Outline], edit faults: List<Fault>) -> 
   var edges = List<Edge>(), nesting = Nesting.new(outlines.size), touches = List<Touch>()
   for index, outline in outlines { edges.append(outline.edges(index)) }
   sweep(edges.map(edge => edge.segment), stop => {
-    invariant if needs_guesswork(old faults) { needs_guesswork(faults) }
-
     faults.append(contact_faults(edges, stop))
     nesting.visit(edges, stop)
     if stop.place is :corner(point) and not is_lone_corner(stop) {

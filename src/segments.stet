@@ -52,11 +52,11 @@ pub fn meeting(a: Segment, b: Segment) -> Meeting {
   prove every spot: Spot {
     if a.clears(b) or b.clears(a) { not (a.has_spot(spot) and b.has_spot(spot)) }
   } by {
+    // Either one may be the one that stays off the other's line.
     stays_off_line(a, b, spot)
     stays_off_line(b, a, spot)
   }
 
-  proof parallel_or_not(a, b)
   proof end_on_line(a, b, b.from)
   proof end_on_line(a, b, b.to)
   proof end_on_line(b, a, a.from)

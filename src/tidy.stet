@@ -51,7 +51,6 @@ pub fn tidy(points: [Point]) -> Outline {
   for at in 1..points.size {
     invariant kept.points.size > 0 and kept.points[0] == points[0]
     invariant kept.points[kept.points.size - 1] == points[at - 1]
-    invariant keeps_going(kept.points, 0)
     invariant if is_tidy(points) { kept.points == points[..at] }
     invariant every spot: Spot { winding(kept.points, spot) == winding(points[..at], spot) }
 
@@ -62,9 +61,10 @@ pub fn tidy(points: [Point]) -> Outline {
   // where `extend` can cut it off.
   var start: Size = 0
   while kept.starts_at_spike(start) {
-    invariant start < kept.points.size and is_closed(kept.points[start..])
     invariant keeps_going(kept.points, start)
-    invariant if is_tidy(points) { kept.points == points and start == 0 }
+
+    // Starting later leaves the ring closed, and around the same ground.
+    invariant start < kept.points.size and is_closed(kept.points[start..])
     invariant every spot: Spot { winding(kept.points[start..], spot) == winding(points, spot) }
 
     prove every spot: Spot {
@@ -101,7 +101,6 @@ fn Outline.extend(edit self, start: Size, next: Point, number: Size) {
   while @points.size - start >= 2
       and is_spike(@points[@points.size - 2], @points[@points.size - 1], next) {
     invariant start < @points.size and @points.is_prefix_of(old @points)
-    invariant if keeps_going(old @points + [next], start) { @points == old @points }
     invariant every spot: Spot {
       winding(@points[start..] + [next], spot) == winding(old @points[start..] + [next], spot)
     }

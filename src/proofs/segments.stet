@@ -13,25 +13,8 @@ proof fn stays_off_line(a: Segment, b: Segment, spot: Spot) {
       == from * (b.to.x * spot.scale - spot.x) + to * (spot.x - b.from.x * spot.scale)
     prove distance * (b.to.y - b.from.y)
       == from * (b.to.y * spot.scale - spot.y) + to * (spot.y - b.from.y * spot.scale)
-    if b.from.x != b.to.x {
-      prove b.from.x * spot.scale != b.to.x * spot.scale
-      mean_is_not_zero(from, to, b.to.x * spot.scale - spot.x, spot.x - b.from.x * spot.scale)
-    } else {
-      prove b.from.y * spot.scale != b.to.y * spot.scale
-      mean_is_not_zero(from, to, b.to.y * spot.scale - spot.y, spot.y - b.from.y * spot.scale)
-    }
+    if b.from.x == b.to.x { prove b.from.y * spot.scale != b.to.y * spot.scale }
   }
-}
-
-proof fn mean_is_not_zero(a: Int, b: Int, a_weight: Int, b_weight: Int) {
-  require (a > 0 and b > 0) or (a < 0 and b < 0)
-  require is_between(-a_weight, 0, b_weight) and a_weight + b_weight != 0
-  claim a * a_weight + b * b_weight != 0
-}
-
-proof fn parallel_or_not(a: Segment, b: Segment) {
-  claim turn(a.from, a.to, b.to) - turn(a.from, a.to, b.from)
-    == turn(b.from, b.to, a.from) - turn(b.from, b.to, a.to)
 }
 
 // If b's line meets a at one spot, and an end of b is on a's line, then that end is on a.
@@ -46,17 +29,9 @@ proof fn end_on_line(a: Segment, b: Segment, end: Point) {
   from = turn(b.from, b.to, a.from)
   to = turn(b.from, b.to, a.to)
   if turn(a.from, a.to, end) == 0 and not b.clears(a) and from != to {
-    prove turn(b.from, b.to, end) == 0
     prove from * (a.to.x - end.x) == to * (a.from.x - end.x)
     prove from * (a.to.y - end.y) == to * (a.from.y - end.y)
-    opposite_signs(from, to, a.from.x - end.x, a.to.x - end.x)
-    opposite_signs(from, to, a.from.y - end.y, a.to.y - end.y)
   }
-}
-
-proof fn opposite_signs(a: Int, b: Int, c: Int, d: Int) {
-  require is_between(a, 0, b) and a != b and a * d == b * c
-  claim is_between(c, 0, d)
 }
 
 // A vertical line's points all have the same x, and any other line's all have their own.
@@ -78,7 +53,6 @@ proof fn gap_on_line(a: Segment, b: Segment, spot: Spot) {
   x_along_line(a, a.to, b.to)
   if a.has_spot(spot) and b.has_spot(spot) {
     ranges_meet(a.from.x, a.to.x, b.from.x, b.to.x, spot.x, spot.scale)
-    ranges_meet(a.from.y, a.to.y, b.from.y, b.to.y, spot.y, spot.scale)
   }
 }
 
