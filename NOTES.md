@@ -20,3 +20,21 @@
 4. Repairing a repaired file changes nothing.
 5. A fault is reported at its exact spot, and a sound shape is never said to have one.
 6. The file that I gave is never written over, and no shape goes missing from the copy.
+
+## Other rules
+- A line that can't be read, such as one with a fractional corner, stops the run before anything is
+  written. A corner is never rounded.
+- Names needn't differ. The line number tells shapes apart, and is the same in the repaired copy.
+- The report shows a name's control characters as U+FFFD. The table and the copy keep them.
+- A corner in the middle of a straight edge isn't a fault, and is kept.
+- Spikes are cut off before edges are compared, so a spike that crosses something is still harmless.
+- An edge is named by its corners' numbers in the file. They aren't neighbors if a spike or a
+  repeated corner lay between them.
+- A spike is reported once, at its tip. A collapsed ring's spikes and repeats aren't reported.
+- A fault in a whole ring's role or direction is reported at its leftmost corner, the lowest if
+  there are several. A cut is reported at each of its pinch points.
+- Roles, directions and cuts aren't checked while a shape has an open ring, a crossing, an overlap
+  or a ring that touches itself. Mending those may bring more faults to light.
+- A collapsed ring is dropped whatever its label, and wherever it lies.
+- An output that names the input, or the other output, ends the run with 2. If both outputs name
+  one new file, the copy has been written by then.

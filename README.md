@@ -1,3 +1,95 @@
 # polycheck
 
-Checks polygons for faults, and repairs the harmless ones. SPEC.md says what it is to do.
+Checks polygons for broken rings, stray holes and pinched interiors. It names the exact spot of each
+fault, gives exact areas, and writes a copy with the harmless faults repaired.
+
+Build it with `stet build`, which writes tmp/main. Here that program is called `polycheck`.
+
+## Running it
+Put this in fields.txt:
+
+    shape farm
+      ring 0 0, 10 0, 10 10, 0 10, 0 0
+      ring 2 2, 2 5, 5 2, 2 2
+    shape barn
+      ring 0 0, 9 0, 4 0, 0 4, 0 0
+    shape bow tie
+      ring 0 0, 5 5, 5 0, 0 5, 0 0
+
+Then `polycheck fields.txt --repaired fixed.txt --areas areas.csv` prints:
+
+    farm (line 1): sound, area 95.5
+      ring 1: shell, area 100
+      ring 2: hole in ring 1, area 4.5
+    barn (line 4): repairable, area 8
+      ring 1: shell, area 8
+      harmless: spike at (9 0)
+        ring 1 (line 5), corners 1-2: (0 0) to (9 0)
+        ring 1 (line 5), corners 2-3: (9 0) to (4 0)
+    bow tie (line 6): rejected
+      fatal: self-crossing at (5/2 5/2)
+        ring 1 (line 7), corners 1-2: (0 0) to (5 5)
+        ring 1 (line 7), corners 3-4: (5 0) to (0 5)
+    3 shapes: 1 sound, 1 repairable, 1 rejected
+
+Both options may be left out.
+- `--repaired` writes the same lines, with the faulty rings rewritten. Rejected shapes and collapsed
+  rings are turned into comments.
+- `--areas` writes the columns `shape,line,area,twice_area` for each shape that wasn't rejected.
+
+| Exit code | Meaning |
+|-|-|
+| 0 | Every shape is sound, or is sound in the repaired copy |
+| 1 | A shape was rejected, or there are harmless faults and no copy was asked for |
+| 2 | The command line or the file is wrong |
+| 3 | An output couldn't be written |
+
+## The file
+It's UTF-8 text. `shape NAME` begins a shape, and each `ring` line below it lists corners as `x y`,
+ending with the first again. Corners are whole numbers of up to 64 bits, and y grows upward. Blank
+lines and lines that begin with `#` are skipped.
+
+A ring inside an odd number of others is a hole, and any other is a shell, so a shape may have
+several shells, and islands in its holes. If your source says which a ring is, write `shell` or
+`hole` in place of `ring`, and that's checked.
+
+## The faults
+| Fault | What it is | Repair |
+|-|-|-|
+| repeated corner | The same corner twice in a row | One is dropped |
+| spike | The ring goes out and straight back, with no width | It's cut off |
+| collapsed ring | Nothing is left of it without its spikes | It's dropped |
+| wrong direction | A shell runs clockwise, or a hole counterclockwise | It's reversed |
+| open ring | It doesn't end where it starts | Rejected |
+| self-crossing, rings cross | Edges cross, or pass through each other at a corner | Rejected |
+| ring touches itself | It meets itself at a point, without crossing | Rejected |
+| edges overlap | Two edges share a stretch | Rejected |
+| stray hole | A `hole` is outside every shell, or directly inside another hole | Rejected |
+| shell inside a shell | A `shell` lies where only a hole can | Rejected |
+| holes cut the shape apart | Rings that touch fence some of a shell's ground off | Rejected |
+| no ring encloses any ground | The shape has no rings, or only collapsed ones | Rejected |
+
+Different rings may otherwise touch at points.
+
+A million corners take about 2 seconds and 300 to 550 MB. Every crossing is listed, and a million of
+those take about 7 seconds and 600 MB. Rings that share one point or edge are compared in pairs, and
+10,000 at one point take 2 seconds.
+
+## What's proved
+These hold for every input on which the code returns.
+- Each repaired ring is closed, and goes around every spot as often as the original did, apart from
+  its direction. So the repaired shape encloses the same ground.
+- A shape is rejected exactly when a fatal fault was found, and always if a ring is open.
+- Twice a shape's area is exactly the shoelace sum of its repaired rings, with no rounding.
+- Taking the spikes and repeated corners out of a ring leaves none, and doing it again changes
+  nothing.
+- Two edges that are judged apart share no spot, and a point where they're judged to touch is on
+  both. The spot that's worked out for two edges that cross is on both of their lines.
+
+## What's only tested
+- That every fault is found and names the right edges, and that shells and holes are told apart and
+  turned the right way, which gives each ring's area its sign. 5,000 random shapes are compared with
+  a separate, plain model, and the search for crossings with one that tries every pair.
+- Reading the file, and writing the report, the table and the copy. So it's tested that the written
+  copy has the same ground, and that repairing a whole repaired file changes nothing.
+- That the input is never written over, and that a crash leaves the old copy or the new one.
