@@ -1,6 +1,6 @@
 // Takes the repeated corners and the spikes out of a closed ring.
 import ./faults { Edge }
-import ./geometry { Point, side }
+import ./geometry { Point, side, turn }
 import ./ground { Spot, ray_crossing, winding }
 import ./segments { Segment }
 
@@ -21,6 +21,9 @@ pub fn Outline.edges(self, ring: Size) -> List<Edge> {
 
 // Whether a path through a, b and c turns straight back at b.
 pub fn is_spike(a: Point, b: Point, c: Point) -> Bool {
+  // Seen from b, a and c lie in the same direction.
+  claim result == (turn(a, b, c) == 0 and (a.x - b.x) * (c.x - b.x) + (a.y - b.y) * (c.y - b.y) > 0)
+
   side(a, b, c) is :on_line and ((a < b and c < b) or (b < a and b < c))
 }
 
