@@ -1,10 +1,12 @@
 // Tries the rules in NOTES.md on random shapes, against the model. The grid is small, so that rings
 // often touch, overlap and share corners.
+import big { Integer }
 import random { Rng }
-import ./faults { Kind }
+import ./faults { Edge, Fault, Kind, Location }
 import ./geometry { Point }
 import ./inspect { Inspection, inspect }
-import ./model { Judgment, encloses, judge }
+import ./model { Judgment, Step, encloses, finding, judge, step_name, walk }
+import ./report { fault_text }
 import ./rewrite { repaired_copy }
 import ./shapes { Shape, parse }
 
@@ -14,6 +16,14 @@ fn random_point(edit rng: Rng, size: Int) -> Point {
 
 fn box(a: Point, b: Point) -> List<Point> {
   [a, Point { x: b.x, y: a.y }, b, Point { x: a.x, y: b.y }]
+}
+
+fn random_corners(edit rng: Rng, size: Int) -> List<Point> {
+  match rng.below(4) {
+    0 => box(random_point(edit rng, size), random_point(edit rng, size))
+    1 => List.filled_by(1 + rng.below(7), _ => random_point(edit rng, size))
+    else => List.filled_by(3, _ => random_point(edit rng, size))
+  }
 }
 
 // Returns a line with a ring through these corners, which may have been damaged.
@@ -36,22 +46,18 @@ fn ring_line(edit rng: Rng, size: Int, take corners: List<Point>) -> Text {
   "{keyword} {(corners[start..] + corners[..end]).map(corner => "{corner}").join(", ")}\n"
 }
 
+// Most shapes begin with a ring around the whole grid, so that they have holes.
+fn start_of_shape(edit rng: Rng, size: Int) -> Text {
+  if rng.below(3) == 0 { return "shape a\n" }
+  "shape a\n{ring_line(edit rng, size, box(Point { x: 0, y: 0 }, Point { x: size, y: size }))}"
+}
+
 // Random rings nearly always tangle, so most of those that do are thrown away.
 fn random_shape(edit rng: Rng) -> Text {
   size = 2 + rng.below(7)
-  var text = "shape a\n"
-  if rng.below(3) > 0 {
-    text += ring_line(edit rng, size, box(Point { x: 0, y: 0 }, Point { x: size, y: size }))
-  }
-
+  var text = start_of_shape(edit rng, size)
   for _ in 0..rng.below(24) {
-    corners = match rng.below(4) {
-      0 => box(random_point(edit rng, size), random_point(edit rng, size))
-      1 => List.filled_by(1 + rng.below(7), _ => random_point(edit rng, size))
-      else => List.filled_by(3, _ => random_point(edit rng, size))
-    }
-
-    longer = text + ring_line(edit rng, size, corners)
+    longer = text + ring_line(edit rng, size, random_corners(edit rng, size))
     if judge(parse(longer)[0]) is :accepted(_, _) {
       text = longer
     } else if rng.below(12) == 0 {
@@ -64,10 +70,7 @@ fn random_shape(edit rng: Rng) -> Text {
 
 fn judgment_of(inspection: Inspection) -> Judgment {
   if inspection.repaired is some(repaired) {
-    return :accepted(
-      inspection.verdict() is :sound,
-      repaired.twice_area.to_int() else panic("it's small"),
-    )
+    return :accepted(inspection.verdict() is :sound, small(repaired.twice_area))
   }
 
   kinds = inspection.faults.map(fault => fault.kind)
@@ -86,10 +89,75 @@ fn expect_edges_named(shape: Shape, inspection: Inspection) {
   for fault in inspection.faults {
     expect fault.edges.is_empty() == (fault.kind is :empty_shape)
     for edge in fault.edges {
-      expect shape.rings[edge.ring].points[edge.from_corner - 1] == edge.segment.from
-      expect shape.rings[edge.ring].points[edge.to_corner - 1] == edge.segment.to
+      points = shape.rings[edge.ring].points
+      expect points[edge.from_corner - 1] == edge.segment.from
+      expect points[edge.to_corner - 1] == edge.segment.to
+
+      // Between those two corners, the ring follows the edge, apart from any spikes.
+      between = if edge.from_corner <= edge.to_corner {
+        points[edge.from_corner - 1..edge.to_corner]
+      } else {
+        points[edge.from_corner - 1..] + points[..edge.to_corner]
+      }
+
+      expect model.without_retracing(walk(between)) == steps_along(edge)
     }
   }
+}
+
+fn steps_along(edge: Edge) -> List<Step> { walk([edge.segment.from, edge.segment.to]) }
+
+fn has_spot(step: Step, location: Location) -> Bool {
+  (x, y, scale) = match location {
+    :point(point) => (point.x, point.y, 1)
+    :crossing(spot) => (small(spot.x), small(spot.y), small(spot.divisor))
+    else => panic("it's at one spot")
+  }
+
+  model.offset(step, x, y, scale) == 0
+    and (step.from.x * scale - x) * (step.to.x * scale - x) <= 0
+    and (step.from.y * scale - y) * (step.to.y * scale - y) <= 0
+}
+
+fn small(number: Integer) -> Int { number.to_int() else panic("it's small") }
+
+// Names the steps that `is_there` picks from a fault's edges. Every edge has to have one.
+fn steps_named(fault: Fault, is_there: fn(Edge, Step) -> Bool) -> List<Text> {
+  fault.edges.flat_map(edge => {
+    steps = steps_along(edge).filter(step => is_there(edge, step))
+    steps.map(step => step_name(edge.ring, step))
+      + if steps.is_empty() { ["{edge}, which isn't there"] } else { [] }
+  })
+}
+
+// Puts a fault in the model's terms.
+fn findings_of(fault: Fault) -> List<Text> {
+  named = match fault.kind {
+    :repeated_corner | :spike | :collapsed_ring | :open_ring | :empty_shape =>
+      fault.edges.map(edge => model.corners_name(edge.ring, edge.from_corner, edge.to_corner))
+    :self_crossing | :self_touch | :rings_cross | :pinch =>
+      steps_named(fault, (_, step) => has_spot(step, fault.location))
+    :wrong_direction | :stray_hole | :nested_shell =>
+      steps_named(fault, (edge, step) => has_spot(step, :point(edge.segment.forward().from)))
+    :overlap => return overlap_findings(fault)
+  }
+
+  [finding(fault_text(fault), named)]
+}
+
+fn overlap_findings(fault: Fault) -> List<Text> {
+  :stretch(stretch) = fault.location else panic("an overlap has two ends")
+  expect stretch.from < stretch.to
+  walk([stretch.from, stretch.to]).map(shared => {
+    words = model.overlap_words(shared)
+    finding(words, steps_named(fault, (_, step) => model.overlap_words(step) == words))
+  })
+}
+
+fn expect_same_faults(text: Str, shape: Shape, inspection: Inspection) {
+  found = inspection.faults.flat_map(fault => findings_of(fault)).sorted()
+  expect (text, found) == (text, model.findings(shape))
+  expect_edges_named(shape, inspection)
 }
 
 fn expect_safe_repair(text: Str, shape: Shape, inspection: Inspection) {
@@ -117,12 +185,41 @@ test "random shapes are judged as the model judges them, and are repaired safely
     shape = parse(text)[0]
     inspection = inspect(shape)
     expect (text, judgment_of(inspection)) == (text, judge(shape))
-    expect_edges_named(shape, inspection)
+    expect_same_faults(text, shape, inspection)
     expect_safe_repair(text, shape, inspection)
     kinds.extend(inspection.faults.map(fault => fault.kind))
   }
 
   expect kinds == Set.of(Kind.all)
+}
+
+// Returns a shape that goes on gaining rings after its first fatal fault. Unless `may_tangle`, its
+// added rings are closed and never cross, so that roles and cuts are checked.
+fn faulty_shape(edit rng: Rng, may_tangle: Bool) -> Text {
+  size = 2 + rng.below(7)
+  var text = start_of_shape(edit rng, size)
+  for _ in 0..rng.below(if may_tangle { 5 } else { 60 }) {
+    line = ring_line(edit rng, size, random_corners(edit rng, size))
+    longer = text + if rng.below(10) == 0 { line.replace("\n", ", 1 1\n") } else { line }
+    if may_tangle or judge(parse(longer)[0]) is not (:open | :tangled) { text = longer }
+  }
+
+  text
+}
+
+test "every fault is found in a shape that has many" {
+  var rng = random.new(2), found_twice = Set<Kind>()
+  for round in 0..2_000 {
+    text = faulty_shape(edit rng, round % 2 == 0)
+    shape = parse(text)[0]
+    inspection = inspect(shape)
+    expect_same_faults(text, shape, inspection)
+    found_twice.extend(
+      Kind.all.filter(kind => inspection.faults.count(fault => fault.kind == kind) > 1)
+    )
+  }
+
+  expect found_twice == Set.of(Kind.all.filter(kind => kind is not :empty_shape))
 }
 
 // Stretching and turning changes the order of the sweep, and takes the corners to the range's ends.
