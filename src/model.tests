@@ -77,6 +77,20 @@ pub fn overlap_words(step: Step) -> Text {
   "edges overlap from ({ends[0]}) to ({ends[1]})"
 }
 
+// Says what each ring of an accepted shape is, in the report's words.
+pub fn ring_descriptions(shape: Shape) -> List<Text> {
+  walks = shape.rings.map(ring => bare_walk(ring.points))
+  List.filled_by(walks.size, ring => {
+    if walks[ring].is_empty() { return "collapsed" }
+
+    role = if is_hole(walks, ring) { "hole" } else { "shell" }
+    inside = if parent_of(walks, ring) is some(parent) { " in ring {parent + 1}" } else { "" }
+    "{role}{inside}, area {half(twice_area_by_pick(walks[ring]))}"
+  })
+}
+
+pub fn half(twice: Int) -> Text { "{F64(twice) / 2.0}" }
+
 // A ring that's open or has collapsed has no steps.
 fn bare_walk(points: [Point]) -> List<Step> {
   if points.first() == points.last() { without_retracing(walk(points)) } else { [] }

@@ -4,10 +4,12 @@ import big { Integer }
 import random { Rng }
 import ./faults { Edge, Fault, Kind, Location }
 import ./geometry { Point }
+import ./helpers { points }
 import ./inspect { Inspection, inspect }
 import ./model { Judgment, Step, encloses, finding, judge, step_name, walk }
-import ./report { fault_text }
+import ./report { fault_text, ring_text }
 import ./rewrite { repaired_copy }
+import ./segments { Crossing, Segment }
 import ./shapes { Shape, parse }
 
 fn random_point(edit rng: Rng, size: Int) -> Point {
@@ -89,15 +91,15 @@ fn expect_edges_named(shape: Shape, inspection: Inspection) {
   for fault in inspection.faults {
     expect fault.edges.is_empty() == (fault.kind is :empty_shape)
     for edge in fault.edges {
-      points = shape.rings[edge.ring].points
-      expect points[edge.from_corner - 1] == edge.segment.from
-      expect points[edge.to_corner - 1] == edge.segment.to
+      written = shape.rings[edge.ring].points
+      expect written[edge.from_corner - 1] == edge.segment.from
+      expect written[edge.to_corner - 1] == edge.segment.to
 
       // Between those two corners, the ring follows the edge, apart from any spikes.
       between = if edge.from_corner <= edge.to_corner {
-        points[edge.from_corner - 1..edge.to_corner]
+        written[edge.from_corner - 1..edge.to_corner]
       } else {
-        points[edge.from_corner - 1..] + points[..edge.to_corner]
+        written[edge.from_corner - 1..] + written[..edge.to_corner]
       }
 
       expect model.without_retracing(walk(between)) == steps_along(edge)
@@ -160,6 +162,12 @@ fn expect_same_faults(text: Str, shape: Shape, inspection: Inspection) {
   expect_edges_named(shape, inspection)
 }
 
+fn expect_same_rings(text: Str, shape: Shape, inspection: Inspection) {
+  repaired = inspection.repaired else return
+  expect (text, repaired.rings.map(ring => ring_text(ring)))
+    == (text, model.ring_descriptions(shape))
+}
+
 fn expect_safe_repair(text: Str, shape: Shape, inspection: Inspection) {
   repaired = repaired_copy(text, [shape], [inspection])
   again = parse(repaired)
@@ -186,6 +194,7 @@ test "random shapes are judged as the model judges them, and are repaired safely
     inspection = inspect(shape)
     expect (text, judgment_of(inspection)) == (text, judge(shape))
     expect_same_faults(text, shape, inspection)
+    expect_same_rings(text, shape, inspection)
     expect_safe_repair(text, shape, inspection)
     kinds.extend(inspection.faults.map(fault => fault.kind))
   }
@@ -214,6 +223,7 @@ test "every fault is found in a shape that has many" {
     shape = parse(text)[0]
     inspection = inspect(shape)
     expect_same_faults(text, shape, inspection)
+    expect_same_rings(text, shape, inspection)
     found_twice.extend(
       Kind.all.filter(kind => inspection.faults.count(fault => fault.kind == kind) > 1)
     )
@@ -222,18 +232,87 @@ test "every fault is found in a shape that has many" {
   expect found_twice == Set.of(Kind.all.filter(kind => kind is not :empty_shape))
 }
 
+// Random rings seldom nest, so these are scaled copies of a few outlines, around nearby centers.
+fn nested_shape(edit rng: Rng) -> Text {
+  var text = "shape a\n"
+  for _ in 0..16 {
+    (center, radius) = (random_point(edit rng, 4), 1 + rng.below(12))
+    outline =
+      points(["-1 -1, 1 -1, 1 1, -1 1", "0 -1, -1 0, 0 1, 1 0", "-1 -1, 1 0, 0 1"][rng.below(3)])
+    corners = outline.map(corner => {
+      Point { x: center.x + corner.x * radius, y: center.y + corner.y * radius }
+    })
+
+    longer = text + ring_line(edit rng, 8, corners)
+    if judge(parse(longer)[0]) is :accepted(_, _) { text = longer }
+  }
+
+  text
+}
+
+test "rings that are nested deeply get the model's roles and areas" {
+  var rng = random.new(3), deep_count = 0
+  for _ in 0..300 {
+    text = nested_shape(edit rng)
+    shape = parse(text)[0]
+    inspection = inspect(shape)
+    expect (text, judgment_of(inspection)) == (text, judge(shape))
+    expect_same_faults(text, shape, inspection)
+    expect_same_rings(text, shape, inspection)
+    expect_safe_repair(text, shape, inspection)
+    rings = model.ring_descriptions(shape)
+    if rings.count(ring => ring.starts_with("hole")) > 1
+        and rings.any(ring => ring.starts_with("shell in")) {
+      deep_count += 1
+    }
+  }
+
+  expect deep_count >= 10
+}
+
 // Stretching and turning changes the order of the sweep, and takes the corners to the range's ends.
 fn stretched(point: Point) -> Point {
   Point { x: (point.y - 4) * (1 << 60), y: (4 - point.x) * (1 << 60) }
 }
 
-test "a shape has the same faults when it's turned and stretched" {
+fn stretched_spot(spot: Crossing) -> Crossing {
+  middle = spot.divisor.mul_int(4)
+  Crossing { x: spot.y.sub(middle).shl(60), y: middle.sub(spot.x).shl(60), divisor: spot.divisor }
+}
+
+fn stretched_location(fault: Fault) -> Location {
+  match fault.location {
+    :point(point) => :point(stretched(point))
+    :crossing(spot) => :crossing(stretched_spot(spot))
+    :stretch(stretch) =>
+      :stretch(Segment { from: stretched(stretch.from), to: stretched(stretch.to) })
+    :whole_shape => :whole_shape
+  }
+}
+
+// Leaves out what depends on which way is left: the spot of a fault in a ring's role or direction,
+// and which end of an overlap comes first.
+fn without_bearings(fault: Fault, location: Location) -> Text {
+  if fault.kind is :wrong_direction | :stray_hole | :nested_shell {
+    return "{fault.kind.title} in ring {fault.edges[0].ring}"
+  }
+
+  if fault.kind is :overlap and location is :stretch(stretch) {
+    return fault_text(Fault { ..fault, location: :stretch(stretch.forward()) })
+  }
+
+  fault_text(Fault { ..fault, location })
+}
+
+test "a shape has the same faults, at the same spots, when it's turned and stretched" {
   var rng = random.new(9)
-  for _ in 0..600 {
-    var shape = copy parse(random_shape(edit rng))[0]
-    before = inspect(shape).faults.map(fault => fault.kind.name).sorted()
+  for round in 0..1_200 {
+    text = if round < 600 { random_shape(edit rng) } else { faulty_shape(edit rng, round % 2 == 0) }
+    var shape = copy parse(text)[0]
+    before = inspect(shape).faults.map(fault => without_bearings(fault, stretched_location(fault)))
     for edit ring in shape.rings { ring.points = ring.points.map(point => stretched(point)) }
-    expect inspect(shape).faults.map(fault => fault.kind.name).sorted() == before
+    after = inspect(shape).faults.map(fault => without_bearings(fault, fault.location))
+    expect (text, after.sorted()) == (text, before.sorted())
   }
 }
 
