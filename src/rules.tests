@@ -1,74 +1,15 @@
-// Tries the rules in NOTES.md on random shapes, against the model. The grid is small, so that rings
-// often touch, overlap and share corners.
+// Tries the rules in NOTES.md on random shapes, against the model.
 import big { Integer }
-import random { Rng }
+import random
 import ./faults { Edge, Fault, Kind, Location }
 import ./geometry { Point }
-import ./helpers { points }
 import ./inspect { Inspection, inspect }
 import ./model { Judgment, Step, encloses, finding, judge, step_name, walk }
+import ./random_shapes { faulty_shape, nested_shape, random_shape }
 import ./report { fault_text, ring_text }
 import ./rewrite { repaired_copy }
 import ./segments { Crossing, Segment }
 import ./shapes { Shape, parse }
-
-fn random_point(edit rng: Rng, size: Int) -> Point {
-  Point { x: rng.below(size + 1), y: rng.below(size + 1) }
-}
-
-fn box(a: Point, b: Point) -> List<Point> {
-  [a, Point { x: b.x, y: a.y }, b, Point { x: a.x, y: b.y }]
-}
-
-fn random_corners(edit rng: Rng, size: Int) -> List<Point> {
-  match rng.below(4) {
-    0 => box(random_point(edit rng, size), random_point(edit rng, size))
-    1 => List.filled_by(1 + rng.below(7), _ => random_point(edit rng, size))
-    else => List.filled_by(3, _ => random_point(edit rng, size))
-  }
-}
-
-// Returns a line with a ring through these corners, which may have been damaged.
-fn ring_line(edit rng: Rng, size: Int, take corners: List<Point>) -> Text {
-  while rng.below(6) == 0 {
-    at = rng.below(corners.size)
-    way_out = [corners[at]][..] + List.filled_by(rng.below(3), _ => random_point(edit rng, size))
-    corners =
-      corners[..at] + way_out + way_out[..max(way_out.size - 1, 1)].reversed() + corners[at + 1..]
-  }
-
-  start = rng.below(corners.size)
-  end = if rng.below(100) == 0 { start } else { start + 1 }
-  keyword = match rng.below(24) {
-    0 => "shell"
-    1 => "hole"
-    else => "ring"
-  }
-
-  "{keyword} {(corners[start..] + corners[..end]).map(corner => "{corner}").join(", ")}\n"
-}
-
-// Most shapes begin with a ring around the whole grid, so that they have holes.
-fn start_of_shape(edit rng: Rng, size: Int) -> Text {
-  if rng.below(3) == 0 { return "shape a\n" }
-  "shape a\n{ring_line(edit rng, size, box(Point { x: 0, y: 0 }, Point { x: size, y: size }))}"
-}
-
-// Random rings nearly always tangle, so most of those that do are thrown away.
-fn random_shape(edit rng: Rng) -> Text {
-  size = 2 + rng.below(7)
-  var text = start_of_shape(edit rng, size)
-  for _ in 0..rng.below(24) {
-    longer = text + ring_line(edit rng, size, random_corners(edit rng, size))
-    if judge(parse(longer)[0]) is :accepted(_, _) {
-      text = longer
-    } else if rng.below(12) == 0 {
-      return longer
-    }
-  }
-
-  text
-}
 
 fn judgment_of(inspection: Inspection) -> Judgment {
   if inspection.repaired is some(repaired) {
@@ -202,20 +143,6 @@ test "random shapes are judged as the model judges them, and are repaired safely
   expect kinds == Set.of(Kind.all)
 }
 
-// Returns a shape that goes on gaining rings after its first fatal fault. Unless `may_tangle`, its
-// added rings are closed and never cross, so that roles and cuts are checked.
-fn faulty_shape(edit rng: Rng, may_tangle: Bool) -> Text {
-  size = 2 + rng.below(7)
-  var text = start_of_shape(edit rng, size)
-  for _ in 0..rng.below(if may_tangle { 5 } else { 60 }) {
-    line = ring_line(edit rng, size, random_corners(edit rng, size))
-    longer = text + if rng.below(10) == 0 { line.replace("\n", ", 1 1\n") } else { line }
-    if may_tangle or judge(parse(longer)[0]) is not (:open | :tangled) { text = longer }
-  }
-
-  text
-}
-
 test "every fault is found in a shape that has many" {
   var rng = random.new(2), found_twice = Set<Kind>()
   for round in 0..2_000 {
@@ -230,24 +157,6 @@ test "every fault is found in a shape that has many" {
   }
 
   expect found_twice == Set.of(Kind.all.filter(kind => kind is not :empty_shape))
-}
-
-// Random rings seldom nest, so these are scaled copies of a few outlines, around nearby centers.
-fn nested_shape(edit rng: Rng) -> Text {
-  var text = "shape a\n"
-  for _ in 0..16 {
-    (center, radius) = (random_point(edit rng, 4), 1 + rng.below(12))
-    outline =
-      points(["-1 -1, 1 -1, 1 1, -1 1", "0 -1, -1 0, 0 1, 1 0", "-1 -1, 1 0, 0 1"][rng.below(3)])
-    corners = outline.map(corner => {
-      Point { x: center.x + corner.x * radius, y: center.y + corner.y * radius }
-    })
-
-    longer = text + ring_line(edit rng, 8, corners)
-    if judge(parse(longer)[0]) is :accepted(_, _) { text = longer }
-  }
-
-  text
 }
 
 test "rings that are nested deeply get the model's roles and areas" {
