@@ -1,5 +1,7 @@
 // These tests run the real main on a simulated machine.
+import random
 import server/scenarios { CommandResult, check_all_or_nothing, read_file, run_command, write_file }
+import ./mixed_files { MixedFile, mixed_file }
 
 // Runs a test's commands on a machine where the file "in" holds this text.
 fn with_input(text: Str, scene: fn()) {
@@ -108,5 +110,39 @@ test "the table is never written over the copy" with scenarios {
     }
 
     expect read_file("out") == "shape a\nring 0 0, 4 0, 0 4, 0 0\n"
+  })
+}
+
+fn expect_whole_run(file: MixedFile) {
+  write_file("in", file.text)
+  exit_code: u8 = if file.verdicts.has("rejected") { 1 } else { 0 }
+  expect run_command("in --repaired once --areas areas")
+    == CommandResult { exit_code, stdout: file.report() }
+  expect read_file("once") == file.repaired
+  expect read_file("areas") == file.areas
+  expect read_file("in") == file.text
+
+  is_all_sound = file.verdicts.all(verdict => verdict == "sound")
+  expect run_command("in")
+    == CommandResult { exit_code: if is_all_sound { 0 } else { 1 }, stdout: file.report() }
+
+  // The copy's shapes are all sound, and keep their names, their lines and their areas.
+  expect run_command("once --areas areas_again").exit_code == 0
+  expect read_file("areas_again") == file.areas
+  expect run_command("once --repaired twice").exit_code == 0
+  expect read_file("twice") == file.repaired
+}
+
+test "a file of sound, repairable and rejected shapes gets its exact report, copy and table"
+    with scenarios {
+  with_input("", () => {
+    var rng = random.new(4), neighbors = Set<Text>()
+    for _ in 0..150 {
+      file = mixed_file(edit rng)
+      expect_whole_run(file)
+      for at in 1..file.verdicts.size { neighbors.add(file.verdicts[at - 1..at + 1].join(" ")) }
+    }
+
+    expect neighbors.size == 9  // Each verdict has come after each.
   })
 }
