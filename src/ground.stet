@@ -4,6 +4,10 @@ import ./geometry { Point, turn }
 // The place (x / scale, y / scale), which may lie between the whole-number points.
 pub spec data Spot { x: Int, y: Int, scale: Int } where scale > 0
 
+pub spec fn Spot.is_at(self, point: Point) -> Bool {
+  @x == point.x * @scale and @y == point.y * @scale
+}
+
 // Positive if the spot is to the left of the line from a to b, and negative if it's to the right.
 pub spec fn turn_to(a: Point, b: Point, spot: Spot) -> Int {
   (b.x - a.x) * (spot.y - a.y * spot.scale) - (b.y - a.y) * (spot.x - a.x * spot.scale)

@@ -41,10 +41,29 @@ spec fn Segment.clears(self, other: Segment) -> Bool {
   (from > 0 and to > 0) or (from < 0 and to < 0)
 }
 
+// No spot but this point is on both segments.
+pub spec fn share_only(a: Segment, b: Segment, point: Point) -> Bool {
+  every spot: Spot {
+    if a.has_spot(spot) and b.has_spot(spot) { spot.is_at(point) }
+  }
+}
+
+// The spots that are on both segments are those of the stretch.
+pub spec fn share_exactly(a: Segment, b: Segment, stretch: Segment) -> Bool {
+  every spot: Spot {
+    stretch.has_spot(spot) == (a.has_spot(spot) and b.has_spot(spot))
+  }
+}
+
 pub fn meeting(a: Segment, b: Segment) -> Meeting {
   require a.from != a.to and b.from != b.to
   claim (result is :crossing) == (a.divides(b) and b.divides(a))
   claim if result is :touch(point) { a.has_point(point) and b.has_point(point) }
+  claim if result is :touch(point) { share_only(a, b, point) }
+  claim if result is :overlap(stretch) {
+    stretch.from < stretch.to and share_exactly(a, b, stretch)
+  }
+
   claim if result is :apart {
     every spot: Spot { not (a.has_spot(spot) and b.has_spot(spot)) }
   }
@@ -71,6 +90,12 @@ pub fn meeting(a: Segment, b: Segment) -> Meeting {
   a_from = side(b.from, b.to, a.from)
   a_to = side(b.from, b.to, a.to)
   if a_from == a_to { return :apart }
+
+  proof only_shared_point(a, b, a.from)
+  proof only_shared_point(a, b, a.to)
+  proof only_shared_point(a, b, b.from)
+  proof only_shared_point(a, b, b.to)
+
   if b_from is :on_line { return :touch(b.from) }
   if b_to is :on_line { return :touch(b.to) }
   if a_from is :on_line { return :touch(a.from) }
@@ -80,10 +105,16 @@ pub fn meeting(a: Segment, b: Segment) -> Meeting {
 
 fn meeting_on_line(a: Segment, b: Segment) -> Meeting {
   proved require a.from != a.to
+    and b.from != b.to
     and turn(a.from, a.to, b.from) == 0
     and turn(a.from, a.to, b.to) == 0
   claim result is not :crossing
   claim if result is :touch(point) { a.has_point(point) and b.has_point(point) }
+  claim if result is :touch(point) { share_only(a, b, point) }
+  claim if result is :overlap(stretch) {
+    stretch.from < stretch.to and share_exactly(a, b, stretch)
+  }
+
   claim if result is :apart {
     every spot: Spot { not (a.has_spot(spot) and b.has_spot(spot)) }
   }
@@ -99,8 +130,20 @@ fn meeting_on_line(a: Segment, b: Segment) -> Meeting {
   from = later(earlier(a.from, a.to), earlier(b.from, b.to))
   to = earlier(later(a.from, a.to), later(b.from, b.to))
   if from < to {
+    prove every spot: Spot {
+      Segment { from, to }.has_spot(spot) == (a.has_spot(spot) and b.has_spot(spot))
+    } by {
+      overlap_on_line(a, b, Segment { from, to }, spot)
+    }
+
     :overlap(Segment { from, to })
   } else if from == to {
+    prove every spot: Spot {
+      if a.has_spot(spot) and b.has_spot(spot) { spot.is_at(from) }
+    } by {
+      touch_on_line(a, b, from, spot)
+    }
+
     :touch(from)
   } else {
     :apart

@@ -61,3 +61,132 @@ proof fn ranges_meet(a: Int, b: Int, c: Int, d: Int, scaled: Int, scale: Int) {
   require is_between(a * scale, scaled, b * scale) and is_between(c * scale, scaled, d * scale)
   claim min(a, b) <= max(c, d) and min(c, d) <= max(a, b)
 }
+
+// Two lines that aren't parallel meet at just one spot.
+proof fn only_shared_point(a: Segment, b: Segment, point: Point) {
+  require turn(a.from, a.to, b.from) != turn(a.from, a.to, b.to)
+  claim if turn(a.from, a.to, point) == 0 and turn(b.from, b.to, point) == 0 {
+    share_only(a, b, point)
+  }
+
+  if turn(a.from, a.to, point) == 0 and turn(b.from, b.to, point) == 0 {
+    prove every spot: Spot {
+      if a.has_spot(spot) and b.has_spot(spot) { spot.is_at(point) }
+    } by {
+      lines_meet_once(a, b, point, spot)
+    }
+  }
+}
+
+proof fn lines_meet_once(a: Segment, b: Segment, point: Point, spot: Spot) {
+  require turn(a.from, a.to, b.from) != turn(a.from, a.to, b.to)
+  require turn(a.from, a.to, point) == 0 and turn(b.from, b.to, point) == 0
+  require turn_to(a.from, a.to, spot) == 0 and turn_to(b.from, b.to, spot) == 0
+  claim spot.is_at(point)
+
+  slant = turn(a.from, a.to, b.to) - turn(a.from, a.to, b.from)
+  from_a = turn_to(a.from, a.to, spot) - turn(a.from, a.to, point) * spot.scale
+  from_b = turn_to(b.from, b.to, spot) - turn(b.from, b.to, point) * spot.scale
+  prove slant * (spot.x - point.x * spot.scale)
+    == from_a * (b.to.x - b.from.x) - from_b * (a.to.x - a.from.x)
+  prove slant * (spot.y - point.y * spot.scale)
+    == from_a * (b.to.y - b.from.y) - from_b * (a.to.y - a.from.y)
+}
+
+// How far along the line a point is, measured by x, or by y if the line is vertical.
+spec fn Segment.along(self, point: Point, scale: Int) -> Int {
+  if @from.x == @to.x { point.y * scale } else { point.x * scale }
+}
+
+spec fn Segment.spot_along(self, spot: Spot) -> Int {
+  if @from.x == @to.x { spot.y } else { spot.x }
+}
+
+proof fn order_on_line(line: Segment, p: Point, q: Point, scale: Int) {
+  require line.from != line.to and scale > 0
+  require turn(line.from, line.to, p) == 0 and turn(line.from, line.to, q) == 0
+  claim (p < q) == (line.along(p, scale) < line.along(q, scale))
+  claim (p == q) == (line.along(p, scale) == line.along(q, scale))
+
+  x_along_line(line, p, q)
+}
+
+// Once a spot is known to be on a segment's line, one coordinate says whether it's on the segment.
+proof fn one_coordinate_decides(a: Segment, spot: Spot) {
+  require a.from != a.to and turn_to(a.from, a.to, spot) == 0
+  claim a.has_spot(spot)
+    == is_between(a.along(a.from, spot.scale), a.spot_along(spot), a.along(a.to, spot.scale))
+
+  (width, height) = (a.to.x - a.from.x, a.to.y - a.from.y)
+  prove width * (spot.y - a.from.y * spot.scale) == height * (spot.x - a.from.x * spot.scale)
+  prove width * (spot.y - a.to.y * spot.scale) == height * (spot.x - a.to.x * spot.scale)
+  if width != 0 and is_between(a.from.x * spot.scale, spot.x, a.to.x * spot.scale) {
+    prove is_between(a.from.y * spot.scale, spot.y, a.to.y * spot.scale) by {
+      in_proportion(a.from.x, a.to.x, spot.x, a.from.y, a.to.y, spot.y, spot.scale)
+    }
+  }
+}
+
+proof fn in_proportion(x0: Int, x1: Int, x: Int, y0: Int, y1: Int, y: Int, scale: Int) {
+  require scale > 0 and x0 != x1 and is_between(x0 * scale, x, x1 * scale)
+  require (x1 - x0) * (y - y0 * scale) == (y1 - y0) * (x - x0 * scale)
+  require (x1 - x0) * (y - y1 * scale) == (y1 - y0) * (x - x1 * scale)
+  claim is_between(y0 * scale, y, y1 * scale)
+}
+
+proof fn same_line(line: Segment, piece: Segment, spot: Spot) {
+  require line.from != line.to and piece.from != piece.to
+  require turn(line.from, line.to, piece.from) == 0 and turn(line.from, line.to, piece.to) == 0
+  claim (turn_to(line.from, line.to, spot) == 0) == (turn_to(piece.from, piece.to, spot) == 0)
+
+  x_along_line(line, piece.from, piece.to)
+  prove turn_to(piece.from, piece.to, spot) * (line.to.x - line.from.x)
+    == turn_to(line.from, line.to, spot) * (piece.to.x - piece.from.x)
+  prove turn_to(piece.from, piece.to, spot) * (line.to.y - line.from.y)
+    == turn_to(line.from, line.to, spot) * (piece.to.y - piece.from.y)
+}
+
+proof fn piece_of_line(line: Segment, piece: Segment, spot: Spot) {
+  require line.from != line.to and piece.from != piece.to
+  require turn(line.from, line.to, piece.from) == 0 and turn(line.from, line.to, piece.to) == 0
+  claim piece.has_spot(spot)
+    == (turn_to(line.from, line.to, spot) == 0
+      and line.along(earlier(piece.from, piece.to), spot.scale) <= line.spot_along(spot)
+      and line.spot_along(spot) <= line.along(later(piece.from, piece.to), spot.scale))
+
+  same_line(line, piece, spot)
+  x_along_line(line, piece.from, piece.to)
+  order_on_line(line, piece.from, piece.to, spot.scale)
+  if turn_to(piece.from, piece.to, spot) == 0 { one_coordinate_decides(piece, spot) }
+}
+
+proof fn overlap_on_line(a: Segment, b: Segment, stretch: Segment, spot: Spot) {
+  require a.from != a.to and b.from != b.to and stretch.from < stretch.to
+  require turn(a.from, a.to, b.from) == 0 and turn(a.from, a.to, b.to) == 0
+  require stretch.from == later(earlier(a.from, a.to), earlier(b.from, b.to))
+  require stretch.to == earlier(later(a.from, a.to), later(b.from, b.to))
+  claim stretch.has_spot(spot) == (a.has_spot(spot) and b.has_spot(spot))
+
+  piece_of_line(a, a, spot)
+  piece_of_line(a, b, spot)
+  piece_of_line(a, stretch, spot)
+  order_on_line(a, earlier(a.from, a.to), earlier(b.from, b.to), spot.scale)
+  order_on_line(a, later(a.from, a.to), later(b.from, b.to), spot.scale)
+}
+
+proof fn touch_on_line(a: Segment, b: Segment, point: Point, spot: Spot) {
+  require a.from != a.to and b.from != b.to
+  require turn(a.from, a.to, b.from) == 0 and turn(a.from, a.to, b.to) == 0
+  require point == later(earlier(a.from, a.to), earlier(b.from, b.to))
+  require point == earlier(later(a.from, a.to), later(b.from, b.to))
+  claim if a.has_spot(spot) and b.has_spot(spot) { spot.is_at(point) }
+
+  piece_of_line(a, a, spot)
+  piece_of_line(a, b, spot)
+  if a.has_spot(spot) and b.has_spot(spot) {
+    prove a.spot_along(spot) == a.along(point, spot.scale)
+    prove turn(a.from, a.to, point) == 0
+    prove (a.to.x - a.from.x) * (spot.y - point.y * spot.scale)
+      == (a.to.y - a.from.y) * (spot.x - point.x * spot.scale)
+  }
+}
