@@ -8,6 +8,10 @@ pub spec fn Spot.is_at(self, point: Point) -> Bool {
   @x == point.x * @scale and @y == point.y * @scale
 }
 
+pub spec fn Spot.is_same_as(self, other: Spot) -> Bool {
+  @x * other.scale == other.x * @scale and @y * other.scale == other.y * @scale
+}
+
 // Positive if the spot is to the left of the line from a to b, and negative if it's to the right.
 pub spec fn turn_to(a: Point, b: Point, spot: Spot) -> Int {
   (b.x - a.x) * (spot.y - a.y * spot.scale) - (b.y - a.y) * (spot.x - a.x * spot.scale)

@@ -177,10 +177,22 @@ spec fn Crossing.is_on_line_of(self, segment: Segment) -> Bool {
     == (segment.to.y - segment.from.y) * (@x.value() - segment.from.x * @divisor.value())
 }
 
+// This is on both segments, and no other spot is.
+pub spec fn Crossing.is_only_spot_of(self, a: Segment, b: Segment) -> Bool {
+  if @divisor.value() <= 0 { return false }
+  here = Spot { x: @x.value(), y: @y.value(), scale: @divisor.value() }
+  a.has_spot(here) and b.has_spot(here) and every spot: Spot {
+    if a.has_spot(spot) and b.has_spot(spot) { spot.is_same_as(here) }
+  }
+}
+
 // Returns where two segments cross.
 pub fn crossing(a: Segment, b: Segment) -> Crossing {
   claim result.is_on_line_of(a) and result.is_on_line_of(b)
   claim if b.divides(a) { result.divisor.value() > 0 }
+  claim if a.divides(b) and b.divides(a) { result.is_only_spot_of(a, b) } by {
+    where_lines_cross(a, b, result)
+  }
 
   // The crossing divides a in the ratio of its ends' distances from b's line.
   from = exact_turn(b.from, b.to, a.from)
@@ -211,6 +223,8 @@ pub fn Crossing.compare(self, other: Crossing) -> Int {
 
 // Says where this is, as seen by someone who walks along the segment.
 pub fn Crossing.side_of(self, segment: Segment) -> Side {
+  claim (result is :on_line) == @is_on_line_of(segment)
+
   Segment { from, to } = segment
   width = Integer.from_i128(i128(to.x) - from.x)
   height = Integer.from_i128(i128(to.y) - from.y)

@@ -73,24 +73,50 @@ proof fn only_shared_point(a: Segment, b: Segment, point: Point) {
     prove every spot: Spot {
       if a.has_spot(spot) and b.has_spot(spot) { spot.is_at(point) }
     } by {
-      lines_meet_once(a, b, point, spot)
+      lines_meet_once(a, b, Spot { x: point.x, y: point.y, scale: 1 }, spot)
     }
   }
 }
 
-proof fn lines_meet_once(a: Segment, b: Segment, point: Point, spot: Spot) {
+proof fn lines_meet_once(a: Segment, b: Segment, here: Spot, spot: Spot) {
   require turn(a.from, a.to, b.from) != turn(a.from, a.to, b.to)
-  require turn(a.from, a.to, point) == 0 and turn(b.from, b.to, point) == 0
+  require turn_to(a.from, a.to, here) == 0 and turn_to(b.from, b.to, here) == 0
   require turn_to(a.from, a.to, spot) == 0 and turn_to(b.from, b.to, spot) == 0
-  claim spot.is_at(point)
+  claim spot.is_same_as(here)
 
   slant = turn(a.from, a.to, b.to) - turn(a.from, a.to, b.from)
-  from_a = turn_to(a.from, a.to, spot) - turn(a.from, a.to, point) * spot.scale
-  from_b = turn_to(b.from, b.to, spot) - turn(b.from, b.to, point) * spot.scale
-  prove slant * (spot.x - point.x * spot.scale)
+  from_a = turn_to(a.from, a.to, spot) * here.scale - turn_to(a.from, a.to, here) * spot.scale
+  from_b = turn_to(b.from, b.to, spot) * here.scale - turn_to(b.from, b.to, here) * spot.scale
+  prove slant * (spot.x * here.scale - here.x * spot.scale)
     == from_a * (b.to.x - b.from.x) - from_b * (a.to.x - a.from.x)
-  prove slant * (spot.y - point.y * spot.scale)
+  prove slant * (spot.y * here.scale - here.y * spot.scale)
     == from_a * (b.to.y - b.from.y) - from_b * (a.to.y - a.from.y)
+}
+
+// If two segments cross, the spot that's on both of their lines is the one spot that they share.
+pub proof fn where_lines_cross(a: Segment, b: Segment, place: Crossing) {
+  require a.divides(b) and b.divides(a)
+  require place.divisor.value() > 0 and place.is_on_line_of(a) and place.is_on_line_of(b)
+  claim place.is_only_spot_of(a, b)
+
+  here = Spot { x: place.x.value(), y: place.y.value(), scale: place.divisor.value() }
+  crossing_is_inside(a, b, here)
+  crossing_is_inside(b, a, here)
+  prove every spot: Spot {
+    if a.has_spot(spot) and b.has_spot(spot) { spot.is_same_as(here) }
+  } by {
+    lines_meet_once(a, b, here, spot)
+  }
+}
+
+proof fn crossing_is_inside(a: Segment, b: Segment, spot: Spot) {
+  require a.divides(b) and turn_to(a.from, a.to, spot) == 0 and turn_to(b.from, b.to, spot) == 0
+  claim b.has_spot(spot)
+
+  from = turn(a.from, a.to, b.from)
+  to = turn(a.from, a.to, b.to)
+  prove from * (b.to.x * spot.scale - spot.x) + to * (spot.x - b.from.x * spot.scale) == 0
+  prove from * (b.to.y * spot.scale - spot.y) + to * (spot.y - b.from.y * spot.scale) == 0
 }
 
 // How far along the line a point is, measured by x, or by y if the line is vertical.
