@@ -10,7 +10,7 @@ import ./pinches { Touch, pinch_faults }
 import ./rings { check_ring }
 import ./shapes { Shape }
 import ./sweep { sweep }
-import ./tidy { Outline, is_closed }
+import ./tidy { Outline, is_closed, is_tidy }
 
 pub type Verdict = sound | repairable | rejected
 
@@ -41,17 +41,15 @@ pub fn inspect(shape: Shape) -> Inspection {
       and every index, ring in shape.rings {
         is_closed(ring.points)
           and is_closed(repaired.rings[index].points)
+          and is_tidy(repaired.rings[index].points)
           and same_ground(repaired.rings[index].points, ring.points)
       }
   }
 
   var faults = List<Fault>(), outlines = List<Outline>()
   for index, ring in shape.rings {
-    invariant needs_guesswork(faults) or every at in 0..index {
-      is_closed(shape.rings[at].points) and is_closed(outlines[at].points) and every spot: Spot {
-        winding(outlines[at].points, spot) == winding(shape.rings[at].points, spot)
-      }
-    }
+    invariant needs_guesswork(faults)
+      or every at in 0..index { outlines[at].is_tidied(shape.rings[at].points) }
 
     // An open ring takes no part in the later checks.
     outlines.push(check_ring(index, ring.points, edit faults)
@@ -93,10 +91,12 @@ fn check_layout(shape: Shape, outlines: [Outline], edit faults: List<Fault>) -> 
 }
 
 fn repair(outlines: [Outline], nesting: Nesting) -> RepairedShape {
+  proved require every outline in outlines { is_closed(outline.points) and is_tidy(outline.points) }
   claim result.rings.size == outlines.size and result.has_exact_areas()
   claim every index, outline in outlines {
     same_ground(result.rings[index].points, outline.points)
-      and if is_closed(outline.points) { is_closed(result.rings[index].points) }
+      and is_closed(result.rings[index].points)
+      and is_tidy(result.rings[index].points)
   }
 
   var rings = List<RepairedRing>(), total = Integer.from_int(0)
@@ -105,7 +105,8 @@ fn repair(outlines: [Outline], nesting: Nesting) -> RepairedShape {
     invariant every at, ring in rings {
       ring.twice_area.value() == shoelace(ring.points)
         and same_ground(ring.points, outlines[at].points)
-        and if is_closed(outlines[at].points) { is_closed(ring.points) }
+        and is_closed(ring.points)
+        and is_tidy(ring.points)
     }
 
     prove every spot: Spot {
@@ -113,6 +114,8 @@ fn repair(outlines: [Outline], nesting: Nesting) -> RepairedShape {
     } by {
       ground.ring_reversed(outline.points, spot)
     }
+
+    proof tidy.reversing_keeps_tidy(outline.points)
 
     placement = nesting.placements[index]
     is_backward = placement is some(found) and found.is_backward()

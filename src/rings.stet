@@ -1,7 +1,6 @@
 // The faults that show in one ring's list of corners.
 import ./faults { Edge, Fault, needs_guesswork }
 import ./geometry { Point }
-import ./ground { Spot, winding }
 import ./segments { Segment }
 import ./tidy { Outline, is_closed, is_spike, tidy }
 
@@ -9,10 +8,7 @@ import ./tidy { Outline, is_closed, is_spike, tidy }
 pub fn check_ring(ring: Size, points: [Point], edit faults: List<Fault>) -> Outline? {
   require points.size > 0
   claim (result is not none) == is_closed(points)
-  claim if result is some(outline) {
-    is_closed(outline.points)
-      and every spot: Spot { winding(outline.points, spot) == winding(points, spot) }
-  }
+  claim if result is some(outline) { outline.is_tidied(points) }
 
   claim if result is none or needs_guesswork(old faults) { needs_guesswork(faults) }
 

@@ -43,6 +43,15 @@ pub spec fn is_tidy(points: [Point]) -> Bool {
     and (points.size < 3 or not is_spike(points[points.size - 2], points[0], points[1]))
 }
 
+// This is the closed ring without its repeated corners and spikes, if it has any.
+pub spec fn Outline.is_tidied(self, ring: [Point]) -> Bool {
+  is_closed(ring)
+    and is_closed(@points)
+    and is_tidy(@points)
+    and (not is_tidy(ring) or @points == ring)
+    and every spot: Spot { winding(@points, spot) == winding(ring, spot) }
+}
+
 // A ring that has no area shrinks to a single corner.
 pub fn tidy(points: [Point]) -> Outline {
   require points.size > 0 and points[0] == points[points.size - 1]
@@ -128,4 +137,9 @@ fn Outline.extend(edit self, start: Size, next: Point, number: Size) {
 pub proof fn tidying_twice_changes_nothing(points: [Point]) {
   require is_closed(points)
   claim tidy(tidy(points).points).points == tidy(points).points
+}
+
+pub proof fn reversing_keeps_tidy(points: [Point]) {
+  require is_closed(points) and is_tidy(points)
+  claim is_closed(points.reversed()) and is_tidy(points.reversed())
 }
