@@ -11,6 +11,23 @@ pub spec fn shoelace(points: [Point]) -> Int {
   shoelace(points[..points.size - 1]) + a.x * b.y - b.x * a.y
 }
 
+pub proof fn shoelace_reversed(points: [Point]) {
+  claim shoelace(points.reversed()) == -shoelace(points)
+
+  if points.size >= 2 {
+    last = points.size - 1
+    shoelace_reversed(points[..last])
+    shoelace_without_first(points.reversed())
+    prove points.reversed()[1..] == points[..last].reversed()
+  }
+}
+
+proof fn shoelace_without_first(points: [Point]) {
+  require points.size >= 2
+  claim shoelace(points)
+    == points[0].x * points[1].y - points[1].x * points[0].y + shoelace(points[1..])
+}
+
 pub fn twice_signed_area(points: [Point]) -> Integer {
   claim result.value() == shoelace(points)
 

@@ -5,7 +5,7 @@ import ./contacts { contact_faults, is_lone_corner }
 import ./faults { Edge, Fault, needs_guesswork }
 import ./geometry { Point }
 import ./ground { Spot, same_ground, winding }
-import ./nesting { Nesting, Placement }
+import ./nesting { Nesting, Placement, roles_alternate }
 import ./pinches { Touch, pinch_faults }
 import ./rings { check_ring }
 import ./shapes { Shape }
@@ -17,12 +17,29 @@ pub type Verdict = sound | repairable | rejected
 // A collapsed ring has no placement and no area.
 pub data RepairedRing { points: List<Point>, placement: Placement?, twice_area: Integer }
 
+// The ring's area, added for a shell and taken away for a hole, whichever way it runs.
+pub spec fn RepairedRing.twice_area_by_role(self) -> Int {
+  placement = @placement else return 0
+  if placement.role is :shell { shoelace(@points).abs() } else { -shoelace(@points).abs() }
+}
+
 // There's a ring here for each of the shape's. A hole's area is negative.
 pub data RepairedShape { rings: List<RepairedRing>, twice_area: Integer }
 
 pub spec fn RepairedShape.has_exact_areas(self) -> Bool {
   @twice_area.value() == @rings.sum(ring => shoelace(ring.points))
-    and every ring in @rings { ring.twice_area.value() == shoelace(ring.points) }
+    and @twice_area.value() == @rings.sum(ring => ring.twice_area_by_role())
+    and every ring in @rings { ring.has_exact_area() }
+}
+
+pub spec fn RepairedRing.has_exact_area(self) -> Bool {
+  @twice_area.value() == shoelace(@points) and @twice_area.value() == @twice_area_by_role()
+}
+
+// Only a collapsed ring has no role, and the others are shells and holes by turns, from outside in.
+pub spec fn RepairedShape.has_roles(self) -> Bool {
+  roles_alternate(@rings.map(ring => ring.placement))
+    and every ring in @rings { (ring.placement is none) == (ring.points.size < 2) }
 }
 
 // A shape that's rejected has no repair. A sound one's repair is the shape as it was.
@@ -38,6 +55,7 @@ pub fn inspect(shape: Shape) -> Inspection {
   claim if result.repaired is some(repaired) {
     repaired.rings.size == shape.rings.size
       and repaired.has_exact_areas()
+      and repaired.has_roles()
       and every index, ring in shape.rings {
         is_closed(ring.points)
           and is_closed(repaired.rings[index].points)
@@ -56,14 +74,21 @@ pub fn inspect(shape: Shape) -> Inspection {
       else Outline { points: [], numbers: [] })
   }
 
-  nesting = check_layout(shape, outlines, edit faults)
+  twice_areas = outlines.map(outline => twice_signed_area(outline.points))
+  nesting = check_layout(shape, outlines, twice_areas, edit faults)
   if needs_guesswork(faults) { return Inspection { faults, repaired: none } }
-  Inspection { faults, repaired: repair(outlines, nesting) }
+  Inspection { faults, repaired: repair(outlines, twice_areas, nesting) }
 }
 
 // Adds the faults in how the tidied rings lie.
-fn check_layout(shape: Shape, outlines: [Outline], edit faults: List<Fault>) -> Nesting {
+fn check_layout(
+  shape: Shape,
+  outlines: [Outline],
+  twice_areas: [Integer],
+  edit faults: List<Fault>,
+) -> Nesting {
   claim if needs_guesswork(old faults) { needs_guesswork(faults) }
+  claim result.placements.size == outlines.size
 
   var edges = List<Edge>(), nesting = Nesting.new(outlines.size), touches = List<Touch>()
   for index, outline in outlines { edges.append(outline.edges(index)) }
@@ -83,47 +108,71 @@ fn check_layout(shape: Shape, outlines: [Outline], edit faults: List<Fault>) -> 
   }
 
   for index, ring in shape.rings {
-    if nesting.role_fault(index, ring.label) is some(fault) { faults.push(fault) }
+    if nesting.role_fault(index, ring.label, twice_areas[index]) is some(fault) {
+      faults.push(fault)
+    }
   }
 
   faults.append(pinch_faults(touches, nesting))
   nesting
 }
 
-fn repair(outlines: [Outline], nesting: Nesting) -> RepairedShape {
-  proved require every outline in outlines { is_closed(outline.points) and is_tidy(outline.points) }
-  claim result.rings.size == outlines.size and result.has_exact_areas()
-  claim every index, outline in outlines {
-    same_ground(result.rings[index].points, outline.points)
-      and is_closed(result.rings[index].points)
-      and is_tidy(result.rings[index].points)
+fn repair(outlines: [Outline], twice_areas: [Integer], nesting: Nesting) -> RepairedShape {
+  proved require twice_areas.size == outlines.size and nesting.placements.size == outlines.size
+  proved require every index, outline in outlines {
+    is_closed(outline.points)
+      and is_tidy(outline.points)
+      and twice_areas[index].value() == shoelace(outline.points)
+  }
+
+  claim result.rings.size == outlines.size and result.has_exact_areas() and result.has_roles()
+  claim every index, ring in result.rings {
+    same_ground(ring.points, outlines[index].points)
+      and is_closed(ring.points)
+      and is_tidy(ring.points)
   }
 
   var rings = List<RepairedRing>(), total = Integer.from_int(0)
   for index, outline in outlines {
     invariant rings.size == index and total.value() == rings.sum(ring => shoelace(ring.points))
+    invariant total.value() == rings.sum(ring => ring.twice_area_by_role())
     invariant every at, ring in rings {
-      ring.twice_area.value() == shoelace(ring.points)
+      ring.has_exact_area()
+        and ring.placement == nesting.placements[at]
+        and (ring.placement is none) == (ring.points.size < 2)
         and same_ground(ring.points, outlines[at].points)
         and is_closed(ring.points)
         and is_tidy(ring.points)
     }
 
-    prove every spot: Spot {
-      winding(outline.points.reversed(), spot) == -winding(outline.points, spot)
-    } by {
-      ground.ring_reversed(outline.points, spot)
-    }
-
-    proof tidy.reversing_keeps_tidy(outline.points)
-
-    placement = nesting.placements[index]
-    is_backward = placement is some(found) and found.is_backward()
-    points = if is_backward { outline.points.reversed() } else { outline.points }
-    twice_area = twice_signed_area(points)
-    total = total.add(twice_area)
-    rings.push(RepairedRing { points, placement, twice_area })
+    ring = repair_ring(outline.points, twice_areas[index], nesting.placements[index])
+    total = total.add(ring.twice_area)
+    rings.push(ring)
   }
 
   RepairedShape { rings, twice_area: total }
+}
+
+// Turns a tidied ring around, if it runs the wrong way for its role.
+fn repair_ring(points: [Point], twice_area: Integer, placement: Placement?) -> RepairedRing {
+  // The copy leaves out a ring that has no placement, so the sweep must have met all the others.
+  require (placement is none) == (points.size < 2)
+  proved require is_closed(points) and is_tidy(points) and twice_area.value() == shoelace(points)
+  claim result.has_exact_area()
+    and result.placement == placement
+    and result.points.size == points.size
+  claim same_ground(result.points, points) and is_closed(result.points) and is_tidy(result.points)
+
+  if not (placement is some(found) and found.is_backward(twice_area)) {
+    return RepairedRing { points, placement, twice_area }
+  }
+
+  prove every spot: Spot { winding(points.reversed(), spot) == -winding(points, spot) } by {
+    ground.ring_reversed(points, spot)
+  }
+
+  proof tidy.reversing_keeps_tidy(points)
+  proof area.shoelace_reversed(points)
+
+  RepairedRing { points: points.reversed(), placement, twice_area: twice_area.neg() }
 }

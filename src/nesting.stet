@@ -1,5 +1,6 @@
 // Works out which rings are shells and which are holes, from what lies just below each ring when
 // the sweep first meets it. The answers only mean something if no edges cross or overlap.
+import big { Integer }
 import ./faults { Edge, Fault, Kind }
 import ./shapes { Role }
 import ./sweep { Stop }
@@ -12,6 +13,22 @@ pub data Placement {
 
 // Each ring has a placement once the sweep has met it, so a ring with no edges has none.
 pub type Nesting { pub readonly placements: List<Placement?> }
+  claim roles_alternate(@placements)
+
+// A ring is a hole if the ring around it is a shell, and otherwise it's a shell.
+pub spec fn roles_alternate(placements: [Placement?]) -> Bool {
+  every found in placements {
+    if found is some(placement) {
+      if placement.parent is some(parent) {
+        parent < placements.size
+          and placements[parent] is some(around)
+          and around.role != placement.role
+      } else {
+        placement.role is :shell
+      }
+    }
+  }
+}
 
 pub fn Nesting.new(ring_count: Size) -> Nesting {
   Nesting { placements: List.filled_by(ring_count, _ => none) }
@@ -59,10 +76,12 @@ fn Nesting.ring_above(self, edge: Edge) -> Size? {
 fn runs_forward(edge: Edge) -> Bool { edge.segment.from < edge.segment.to }
 
 // A shell should run counterclockwise, and a hole clockwise.
-pub fn Placement.is_backward(self) -> Bool { runs_forward(@first_edge) != (@role is :shell) }
+pub fn Placement.is_backward(self, twice_area: Integer) -> Bool {
+  twice_area.sign() == if @role is :shell { -1 } else { 1 }
+}
 
 // Compares a ring's role with its label, and if those agree, with its direction.
-pub fn Nesting.role_fault(self, ring: Size, label: Role?) -> Fault? {
+pub fn Nesting.role_fault(self, ring: Size, label: Role?, twice_area: Integer) -> Fault? {
   placement = try @placements[ring]
   corner = placement.first_edge.segment.forward().from
   var edges: List<Edge> = [placement.first_edge]
@@ -72,6 +91,6 @@ pub fn Nesting.role_fault(self, ring: Size, label: Role?) -> Fault? {
     return Fault { kind, location: :point(corner), edges }
   }
 
-  if not placement.is_backward() { return none }
+  if not placement.is_backward(twice_area) { return none }
   Fault { kind: :wrong_direction, location: :point(corner), edges }
 }
