@@ -13,6 +13,8 @@ data Pass { arrives: Edge, leaves: Edge }
 pub fn is_lone_corner(stop: Stop) -> Bool { stop.place is :corner(_) and stop.through.size == 2 }
 
 pub fn contact_faults(edges: [Edge], stop: Stop) -> List<Fault> {
+  claim every fault in result { not fault.kind.is_harmless }
+
   if is_lone_corner(stop) { return [] }
 
   match stop.place {

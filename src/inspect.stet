@@ -5,9 +5,9 @@ import ./contacts { contact_faults, is_lone_corner }
 import ./faults { Edge, Fault, needs_guesswork }
 import ./geometry { Point }
 import ./ground { Spot, same_ground, winding }
-import ./nesting { Nesting, Placement, roles_alternate }
+import ./nesting { Nesting, Placement, is_as_labeled, roles_alternate, runs_right_way }
 import ./pinches { Touch, pinch_faults }
-import ./rings { check_ring }
+import ./rings { check_ring, is_whole }
 import ./shapes { Shape }
 import ./sweep { sweep }
 import ./tidy { Outline, is_closed, is_tidy }
@@ -21,6 +21,11 @@ pub data RepairedRing { points: List<Point>, placement: Placement?, twice_area: 
 pub spec fn RepairedRing.twice_area_by_role(self) -> Int {
   placement = @placement else return 0
   if placement.role is :shell { shoelace(@points).abs() } else { -shoelace(@points).abs() }
+}
+
+// Whether these corners would need no repair, in this ring's role.
+pub spec fn RepairedRing.could_keep(self, points: [Point]) -> Bool {
+  is_tidy(points) and runs_right_way(@placement, shoelace(points))
 }
 
 // There's a ring here for each of the shape's. A hole's area is negative.
@@ -64,10 +69,28 @@ pub fn inspect(shape: Shape) -> Inspection {
       }
   }
 
+  // A ring is changed only if it needs repair, and then needs no more.
+  claim if result.repaired is some(repaired) {
+    every index, ring in repaired.rings {
+      ring.could_keep(ring.points)
+        and (ring.points == shape.rings[index].points) == ring.could_keep(shape.rings[index].points)
+        and is_as_labeled(ring.placement, shape.rings[index].label)
+    }
+  }
+
+  // A shape that isn't rejected is called sound exactly when every ring is kept as it was.
+  claim if result.repaired is some(repaired) {
+    result.faults.is_empty() == every index, ring in repaired.rings {
+      ring.placement is not none and ring.points == shape.rings[index].points
+    }
+  }
+
   var faults = List<Fault>(), outlines = List<Outline>()
   for index, ring in shape.rings {
     invariant needs_guesswork(faults)
       or every at in 0..index { outlines[at].is_tidied(shape.rings[at].points) }
+
+    invariant faults.is_empty() == every at in 0..index { is_whole(shape.rings[at].points) }
 
     // An open ring takes no part in the later checks.
     outlines.push(check_ring(index, ring.points, edit faults)
@@ -87,18 +110,21 @@ fn check_layout(
   twice_areas: [Integer],
   edit faults: List<Fault>,
 ) -> Nesting {
+  proved require outlines.size == shape.rings.size and twice_areas.size == shape.rings.size
   claim if needs_guesswork(old faults) { needs_guesswork(faults) }
   claim result.placements.size == outlines.size
+  claim if not needs_guesswork(faults) {
+    (every index, ring in shape.rings { is_as_labeled(result.placements[index], ring.label) })
+      and faults.is_empty()
+        == ((old faults).is_empty() and every index in 0..shape.rings.size {
+          runs_right_way(result.placements[index], twice_areas[index].value())
+        })
+  }
 
-  var edges = List<Edge>(), nesting = Nesting.new(outlines.size), touches = List<Touch>()
+  var edges = List<Edge>()
   for index, outline in outlines { edges.append(outline.edges(index)) }
-  sweep(edges.map(edge => edge.segment), stop => {
-    faults.append(contact_faults(edges, stop))
-    nesting.visit(edges, stop)
-    if stop.place is :corner(point) and not is_lone_corner(stop) {
-      touches.push(Touch { point, edges: stop.through.map(id => edges[id]) })
-    }
-  })
+  Survey { contacts, nesting, touches } = take survey(edges, outlines.size)
+  faults.append(contacts)
 
   // While a ring is open or edges cross, there's no telling what's inside what.
   if needs_guesswork(faults) { return nesting }
@@ -108,6 +134,14 @@ fn check_layout(
   }
 
   for index, ring in shape.rings {
+    invariant needs_guesswork(faults)
+      or every at in 0..index { is_as_labeled(nesting.placements[at], shape.rings[at].label) }
+    invariant needs_guesswork(faults)
+      or faults.is_empty()
+        == ((old faults).is_empty() and every at in 0..index {
+          runs_right_way(nesting.placements[at], twice_areas[at].value())
+        })
+
     if nesting.role_fault(index, ring.label, twice_areas[index]) is some(fault) {
       faults.push(fault)
     }
@@ -115,6 +149,27 @@ fn check_layout(
 
   faults.append(pinch_faults(touches, nesting))
   nesting
+}
+
+// What one sweep across a shape's edges finds.
+data Survey { contacts: List<Fault>, nesting: Nesting, touches: List<Touch> }
+
+fn survey(edges: [Edge], ring_count: Size) -> Survey {
+  claim result.nesting.placements.size == ring_count
+  claim every fault in result.contacts { not fault.kind.is_harmless }
+
+  var contacts = List<Fault>(), nesting = Nesting.new(ring_count), touches = List<Touch>()
+  sweep(edges.map(edge => edge.segment), stop => {
+    invariant every fault in contacts { not fault.kind.is_harmless }
+
+    contacts.append(contact_faults(edges, stop))
+    nesting.visit(edges, stop)
+    if stop.place is :corner(point) and not is_lone_corner(stop) {
+      touches.push(Touch { point, edges: stop.through.map(id => edges[id]) })
+    }
+  })
+
+  Survey { contacts, nesting, touches }
 }
 
 fn repair(outlines: [Outline], twice_areas: [Integer], nesting: Nesting) -> RepairedShape {
@@ -130,6 +185,9 @@ fn repair(outlines: [Outline], twice_areas: [Integer], nesting: Nesting) -> Repa
     same_ground(ring.points, outlines[index].points)
       and is_closed(ring.points)
       and is_tidy(ring.points)
+      and ring.placement == nesting.placements[index]
+      and ring.could_keep(ring.points)
+      and (ring.points == outlines[index].points) == ring.could_keep(outlines[index].points)
   }
 
   var rings = List<RepairedRing>(), total = Integer.from_int(0)
@@ -143,6 +201,7 @@ fn repair(outlines: [Outline], twice_areas: [Integer], nesting: Nesting) -> Repa
         and same_ground(ring.points, outlines[at].points)
         and is_closed(ring.points)
         and is_tidy(ring.points)
+        and (ring.points == outlines[at].points) == ring.could_keep(outlines[at].points)
     }
 
     ring = repair_ring(outline.points, twice_areas[index], nesting.placements[index])
@@ -162,6 +221,7 @@ fn repair_ring(points: [Point], twice_area: Integer, placement: Placement?) -> R
     and result.placement == placement
     and result.points.size == points.size
   claim same_ground(result.points, points) and is_closed(result.points) and is_tidy(result.points)
+  claim (result.points == points) == result.could_keep(points)
 
   if not (placement is some(found) and found.is_backward(twice_area)) {
     return RepairedRing { points, placement, twice_area }

@@ -76,12 +76,28 @@ fn Nesting.ring_above(self, edge: Edge) -> Size? {
 fn runs_forward(edge: Edge) -> Bool { edge.segment.from < edge.segment.to }
 
 // A shell should run counterclockwise, and a hole clockwise.
+pub spec fn runs_right_way(placement: Placement?, twice_area: Int) -> Bool {
+  found = placement else return true
+  if found.role is :shell { twice_area >= 0 } else { twice_area <= 0 }
+}
+
+pub spec fn is_as_labeled(placement: Placement?, label: Role?) -> Bool {
+  placement is none or label is none or label == placement?.role
+}
+
 pub fn Placement.is_backward(self, twice_area: Integer) -> Bool {
   twice_area.sign() == if @role is :shell { -1 } else { 1 }
 }
 
 // Compares a ring's role with its label, and if those agree, with its direction.
 pub fn Nesting.role_fault(self, ring: Size, label: Role?, twice_area: Integer) -> Fault? {
+  claim (result is none)
+    == (is_as_labeled(@placements[ring], label)
+      and runs_right_way(@placements[ring], twice_area.value()))
+  claim if result is some(fault) {
+    fault.kind.is_harmless == is_as_labeled(@placements[ring], label)
+  }
+
   placement = try @placements[ring]
   corner = placement.first_edge.segment.forward().from
   var edges: List<Edge> = [placement.first_edge]

@@ -10,6 +10,8 @@ pub data Touch { point: Point, edges: List<Edge> }
 
 // Returns a fault for each point on such a fence. No edges may cross or overlap.
 pub fn pinch_faults(touches: [Touch], nesting: Nesting) -> List<Fault> {
+  claim every fault in result { fault.kind is :pinch }
+
   // Different shells may touch as often as they like, so each gets its own node for a point.
   var points = List<Point>(), links = List<(Size, Size)>(), link_edges = List<List<Edge>>()
   ring_count = nesting.placements.size

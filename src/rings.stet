@@ -2,7 +2,12 @@
 import ./faults { Edge, Fault, needs_guesswork }
 import ./geometry { Point }
 import ./segments { Segment }
-import ./tidy { Outline, is_closed, is_spike, tidy }
+import ./tidy { Outline, is_closed, is_spike, is_tidy, tidy }
+
+// The ring is closed, isn't a single corner, and has no repeated corner and no spike.
+pub spec fn is_whole(points: [Point]) -> Bool {
+  points.size >= 2 and is_closed(points) and is_tidy(points)
+}
 
 // Returns the tidied ring, or none if it's open.
 pub fn check_ring(ring: Size, points: [Point], edit faults: List<Fault>) -> Outline? {
@@ -11,6 +16,7 @@ pub fn check_ring(ring: Size, points: [Point], edit faults: List<Fault>) -> Outl
   claim if result is some(outline) { outline.is_tidied(points) }
 
   claim if result is none or needs_guesswork(old faults) { needs_guesswork(faults) }
+  claim faults.is_empty() == ((old faults).is_empty() and is_whole(points))
 
   (first, last) = (points[0], points[points.size - 1])
   edges = Outline { points, numbers: List.filled_by(points.size, at => at + 1) }.edges(ring)
@@ -36,7 +42,7 @@ pub fn check_ring(ring: Size, points: [Point], edit faults: List<Fault>) -> Outl
 
     edge = edges.first() else corner
     faults.push(Fault { kind: :collapsed_ring, location: :point(first), edges: [edge] })
-  } else if outline.points.size < points.size {
+  } else if outline.points != points {
     faults.append(repeats_and_spikes(edges))
   }
 
@@ -45,10 +51,31 @@ pub fn check_ring(ring: Size, points: [Point], edit faults: List<Fault>) -> Outl
 
 // A spike is reported once, at its tip, however many corners lead out to it.
 fn repeats_and_spikes(edges: [Edge]) -> List<Fault> {
+  claim if result.is_empty() {
+    (every edge in edges { edge.segment.from != edge.segment.to })
+      and not is_spike(
+        edges[edges.size - 1].segment.from,
+        edges[0].segment.from,
+        edges[0].segment.to,
+      )
+      and every at in 1..edges.size {
+        not is_spike(edges[at - 1].segment.from, edges[at].segment.from, edges[at].segment.to)
+      }
+  }
+
   var faults = List<Fault>()
   var previous = edges.last_where(edge => edge.segment.from != edge.segment.to)
     else panic("a ring that hasn't collapsed has an edge with a length")
-  for edge in edges {
+  spec last_move = previous
+  for index, edge in edges {
+    invariant if faults.is_empty() {
+      previous == (if index == 0 { last_move } else { edges[index - 1] }) and every at in 0..index {
+        before = if at == 0 { last_move } else { edges[at - 1] }
+        Segment { from, to } = edges[at].segment
+        from != to and not is_spike(before.segment.from, from, to)
+      }
+    }
+
     Segment { from, to } = edge.segment
     if from == to {
       faults.push(Fault { kind: :repeated_corner, location: :point(from), edges: [edge] })

@@ -10,6 +10,14 @@ pub data Outline { points: List<Point>, numbers: List<Size> } where numbers.size
 pub fn Outline.is_collapsed(self) -> Bool { @points.size < 2 }
 
 pub fn Outline.edges(self, ring: Size) -> List<Edge> {
+  claim result.size == max(@points.size - 1, 0)
+  claim every at, edge in result {
+    edge.ring == ring
+      and edge.segment == Segment { from: @points[at], to: @points[at + 1] }
+      and edge.from_corner == @numbers[at]
+      and edge.to_corner == @numbers[at + 1]
+  }
+
   var edges = List<Edge>()
   for at in 1..@points.size {
     segment = Segment { from: @points[at - 1], to: @points[at] }
