@@ -12,8 +12,30 @@ data Pass { arrives: Edge, leaves: Edge }
 // Whether nothing is here but a corner's own two edges, which meet nowhere else.
 pub fn is_lone_corner(stop: Stop) -> Bool { stop.place is :corner(_) and stop.through.size == 2 }
 
+// The sweep is only tested, so what it says is checked before a fault is made of it.
+pub fn is_on_its_edges(edges: [Edge], stop: Stop) -> Bool {
+  match stop.place {
+    :corner(point) => stop.through.all(id => edges[id].segment.contains(point))
+    :crossing(spot) => spot.divisor.sign() > 0
+      and stop.through.all(id => spot.side_of(edges[id].segment) is :on_line)
+  }
+}
+
+// Within a ring, each edge starts where the one before it ends.
+pub spec fn are_chained(edges: [Edge]) -> Bool {
+  every id in 1..edges.size {
+    edges[id - 1].ring != edges[id].ring or edges[id - 1].segment.to == edges[id].segment.from
+  }
+}
+
+pub spec fn are_contacts(faults: [Fault], edges: [Edge]) -> Bool {
+  every fault in faults { not fault.kind.is_harmless and fault.is_among(edges) }
+}
+
 pub fn contact_faults(edges: [Edge], stop: Stop) -> List<Fault> {
-  claim every fault in result { not fault.kind.is_harmless }
+  proved require are_chained(edges)
+  require is_lone_corner(stop) or is_on_its_edges(edges, stop)
+  claim are_contacts(result, edges)
 
   if is_lone_corner(stop) { return [] }
 
@@ -29,11 +51,16 @@ fn crossing_kind(a: Edge, b: Edge) -> Kind {
 }
 
 fn crossings(edges: [Edge], through: [Size], spot: Crossing) -> List<Fault> {
+  proved require spot.divisor.value() > 0
+  proved require every id in through { id < edges.size and spot.is_on_line_of(edges[id].segment) }
+  claim are_contacts(result, edges)
+
   var faults = List<Fault>()
   for at, first in through {
     for second in through[at + 1..] {
       (a, b) = (edges[first], edges[second])
       if meeting(a.segment, b.segment) is :crossing {
+        proof segments.where_lines_cross(a.segment, b.segment, spot)
         faults.push(Fault { kind: crossing_kind(a, b), location: :crossing(spot), edges: [a, b] })
       }
     }
@@ -44,6 +71,8 @@ fn crossings(edges: [Edge], through: [Size], spot: Crossing) -> List<Fault> {
 
 // Returns the overlaps that begin at the point. Edges that leave in one direction are neighbors.
 fn overlaps(edges: [Edge], leaving: [Size], point: Point) -> List<Fault> {
+  claim are_contacts(result, edges)
+
   var faults = List<Fault>()
   for at, first in leaving {
     for second in leaving[at + 1..] {
@@ -58,7 +87,21 @@ fn overlaps(edges: [Edge], leaving: [Size], point: Point) -> List<Fault> {
   faults
 }
 
+spec fn are_through(edges: [Edge], through: [Size], point: Point) -> Bool {
+  every id in through { id < edges.size and edges[id].segment.has_point(point) }
+}
+
+spec fn Pass.is_through(self, edges: [Edge], point: Point) -> Bool {
+  edges.has(@arrives)
+    and @arrives.segment.has_point(point)
+    and edges.has(@leaves)
+    and @leaves.segment.has_point(point)
+}
+
 fn corner_faults(edges: [Edge], through: [Size], point: Point) -> List<Fault> {
+  proved require are_chained(edges) and are_through(edges, through, point)
+  claim are_contacts(result, edges)
+
   var faults = List<Fault>()
   passes = passes_through(edges, through, point)
   for at, a in passes {
@@ -74,6 +117,9 @@ fn corner_faults(edges: [Edge], through: [Size], point: Point) -> List<Fault> {
 }
 
 fn passes_through(edges: [Edge], through: [Size], point: Point) -> List<Pass> {
+  proved require are_chained(edges) and are_through(edges, through, point)
+  claim every pass in result { pass.is_through(edges, point) }
+
   var passes = List<Pass>()
   for id in through {
     leaves = edges[id]

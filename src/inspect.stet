@@ -1,7 +1,7 @@
 // Finds a shape's faults, and repairs it if they're all harmless.
 import big { Integer }
 import ./area { shoelace, twice_signed_area }
-import ./contacts { contact_faults, is_lone_corner }
+import ./contacts { are_chained, are_contacts, contact_faults, is_lone_corner }
 import ./faults { Edge, Fault, needs_guesswork }
 import ./geometry { Point }
 import ./ground { Spot, same_ground, winding }
@@ -69,6 +69,8 @@ pub fn inspect(shape: Shape) -> Inspection {
       }
   }
 
+  claim every fault in result.faults { fault.is_in(shape) }
+
   // A ring is changed only if it needs repair, and then needs no more.
   claim if result.repaired is some(repaired) {
     every index, ring in repaired.rings {
@@ -92,6 +94,9 @@ pub fn inspect(shape: Shape) -> Inspection {
 
     invariant faults.is_empty() == every at in 0..index { is_whole(shape.rings[at].points) }
 
+    invariant every fault in faults { fault.is_in(shape) }
+    invariant every at in 0..index { outlines[at].is_numbered_as_in(shape.rings[at].points) }
+
     // An open ring takes no part in the later checks.
     outlines.push(check_ring(index, ring.points, edit faults)
       else Outline { points: [], numbers: [] })
@@ -111,6 +116,9 @@ fn check_layout(
   edit faults: List<Fault>,
 ) -> Nesting {
   proved require outlines.size == shape.rings.size and twice_areas.size == shape.rings.size
+  proved require every index, ring in shape.rings { outlines[index].is_numbered_as_in(ring.points) }
+  proved require every fault in faults { fault.is_in(shape) }
+  claim every fault in faults { fault.is_in(shape) }
   claim if needs_guesswork(old faults) { needs_guesswork(faults) }
   claim result.placements.size == outlines.size
   claim if not needs_guesswork(faults) {
@@ -121,8 +129,8 @@ fn check_layout(
         })
   }
 
-  var edges = List<Edge>()
-  for index, outline in outlines { edges.append(outline.edges(index)) }
+  edges = all_edges(outlines)
+  prove every edge in edges { edge.is_in(shape) }
   Survey { contacts, nesting, touches } = take survey(edges, outlines.size)
   faults.append(contacts)
 
@@ -142,6 +150,8 @@ fn check_layout(
           runs_right_way(nesting.placements[at], twice_areas[at].value())
         })
 
+    invariant every fault in faults { fault.is_in(shape) }
+
     if nesting.role_fault(index, ring.label, twice_areas[index]) is some(fault) {
       faults.push(fault)
     }
@@ -151,16 +161,36 @@ fn check_layout(
   nesting
 }
 
+fn all_edges(outlines: [Outline]) -> List<Edge> {
+  claim are_chained(result)
+  claim every edge in result {
+    edge.ring < outlines.size and outlines[edge.ring].has_edge(edge)
+  }
+
+  var edges = List<Edge>()
+  for index, outline in outlines {
+    invariant are_chained(edges)
+    invariant every edge in edges { edge.ring < index and outlines[edge.ring].has_edge(edge) }
+
+    edges.append(outline.edges(index))
+  }
+
+  edges
+}
+
 // What one sweep across a shape's edges finds.
 data Survey { contacts: List<Fault>, nesting: Nesting, touches: List<Touch> }
 
 fn survey(edges: [Edge], ring_count: Size) -> Survey {
-  claim result.nesting.placements.size == ring_count
-  claim every fault in result.contacts { not fault.kind.is_harmless }
+  proved require are_chained(edges)
+  claim result.nesting.placements.size == ring_count and result.nesting.is_among(edges)
+  claim are_contacts(result.contacts, edges)
+  claim every touch in result.touches { touch.is_among(edges) }
 
   var contacts = List<Fault>(), nesting = Nesting.new(ring_count), touches = List<Touch>()
   sweep(edges.map(edge => edge.segment), stop => {
-    invariant every fault in contacts { not fault.kind.is_harmless }
+    invariant are_contacts(contacts, edges) and nesting.is_among(edges)
+    invariant every touch in touches { touch.is_among(edges) }
 
     contacts.append(contact_faults(edges, stop))
     nesting.visit(edges, stop)

@@ -30,11 +30,19 @@ pub spec fn roles_alternate(placements: [Placement?]) -> Bool {
   }
 }
 
+pub spec fn Nesting.is_among(self, edges: [Edge]) -> Bool {
+  every found in @placements {
+    if found is some(placement) { edges.has(placement.first_edge) }
+  }
+}
+
 pub fn Nesting.new(ring_count: Size) -> Nesting {
   Nesting { placements: List.filled_by(ring_count, _ => none) }
 }
 
 pub fn Nesting.visit(edit self, edges: [Edge], stop: Stop) {
+  claim if (old self).is_among(edges) { @is_among(edges) }
+
   for at, id in stop.leaving {
     edge = edges[id]
     if @placements[edge.ring] is not none { continue }
@@ -96,6 +104,12 @@ pub fn Nesting.role_fault(self, ring: Size, label: Role?, twice_area: Integer) -
       and runs_right_way(@placements[ring], twice_area.value()))
   claim if result is some(fault) {
     fault.kind.is_harmless == is_as_labeled(@placements[ring], label)
+  }
+
+  claim if result is some(fault) {
+    fault.is_at_its_spot() and every edge in fault.edges {
+      any found in @placements { found?.first_edge == edge }
+    }
   }
 
   placement = try @placements[ring]

@@ -8,27 +8,60 @@ import ./nesting { Nesting }
 // A point where rings meet, and their edges there, ring by ring.
 pub data Touch { point: Point, edges: List<Edge> }
 
+pub spec fn Touch.is_among(self, edges: [Edge]) -> Bool {
+  every edge in @edges { edges.has(edge) and edge.segment.has_point(@point) }
+}
+
+// There are some of these edges, and each is in a touch at the point.
+pub spec fn meet_at(touches: [Touch], point: Point, edges: [Edge]) -> Bool {
+  not edges.is_empty() and every edge in edges {
+    any touch in touches { touch.point == point and touch.edges.has(edge) }
+  }
+}
+
 // Returns a fault for each point on such a fence. No edges may cross or overlap.
 pub fn pinch_faults(touches: [Touch], nesting: Nesting) -> List<Fault> {
   claim every fault in result { fault.kind is :pinch }
+  claim every fault in result {
+    fault.location is :point(point) and meet_at(touches, point, fault.edges)
+  }
 
   // Different shells may touch as often as they like, so each gets its own node for a point.
   var points = List<Point>(), links = List<(Size, Size)>(), link_edges = List<List<Edge>>()
   ring_count = nesting.placements.size
   for touch in touches {
+    invariant link_edges.size == links.size and every link, (_, node) in links {
+      ring_count <= node < ring_count + points.size
+        and meet_at(touches, points[node - ring_count], link_edges[link])
+    }
+
     by_shell = touch.edges.sorted_by(edge => nesting.shell_of(edge.ring))
     for of_shell in by_shell.chunks_by(edge => nesting.shell_of(edge.ring)) {
-      for of_ring in of_shell.chunks_by(edge => edge.ring) {
-        links.push((of_ring[0].ring, ring_count + points.size))
-        link_edges.push(of_ring)
+      invariant link_edges.size == links.size and every link, (_, node) in links {
+        ring_count <= node < ring_count + points.size
+          and meet_at(touches, points[node - ring_count], link_edges[link])
       }
 
       points.push(touch.point)
+      for of_ring in of_shell.chunks_by(edge => edge.ring) {
+        invariant link_edges.size == links.size and every link, (_, node) in links {
+          ring_count <= node < ring_count + points.size
+            and meet_at(touches, points[node - ring_count], link_edges[link])
+        }
+
+        links.push((of_ring[0].ring, ring_count + points.size - 1))
+        link_edges.push(of_ring)
+      }
     }
   }
 
   var fences = Map<Size, List<Edge>>()
   for link, is_on_cycle in links_on_cycles(ring_count + points.size, links) {
+    invariant every node, edges in fences {
+      ring_count <= node < ring_count + points.size
+        and meet_at(touches, points[node - ring_count], edges)
+    }
+
     if is_on_cycle {
       fences.get_or_insert(links[link].1, []).extend(link_edges[link])
     }

@@ -17,6 +17,9 @@ pub fn check_ring(ring: Size, points: [Point], edit faults: List<Fault>) -> Outl
 
   claim if result is none or needs_guesswork(old faults) { needs_guesswork(faults) }
   claim faults.is_empty() == ((old faults).is_empty() and is_whole(points))
+  claim if result is some(outline) { outline.is_numbered_as_in(points) }
+  claim (old faults).is_prefix_of(faults)
+  claim every at in (old faults).size..faults.size { faults[at].is_in_ring(ring, points) }
 
   (first, last) = (points[0], points[points.size - 1])
   edges = Outline { points, numbers: List.filled_by(points.size, at => at + 1) }.edges(ring)
@@ -51,6 +54,9 @@ pub fn check_ring(ring: Size, points: [Point], edit faults: List<Fault>) -> Outl
 
 // A spike is reported once, at its tip, however many corners lead out to it.
 fn repeats_and_spikes(edges: [Edge]) -> List<Fault> {
+  proved require every at in 1..edges.size { edges[at - 1].segment.to == edges[at].segment.from }
+  proved require edges.size > 0 and edges[edges.size - 1].segment.to == edges[0].segment.from
+  claim every fault in result { fault.is_among(edges) }
   claim if result.is_empty() {
     (every edge in edges { edge.segment.from != edge.segment.to })
       and not is_spike(
@@ -67,7 +73,12 @@ fn repeats_and_spikes(edges: [Edge]) -> List<Fault> {
   var previous = edges.last_where(edge => edge.segment.from != edge.segment.to)
     else panic("a ring that hasn't collapsed has an edge with a length")
   spec last_move = previous
+  spec last_index = edges.find_last_where(edge => edge.segment.from != edge.segment.to) else 0
+  prove every at in last_index..edges.size { edges[at].segment.to == previous.segment.to }
   for index, edge in edges {
+    invariant every fault in faults { fault.is_among(edges) }
+    invariant edges.has(previous)
+      and (index == edges.size or previous.segment.to == edges[index].segment.from)
     invariant if faults.is_empty() {
       previous == (if index == 0 { last_move } else { edges[index - 1] }) and every at in 0..index {
         before = if at == 0 { last_move } else { edges[at - 1] }

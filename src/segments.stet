@@ -28,7 +28,7 @@ pub spec fn Segment.has_point(self, point: Point) -> Bool {
 spec fn is_between(a: Int, middle: Int, b: Int) -> Bool { a <= middle <= b or b <= middle <= a }
 
 // Whether the other segment's ends are on opposite sides of this one's line.
-spec fn Segment.divides(self, other: Segment) -> Bool {
+pub spec fn Segment.divides(self, other: Segment) -> Bool {
   from = turn(@from, @to, other.from)
   to = turn(@from, @to, other.to)
   from < 0 < to or to < 0 < from
@@ -150,6 +150,14 @@ fn meeting_on_line(a: Segment, b: Segment) -> Meeting {
   }
 }
 
+pub fn Segment.contains(self, point: Point) -> Bool {
+  claim result == @has_point(point)
+
+  side(@from, @to, point) is :on_line
+    and min(@from.x, @to.x) <= point.x <= max(@from.x, @to.x)
+    and min(@from.y, @to.y) <= point.y <= max(@from.y, @to.y)
+}
+
 // The same segment, running from its earlier end to its later one.
 pub fn Segment.forward(self) -> Segment {
   Segment { from: earlier(@from, @to), to: later(@from, @to) }
@@ -172,7 +180,7 @@ pub Crossing is Shown {
   }
 }
 
-spec fn Crossing.is_on_line_of(self, segment: Segment) -> Bool {
+pub spec fn Crossing.is_on_line_of(self, segment: Segment) -> Bool {
   (segment.to.x - segment.from.x) * (@y.value() - segment.from.y * @divisor.value())
     == (segment.to.y - segment.from.y) * (@x.value() - segment.from.x * @divisor.value())
 }

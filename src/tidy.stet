@@ -1,5 +1,5 @@
 // Takes the repeated corners and the spikes out of a closed ring.
-import ./faults { Edge }
+import ./faults { Edge, has_corner }
 import ./geometry { Point, side, turn }
 import ./ground { Spot, ray_crossing, winding }
 import ./segments { Segment }
@@ -8,6 +8,14 @@ import ./segments { Segment }
 pub data Outline { points: List<Point>, numbers: List<Size> } where numbers.size == points.size
 
 pub fn Outline.is_collapsed(self) -> Bool { @points.size < 2 }
+
+pub spec fn Outline.has_edge(self, edge: Edge) -> Bool {
+  any at in 1..@points.size {
+    edge.segment == Segment { from: @points[at - 1], to: @points[at] }
+      and edge.from_corner == @numbers[at - 1]
+      and edge.to_corner == @numbers[at]
+  }
+}
 
 pub fn Outline.edges(self, ring: Size) -> List<Edge> {
   claim result.size == max(@points.size - 1, 0)
@@ -60,17 +68,23 @@ pub spec fn Outline.is_tidied(self, ring: [Point]) -> Bool {
     and every spot: Spot { winding(@points, spot) == winding(ring, spot) }
 }
 
+pub spec fn Outline.is_numbered_as_in(self, ring: [Point]) -> Bool {
+  every at, corner in @points { has_corner(ring, @numbers[at], corner) }
+}
+
 // A ring that has no area shrinks to a single corner.
 pub fn tidy(points: [Point]) -> Outline {
   require points.size > 0 and points[0] == points[points.size - 1]
   claim is_closed(result.points) and is_tidy(result.points)
   claim if is_tidy(points) { result.points == points }
+  claim result.is_numbered_as_in(points)
   claim every spot: Spot { winding(result.points, spot) == winding(points, spot) }
 
   var kept = Outline { points: [points[0]], numbers: [1] }
   for at in 1..points.size {
     invariant kept.points.size > 0 and kept.points[0] == points[0]
     invariant kept.points[kept.points.size - 1] == points[at - 1]
+    invariant kept.is_numbered_as_in(points)
     invariant if is_tidy(points) { kept.points == points[..at] }
     invariant every spot: Spot { winding(kept.points, spot) == winding(points[..at], spot) }
 
@@ -81,7 +95,7 @@ pub fn tidy(points: [Point]) -> Outline {
   // where `extend` can cut it off.
   var start: Size = 0
   while kept.starts_at_spike(start) {
-    invariant keeps_going(kept.points, start)
+    invariant keeps_going(kept.points, start) and kept.is_numbered_as_in(points)
 
     // Starting later leaves the ring closed, and around the same ground.
     invariant start < kept.points.size and is_closed(kept.points[start..])
@@ -112,6 +126,13 @@ fn Outline.extend(edit self, start: Size, next: Point, number: Size) {
   require start < @points.size
   claim start < @points.size and @points[start] == old @points[start]
   claim @points[@points.size - 1] == next
+  claim every at, corner in @points {
+    (corner == next and @numbers[at] == number)
+      or (at < (old @points).size
+        and corner == (old @points)[at]
+        and @numbers[at] == (old @numbers)[at])
+  }
+
   claim if keeps_going(old @points, start) { keeps_going(@points, start) }
   claim if keeps_going(old @points + [next], start) { @points == old @points + [next] }
   claim every spot: Spot {
@@ -121,6 +142,7 @@ fn Outline.extend(edit self, start: Size, next: Point, number: Size) {
   while @points.size - start >= 2
       and is_spike(@points[@points.size - 2], @points[@points.size - 1], next) {
     invariant start < @points.size and @points.is_prefix_of(old @points)
+    invariant @numbers.is_prefix_of(old @numbers)
     invariant every spot: Spot {
       winding(@points[start..] + [next], spot) == winding(old @points[start..] + [next], spot)
     }
