@@ -1,5 +1,6 @@
 // The faults where edges meet. Two rings may touch at a point, but edges may not cross or overlap,
 // and a ring may not touch itself. The edges are those of tidied rings, one ring after another.
+import ./apart { edges_are_apart }
 import ./faults { Edge, Fault, Kind }
 import ./geometry { Point, side }
 import ./segments { Crossing, meeting }
@@ -14,6 +15,8 @@ pub fn is_lone_corner(stop: Stop) -> Bool { stop.place is :corner(_) and stop.th
 
 // The sweep is only tested, so what it says is checked before a fault is made of it.
 pub fn is_on_its_edges(edges: [Edge], stop: Stop) -> Bool {
+  if any at in 1..stop.through.size { stop.through[at - 1] >= stop.through[at] } { return false }
+
   match stop.place {
     :corner(point) => stop.through.all(id => edges[id].segment.contains(point))
     :crossing(spot) => spot.divisor.sign() > 0
@@ -35,6 +38,7 @@ pub spec fn are_contacts(faults: [Fault], edges: [Edge]) -> Bool {
 pub fn contact_faults(edges: [Edge], stop: Stop) -> List<Fault> {
   proved require are_chained(edges)
   require is_lone_corner(stop) or is_on_its_edges(edges, stop)
+  claim if edges_are_apart(edges) { result.is_empty() }
   claim are_contacts(result, edges)
 
   if is_lone_corner(stop) { return [] }
@@ -53,6 +57,7 @@ fn crossing_kind(a: Edge, b: Edge) -> Kind {
 fn crossings(edges: [Edge], through: [Size], spot: Crossing) -> List<Fault> {
   proved require spot.divisor.value() > 0
   proved require every id in through { id < edges.size and spot.is_on_line_of(edges[id].segment) }
+  claim if edges_are_apart(edges) { result.is_empty() }
   claim are_contacts(result, edges)
 
   var faults = List<Fault>()
@@ -61,6 +66,7 @@ fn crossings(edges: [Edge], through: [Size], spot: Crossing) -> List<Fault> {
       (a, b) = (edges[first], edges[second])
       if meeting(a.segment, b.segment) is :crossing {
         proof segments.where_lines_cross(a.segment, b.segment, spot)
+        proof apart.crossing_is_not_clear(a.segment, b.segment, spot, a.ring == b.ring)
         faults.push(Fault { kind: crossing_kind(a, b), location: :crossing(spot), edges: [a, b] })
       }
     }
@@ -71,13 +77,17 @@ fn crossings(edges: [Edge], through: [Size], spot: Crossing) -> List<Fault> {
 
 // Returns the overlaps that begin at the point. Edges that leave in one direction are neighbors.
 fn overlaps(edges: [Edge], leaving: [Size], point: Point) -> List<Fault> {
+  claim if edges_are_apart(edges) { result.is_empty() }
   claim are_contacts(result, edges)
 
   var faults = List<Fault>()
   for at, first in leaving {
     for second in leaving[at + 1..] {
+      if first == second { panic("the sweep lists an edge once") }
+
       (a, b) = (edges[first], edges[second])
       :overlap(stretch) = meeting(a.segment, b.segment) else break
+      proof apart.overlap_is_not_clear(a.segment, b.segment, stretch, a.ring == b.ring)
       if stretch.from == point {
         faults.push(Fault { kind: :overlap, location: :stretch(stretch), edges: [a, b] })
       }
@@ -88,7 +98,8 @@ fn overlaps(edges: [Edge], leaving: [Size], point: Point) -> List<Fault> {
 }
 
 spec fn are_through(edges: [Edge], through: [Size], point: Point) -> Bool {
-  every id in through { id < edges.size and edges[id].segment.has_point(point) }
+  (every id in through { id < edges.size and edges[id].segment.has_point(point) })
+    and every at in 1..through.size { through[at - 1] < through[at] }
 }
 
 spec fn Pass.is_through(self, edges: [Edge], point: Point) -> Bool {
@@ -100,6 +111,7 @@ spec fn Pass.is_through(self, edges: [Edge], point: Point) -> Bool {
 
 fn corner_faults(edges: [Edge], through: [Size], point: Point) -> List<Fault> {
   proved require are_chained(edges) and are_through(edges, through, point)
+  claim if edges_are_apart(edges) { result.is_empty() }
   claim are_contacts(result, edges)
 
   var faults = List<Fault>()
@@ -119,9 +131,15 @@ fn corner_faults(edges: [Edge], through: [Size], point: Point) -> List<Fault> {
 fn passes_through(edges: [Edge], through: [Size], point: Point) -> List<Pass> {
   proved require are_chained(edges) and are_through(edges, through, point)
   claim every pass in result { pass.is_through(edges, point) }
+  claim if edges_are_apart(edges) { result.size <= 1 }
 
   var passes = List<Pass>()
-  for id in through {
+  spec var latest: Size = 0
+  for at, id in through {
+    invariant every pass in passes { pass.is_through(edges, point) }
+    invariant if edges_are_apart(edges) { passes.size <= 1 }
+    invariant passes.is_empty() or (latest < at and edges[through[latest]].segment.to != point)
+
     leaves = edges[id]
     if leaves.segment.to == point { continue }
 
@@ -134,6 +152,11 @@ fn passes_through(edges: [Edge], through: [Size], point: Point) -> List<Pass> {
         else panic("a ring closes where it starts")
     }
 
+    prove passes.is_empty() or not edges_are_apart(edges) by {
+      if not passes.is_empty() { apart.at_shared_point(edges, through[latest], id, point) }
+    }
+
+    spec latest = at
     passes.push(Pass { arrives: edges[arrives], leaves })
   }
 

@@ -1,5 +1,6 @@
 // Finds a shape's faults, and repairs it if they're all harmless.
 import big { Integer }
+import ./apart { edges_are_apart, rings_are_apart }
 import ./area { shoelace, twice_signed_area }
 import ./contacts { are_chained, are_contacts, contact_faults, is_lone_corner }
 import ./faults { Edge, Fault, needs_guesswork }
@@ -10,7 +11,7 @@ import ./pinches { Touch, pinch_faults }
 import ./rings { check_ring, is_whole }
 import ./shapes { Shape }
 import ./sweep { sweep }
-import ./tidy { Outline, is_closed, is_tidy }
+import ./tidy { Outline, is_closed, is_tidy, reversing_keeps_tidy, tidy }
 
 pub type Verdict = sound | repairable | rejected
 
@@ -71,6 +72,14 @@ pub fn inspect(shape: Shape) -> Inspection {
 
   claim every fault in result.faults { fault.is_in(shape) }
 
+  // It's never rejected if, without their spikes, its rings enclose something and don't meet.
+  claim if every ring in shape.rings { is_closed(ring.points) and ring.label is none } {
+    tidied = shape.rings.map(ring => tidy(ring.points))
+    if rings_are_apart(tidied) and any outline in tidied { not outline.is_collapsed() } {
+      result.repaired is not none
+    }
+  }
+
   // A ring is changed only if it needs repair, and then needs no more.
   claim if result.repaired is some(repaired) {
     every index, ring in repaired.rings {
@@ -97,6 +106,11 @@ pub fn inspect(shape: Shape) -> Inspection {
     invariant every fault in faults { fault.is_in(shape) }
     invariant every at in 0..index { outlines[at].is_numbered_as_in(shape.rings[at].points) }
 
+    invariant if every at in 0..index { is_closed(shape.rings[at].points) } {
+      not needs_guesswork(faults)
+        and every at in 0..index { outlines[at] == tidy(shape.rings[at].points) }
+    }
+
     // An open ring takes no part in the later checks.
     outlines.push(check_ring(index, ring.points, edit faults)
       else Outline { points: [], numbers: [] })
@@ -121,6 +135,13 @@ fn check_layout(
   claim every fault in faults { fault.is_in(shape) }
   claim if needs_guesswork(old faults) { needs_guesswork(faults) }
   claim result.placements.size == outlines.size
+  claim if rings_are_apart(outlines) and not needs_guesswork(old faults) {
+    needs_guesswork(faults)
+      == ((every outline in outlines { outline.is_collapsed() }) or any index, ring in shape.rings {
+        not is_as_labeled(result.placements[index], ring.label)
+      })
+  }
+
   claim if not needs_guesswork(faults) {
     (every index, ring in shape.rings { is_as_labeled(result.placements[index], ring.label) })
       and faults.is_empty()
@@ -152,6 +173,11 @@ fn check_layout(
 
     invariant every fault in faults { fault.is_in(shape) }
 
+    invariant needs_guesswork(faults)
+      == (edges.is_empty() or any at in 0..index {
+        not is_as_labeled(nesting.placements[at], shape.rings[at].label)
+      })
+
     if nesting.role_fault(index, ring.label, twice_areas[index]) is some(fault) {
       faults.push(fault)
     }
@@ -163,6 +189,8 @@ fn check_layout(
 
 fn all_edges(outlines: [Outline]) -> List<Edge> {
   claim are_chained(result)
+  claim result.is_empty() == every outline in outlines { outline.is_collapsed() }
+  claim if rings_are_apart(outlines) { edges_are_apart(result) }
   claim every edge in result {
     edge.ring < outlines.size and outlines[edge.ring].has_edge(edge)
   }
@@ -170,6 +198,8 @@ fn all_edges(outlines: [Outline]) -> List<Edge> {
   var edges = List<Edge>()
   for index, outline in outlines {
     invariant are_chained(edges)
+    invariant edges.is_empty() == every at in 0..index { outlines[at].is_collapsed() }
+    invariant if rings_are_apart(outlines) { edges_are_apart(edges) }
     invariant every edge in edges { edge.ring < index and outlines[edge.ring].has_edge(edge) }
 
     edges.append(outline.edges(index))
@@ -185,17 +215,23 @@ fn survey(edges: [Edge], ring_count: Size) -> Survey {
   proved require are_chained(edges)
   claim result.nesting.placements.size == ring_count and result.nesting.is_among(edges)
   claim are_contacts(result.contacts, edges)
+  claim if edges_are_apart(edges) { result.contacts.is_empty() and result.touches.is_empty() }
   claim every touch in result.touches { touch.is_among(edges) }
 
   var contacts = List<Fault>(), nesting = Nesting.new(ring_count), touches = List<Touch>()
   sweep(edges.map(edge => edge.segment), stop => {
+    invariant if edges_are_apart(edges) { contacts.is_empty() and touches.is_empty() }
     invariant are_contacts(contacts, edges) and nesting.is_among(edges)
     invariant every touch in touches { touch.is_among(edges) }
 
     contacts.append(contact_faults(edges, stop))
     nesting.visit(edges, stop)
     if stop.place is :corner(point) and not is_lone_corner(stop) {
-      touches.push(Touch { point, edges: stop.through.map(id => edges[id]) })
+      (first, last) = (stop.through[0], stop.through[stop.through.size - 1])
+      if edges[first].ring != edges[last].ring {
+        proof apart.at_shared_point(edges, first, last, point)
+        touches.push(Touch { point, edges: stop.through.map(id => edges[id]) })
+      }
     }
   })
 
@@ -261,7 +297,7 @@ fn repair_ring(points: [Point], twice_area: Integer, placement: Placement?) -> R
     ground.ring_reversed(points, spot)
   }
 
-  proof tidy.reversing_keeps_tidy(points)
+  proof reversing_keeps_tidy(points)
   proof area.shoelace_reversed(points)
 
   RepairedRing { points: points.reversed(), placement, twice_area: twice_area.neg() }

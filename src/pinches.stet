@@ -21,6 +21,7 @@ pub spec fn meet_at(touches: [Touch], point: Point, edges: [Edge]) -> Bool {
 
 // Returns a fault for each point on such a fence. No edges may cross or overlap.
 pub fn pinch_faults(touches: [Touch], nesting: Nesting) -> List<Fault> {
+  claim if touches.is_empty() { result.is_empty() }
   claim every fault in result { fault.kind is :pinch }
   claim every fault in result {
     fault.location is :point(point) and meet_at(touches, point, fault.edges)

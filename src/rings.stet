@@ -15,9 +15,12 @@ pub fn check_ring(ring: Size, points: [Point], edit faults: List<Fault>) -> Outl
   claim (result is not none) == is_closed(points)
   claim if result is some(outline) { outline.is_tidied(points) }
 
-  claim if result is none or needs_guesswork(old faults) { needs_guesswork(faults) }
+  claim needs_guesswork(faults) == (result is none or needs_guesswork(old faults))
   claim faults.is_empty() == ((old faults).is_empty() and is_whole(points))
-  claim if result is some(outline) { outline.is_numbered_as_in(points) }
+  claim if result is some(outline) {
+    outline.is_numbered_as_in(points) and outline == tidy(points)
+  }
+
   claim (old faults).is_prefix_of(faults)
   claim every at in (old faults).size..faults.size { faults[at].is_in_ring(ring, points) }
 
@@ -56,7 +59,7 @@ pub fn check_ring(ring: Size, points: [Point], edit faults: List<Fault>) -> Outl
 fn repeats_and_spikes(edges: [Edge]) -> List<Fault> {
   proved require every at in 1..edges.size { edges[at - 1].segment.to == edges[at].segment.from }
   proved require edges.size > 0 and edges[edges.size - 1].segment.to == edges[0].segment.from
-  claim every fault in result { fault.is_among(edges) }
+  claim every fault in result { fault.kind.is_harmless and fault.is_among(edges) }
   claim if result.is_empty() {
     (every edge in edges { edge.segment.from != edge.segment.to })
       and not is_spike(
@@ -76,7 +79,7 @@ fn repeats_and_spikes(edges: [Edge]) -> List<Fault> {
   spec last_index = edges.find_last_where(edge => edge.segment.from != edge.segment.to) else 0
   prove every at in last_index..edges.size { edges[at].segment.to == previous.segment.to }
   for index, edge in edges {
-    invariant every fault in faults { fault.is_among(edges) }
+    invariant every fault in faults { fault.kind.is_harmless and fault.is_among(edges) }
     invariant edges.has(previous)
       and (index == edges.size or previous.segment.to == edges[index].segment.from)
     invariant if faults.is_empty() {

@@ -9,9 +9,15 @@ pub data Outline { points: List<Point>, numbers: List<Size> } where numbers.size
 
 pub fn Outline.is_collapsed(self) -> Bool { @points.size < 2 }
 
+pub spec fn Outline.segment_to(self, at: Int) -> Segment {
+  require 1 <= at < @points.size
+
+  Segment { from: @points[at - 1], to: @points[at] }
+}
+
 pub spec fn Outline.has_edge(self, edge: Edge) -> Bool {
   any at in 1..@points.size {
-    edge.segment == Segment { from: @points[at - 1], to: @points[at] }
+    edge.segment == @segment_to(at)
       and edge.from_corner == @numbers[at - 1]
       and edge.to_corner == @numbers[at]
   }
@@ -78,13 +84,15 @@ pub fn tidy(points: [Point]) -> Outline {
   claim is_closed(result.points) and is_tidy(result.points)
   claim if is_tidy(points) { result.points == points }
   claim result.is_numbered_as_in(points)
+  claim terminates
+  claim never panics
   claim every spot: Spot { winding(result.points, spot) == winding(points, spot) }
 
   var kept = Outline { points: [points[0]], numbers: [1] }
   for at in 1..points.size {
     invariant kept.points.size > 0 and kept.points[0] == points[0]
     invariant kept.points[kept.points.size - 1] == points[at - 1]
-    invariant kept.is_numbered_as_in(points)
+    invariant kept.is_numbered_as_in(points) and kept.points.size <= at
     invariant if is_tidy(points) { kept.points == points[..at] }
     invariant every spot: Spot { winding(kept.points, spot) == winding(points[..at], spot) }
 
@@ -95,6 +103,7 @@ pub fn tidy(points: [Point]) -> Outline {
   // where `extend` can cut it off.
   var start: Size = 0
   while kept.starts_at_spike(start) {
+    decreases kept.points.size - start
     invariant keeps_going(kept.points, start) and kept.is_numbered_as_in(points)
 
     // Starting later leaves the ring closed, and around the same ground.
@@ -121,11 +130,17 @@ fn Outline.starts_at_spike(self, start: Size) -> Bool {
     and is_spike(@points[@points.size - 2], @points[start], @points[start + 1])
 }
 
+fn Outline.ends_at_spike(self, start: Size, next: Point) -> Bool {
+  @points.size - start >= 2 and is_spike(@points[@points.size - 2], @points[@points.size - 1], next)
+}
+
 // Continues the path that begins at `start` to the next corner, and cuts off any spike that makes.
 fn Outline.extend(edit self, start: Size, next: Point, number: Size) {
   require start < @points.size
   claim start < @points.size and @points[start] == old @points[start]
   claim @points[@points.size - 1] == next
+  claim @points.size
+    <= (old @points).size + if (old self).ends_at_spike(start, next) { 0 } else { 1 }
   claim every at, corner in @points {
     (corner == next and @numbers[at] == number)
       or (at < (old @points).size
@@ -139,8 +154,8 @@ fn Outline.extend(edit self, start: Size, next: Point, number: Size) {
     winding(@points[start..], spot) == winding(old @points[start..] + [next], spot)
   }
 
-  while @points.size - start >= 2
-      and is_spike(@points[@points.size - 2], @points[@points.size - 1], next) {
+  while @ends_at_spike(start, next) {
+    decreases @points.size
     invariant start < @points.size and @points.is_prefix_of(old @points)
     invariant @numbers.is_prefix_of(old @numbers)
     invariant every spot: Spot {
