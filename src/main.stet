@@ -7,6 +7,9 @@ import ./report
 import ./rewrite { repaired_copy }
 import ./shapes
 
+claim never uses files except [io.read_text, io.is_same_file, io.save_or_print]
+claim never uses io.save_or_print except [run]
+
 // Checks the shapes in FILE, and prints their faults and areas.
 data Options {
   file: cli.File,
@@ -23,6 +26,11 @@ type Failure = bad_input(Text) | write_failed(Text)
 
 // Returns whether the shapes are fit to use: all are sound, or will be in the repaired copy.
 fn run(options: Options) -> Bool {
+  // Nothing is saved until it has been found not to be the input.
+  claim before io.save_or_print(out, _) {
+    out is some(path) and io.is_same_file(path, options.file.path()) returned false
+  }
+
   text = io.read_text(options.file.path()) catch e { fail Failure.bad_input("{e}") }
   parsed = shapes.parse(text) catch e { fail Failure.bad_input("{e}") }
   inspections = parsed.map(shape => inspect(shape))
