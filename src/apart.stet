@@ -39,7 +39,6 @@ pub proof fn crossing_is_not_clear(a: Segment, b: Segment, place: Crossing, is_o
   claim not are_clear(a, b, is_one_ring)
 
   here = Spot { x: place.x.value(), y: place.y.value(), scale: place.divisor.value() }
-  prove a.has_spot(here) and b.has_spot(here)
   off_line(b, a.to, here)
   off_line(a, b.to, here)
 }

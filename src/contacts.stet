@@ -14,7 +14,7 @@ data Pass { arrives: Edge, leaves: Edge }
 pub fn is_lone_corner(stop: Stop) -> Bool { stop.place is :corner(_) and stop.through.size == 2 }
 
 // The sweep is only tested, so what it says is checked before a fault is made of it.
-pub fn is_on_its_edges(edges: [Edge], stop: Stop) -> Bool {
+fn is_on_its_edges(edges: [Edge], stop: Stop) -> Bool {
   if any at in 1..stop.through.size { stop.through[at - 1] >= stop.through[at] } { return false }
 
   match stop.place {
@@ -117,10 +117,17 @@ fn corner_faults(edges: [Edge], through: [Size], point: Point) -> List<Fault> {
   var faults = List<Fault>()
   passes = passes_through(edges, through, point)
   for at, a in passes {
+    invariant are_contacts(faults, edges)
+
     for b in passes[at + 1..] {
+      invariant are_contacts(faults, edges)
+
       kind = pass_fault(a, b, point) else continue
       var named: List<Edge> = [a.arrives, a.leaves, b.arrives, b.leaves]
       named.dedup()
+
+      // This step makes the proof much quicker.
+      prove every edge in named { edges.has(edge) and edge.segment.has_point(point) }
       faults.push(Fault { kind, location: :point(point), edges: named })
     }
   }

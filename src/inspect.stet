@@ -70,6 +70,7 @@ pub fn inspect(shape: Shape) -> Inspection {
       }
   }
 
+  // A fault names edges of this shape, and they're at its spot.
   claim every fault in result.faults { fault.is_in(shape) }
 
   // It's never rejected if, without their spikes, its rings enclose something and don't meet.
@@ -100,12 +101,9 @@ pub fn inspect(shape: Shape) -> Inspection {
   for index, ring in shape.rings {
     invariant needs_guesswork(faults)
       or every at in 0..index { outlines[at].is_tidied(shape.rings[at].points) }
-
     invariant faults.is_empty() == every at in 0..index { is_whole(shape.rings[at].points) }
-
     invariant every fault in faults { fault.is_in(shape) }
     invariant every at in 0..index { outlines[at].is_numbered_as_in(shape.rings[at].points) }
-
     invariant if every at in 0..index { is_closed(shape.rings[at].points) } {
       not needs_guesswork(faults)
         and every at in 0..index { outlines[at] == tidy(shape.rings[at].points) }
@@ -173,11 +171,6 @@ fn check_layout(
 
     invariant every fault in faults { fault.is_in(shape) }
 
-    invariant needs_guesswork(faults)
-      == (edges.is_empty() or any at in 0..index {
-        not is_as_labeled(nesting.placements[at], shape.rings[at].label)
-      })
-
     if nesting.role_fault(index, ring.label, twice_areas[index]) is some(fault) {
       faults.push(fault)
     }
@@ -198,7 +191,6 @@ fn all_edges(outlines: [Outline]) -> List<Edge> {
   var edges = List<Edge>()
   for index, outline in outlines {
     invariant are_chained(edges)
-    invariant edges.is_empty() == every at in 0..index { outlines[at].is_collapsed() }
     invariant if rings_are_apart(outlines) { edges_are_apart(edges) }
     invariant every edge in edges { edge.ring < index and outlines[edge.ring].has_edge(edge) }
 
@@ -230,7 +222,11 @@ fn survey(edges: [Edge], ring_count: Size) -> Survey {
       (first, last) = (stop.through[0], stop.through[stop.through.size - 1])
       if edges[first].ring != edges[last].ring {
         proof apart.at_shared_point(edges, first, last, point)
-        touches.push(Touch { point, edges: stop.through.map(id => edges[id]) })
+        touch = Touch { point, edges: stop.through.map(id => edges[id]) }
+
+        // This step makes the proof much quicker.
+        prove touch.is_among(edges)
+        touches.push(touch)
       }
     }
   })
@@ -259,7 +255,6 @@ fn repair(outlines: [Outline], twice_areas: [Integer], nesting: Nesting) -> Repa
   var rings = List<RepairedRing>(), total = Integer.from_int(0)
   for index, outline in outlines {
     invariant rings.size == index and total.value() == rings.sum(ring => shoelace(ring.points))
-    invariant total.value() == rings.sum(ring => ring.twice_area_by_role())
     invariant every at, ring in rings {
       ring.has_exact_area()
         and ring.placement == nesting.placements[at]

@@ -38,18 +38,8 @@ pub fn pinch_faults(touches: [Touch], nesting: Nesting) -> List<Fault> {
 
     by_shell = touch.edges.sorted_by(edge => nesting.shell_of(edge.ring))
     for of_shell in by_shell.chunks_by(edge => nesting.shell_of(edge.ring)) {
-      invariant link_edges.size == links.size and every link, (_, node) in links {
-        ring_count <= node < ring_count + points.size
-          and meet_at(touches, points[node - ring_count], link_edges[link])
-      }
-
       points.push(touch.point)
       for of_ring in of_shell.chunks_by(edge => edge.ring) {
-        invariant link_edges.size == links.size and every link, (_, node) in links {
-          ring_count <= node < ring_count + points.size
-            and meet_at(touches, points[node - ring_count], link_edges[link])
-        }
-
         links.push((of_ring[0].ring, ring_count + points.size - 1))
         link_edges.push(of_ring)
       }

@@ -79,7 +79,6 @@ fn repeats_and_spikes(edges: [Edge]) -> List<Fault> {
   spec last_index = edges.find_last_where(edge => edge.segment.from != edge.segment.to) else 0
   prove every at in last_index..edges.size { edges[at].segment.to == previous.segment.to }
   for index, edge in edges {
-    invariant every fault in faults { fault.kind.is_harmless and fault.is_among(edges) }
     invariant edges.has(previous)
       and (index == edges.size or previous.segment.to == edges[index].segment.from)
     invariant if faults.is_empty() {

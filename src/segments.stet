@@ -91,10 +91,12 @@ pub fn meeting(a: Segment, b: Segment) -> Meeting {
   a_to = side(b.from, b.to, a.to)
   if a_from == a_to { return :apart }
 
-  proof only_shared_point(a, b, a.from)
-  proof only_shared_point(a, b, a.to)
-  proof only_shared_point(a, b, b.from)
-  proof only_shared_point(a, b, b.to)
+  // The lines aren't parallel, so an end that's on both is all that the segments share.
+  prove every end in [a.from, a.to, b.from, b.to] {
+    if turn(a.from, a.to, end) == 0 and turn(b.from, b.to, end) == 0 { share_only(a, b, end) }
+  } by {
+    only_shared_point(a, b, end)
+  }
 
   if b_from is :on_line { return :touch(b.from) }
   if b_to is :on_line { return :touch(b.to) }

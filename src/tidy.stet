@@ -106,8 +106,9 @@ pub fn tidy(points: [Point]) -> Outline {
     decreases kept.points.size - start
     invariant keeps_going(kept.points, start) and kept.is_numbered_as_in(points)
 
-    // Starting later leaves the ring closed, and around the same ground.
     invariant start < kept.points.size and is_closed(kept.points[start..])
+
+    // Starting later leaves the ring around the same ground.
     invariant every spot: Spot { winding(kept.points[start..], spot) == winding(points, spot) }
 
     prove every spot: Spot {

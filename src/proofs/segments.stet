@@ -101,7 +101,7 @@ pub proof fn where_lines_cross(a: Segment, b: Segment, place: Crossing) {
 
   here = Spot { x: place.x.value(), y: place.y.value(), scale: place.divisor.value() }
   crossing_is_inside(a, b, here)
-  crossing_is_inside(b, a, here)
+  crossing_is_inside(b, a, here)  // The spot is on a for the same reason that it's on b.
   prove every spot: Spot {
     if a.has_spot(spot) and b.has_spot(spot) { spot.is_same_as(here) }
   } by {
@@ -133,8 +133,6 @@ proof fn order_on_line(line: Segment, p: Point, q: Point, scale: Int) {
   require turn(line.from, line.to, p) == 0 and turn(line.from, line.to, q) == 0
   claim (p < q) == (line.along(p, scale) < line.along(q, scale))
   claim (p == q) == (line.along(p, scale) == line.along(q, scale))
-
-  x_along_line(line, p, q)
 }
 
 // Once a spot is known to be on a segment's line, one coordinate says whether it's on the segment.
@@ -145,19 +143,6 @@ proof fn one_coordinate_decides(a: Segment, spot: Spot) {
 
   (width, height) = (a.to.x - a.from.x, a.to.y - a.from.y)
   prove width * (spot.y - a.from.y * spot.scale) == height * (spot.x - a.from.x * spot.scale)
-  prove width * (spot.y - a.to.y * spot.scale) == height * (spot.x - a.to.x * spot.scale)
-  if width != 0 and is_between(a.from.x * spot.scale, spot.x, a.to.x * spot.scale) {
-    prove is_between(a.from.y * spot.scale, spot.y, a.to.y * spot.scale) by {
-      in_proportion(a.from.x, a.to.x, spot.x, a.from.y, a.to.y, spot.y, spot.scale)
-    }
-  }
-}
-
-proof fn in_proportion(x0: Int, x1: Int, x: Int, y0: Int, y1: Int, y: Int, scale: Int) {
-  require scale > 0 and x0 != x1 and is_between(x0 * scale, x, x1 * scale)
-  require (x1 - x0) * (y - y0 * scale) == (y1 - y0) * (x - x0 * scale)
-  require (x1 - x0) * (y - y1 * scale) == (y1 - y0) * (x - x1 * scale)
-  claim is_between(y0 * scale, y, y1 * scale)
 }
 
 proof fn same_line(line: Segment, piece: Segment, spot: Spot) {
@@ -182,7 +167,6 @@ proof fn piece_of_line(line: Segment, piece: Segment, spot: Spot) {
 
   same_line(line, piece, spot)
   x_along_line(line, piece.from, piece.to)
-  order_on_line(line, piece.from, piece.to, spot.scale)
   if turn_to(piece.from, piece.to, spot) == 0 { one_coordinate_decides(piece, spot) }
 }
 
@@ -211,7 +195,6 @@ proof fn touch_on_line(a: Segment, b: Segment, point: Point, spot: Spot) {
   piece_of_line(a, b, spot)
   if a.has_spot(spot) and b.has_spot(spot) {
     prove a.spot_along(spot) == a.along(point, spot.scale)
-    prove turn(a.from, a.to, point) == 0
     prove (a.to.x - a.from.x) * (spot.y - point.y * spot.scale)
       == (a.to.y - a.from.y) * (spot.x - point.x * spot.scale)
   }
