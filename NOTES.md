@@ -32,7 +32,9 @@
   repeated corner lay between them.
 - A spike is reported once, at its tip. A collapsed ring's spikes and repeats aren't reported.
 - A fault in a whole ring's role or direction is reported at its leftmost corner, the lowest if
-  there are several. A cut is reported at each of its pinch points.
+  there are several. A wrong label also names the leftmost edge of the ring around it, if there is
+  one. A cut is reported at each of its pinch points.
+- Two passes through a point that share a stretch from there are reported only as an overlap.
 - Roles, directions and cuts aren't checked while a shape has an open ring, a crossing, an overlap
   or a ring that touches itself. Mending those may bring more faults to light.
 - A collapsed ring is dropped whatever its label, and wherever it lies.

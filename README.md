@@ -76,20 +76,59 @@ those take about 7 seconds and 600 MB. Rings that share one point or edge are co
 10,000 at one point take 2 seconds.
 
 ## What's proved
-These hold for every input on which the code returns.
+These hold for every input on which the code returns. They're about a shape after it has been read,
+and about its faults, rings and areas before they're written out.
+
+**Repairs**
 - Each repaired ring is closed, and goes around every spot as often as the original did, apart from
   its direction. So the repaired shape encloses the same ground.
+- A repaired ring has no spike or repeated corner, and runs the right way for its role. A ring
+  that's already like that is kept as it is. So a second repair changes no ring, if it accepts the
+  shape and finds the same roles.
+- An accepted shape has no faults exactly when none of its rings was changed or has collapsed.
+
+**Areas**
+- Twice a shape's area is exactly the shoelace sum of its repaired rings, with no rounding. Each
+  shell's area is added, and each hole's is taken away.
+- In an accepted shape, a ring is a hole exactly when the ring that was found around it is a shell,
+  and every label matches its ring's role. Finding the ring around it is only tested.
+
+**Rejections**
 - A shape is rejected exactly when a fatal fault was found, and always if a ring is open.
-- Twice a shape's area is exactly the shoelace sum of its repaired rings, with no rounding.
-- Taking the spikes and repeated corners out of a ring leaves none, and doing it again changes
-  nothing.
-- Two edges that are judged apart share no spot, and a point where they're judged to touch is on
-  both. The spot that's worked out for two edges that cross is on both of their lines.
+- A shape isn't rejected if its rings are closed and have no labels, and if, once their spikes and
+  repeated corners are out, at least one is left and none meets itself or another. That the right
+  shapes are accepted when rings touch or have labels is only tested.
+
+**Spots**
+- Every fault but an empty shape names an edge, and a named edge's ends are the corners with those
+  numbers in the file.
+- A fault at a point is on every edge that it names, except the edge of the surrounding ring that a
+  wrong label names. A crossing away from any corner is the one spot that its two edges share, and
+  an overlap's stretch is exactly what its two edges share.
+- Two edges that are judged apart share no spot, and two that are judged to touch share just that
+  point.
+
+**Files**
+- Nothing is saved unless the system has first said that its path isn't the input's file, and the
+  program writes files in no other way.
+
+## What's checked as it runs
+The search for where edges meet, called the sweep, isn't proved. The proofs above rely on it for
+three things, which are checked on every run. If one were false, the program would stop with a panic
+before writing anything.
+- Where it says that edges meet, other than just a corner's own two, the spot is on each of them, or
+  for a crossing, on each one's line.
+- No edge is compared with itself.
+- In an accepted shape, every ring that hasn't collapsed was given a role.
 
 ## What's only tested
-- That every fault is found and names the right edges, and that shells and holes are told apart and
-  turned the right way, which gives each ring's area its sign. 5,000 random shapes are compared with
-  a separate, plain model, and the search for crossings with one that tries every pair.
+- That every fault is found, and is of the right kind, that a pinch really cuts the shape, and which
+  ring is around which. 7,300 random shapes on a small grid, many with several faults, are compared
+  with a separate, plain model: the whole list of faults, each with its spot and its edges there,
+  and each ring's role and area. 1,200 more are turned and stretched to the ends of the range, and
+  the sweep is compared with a search that tries every pair.
 - Reading the file, and writing the report, the table and the copy. So it's tested that the written
-  copy has the same ground, and that repairing a whole repaired file changes nothing.
-- That the input is never written over, and that a crash leaves the old copy or the new one.
+  copy has the same ground, that no shape goes missing from it, and that repairing a whole repaired
+  file changes nothing. 150 random files that mix sound, repairable and rejected shapes are run, and
+  their reports, copies, tables and exit codes have to match exactly.
+- That a link to the input counts as the input, and that a crash leaves the old copy or the new one.
