@@ -31,6 +31,16 @@ test "a file with no shapes has no faults" with scenarios {
   })
 }
 
+test "a comment ends at a CR, and hides no shapes" with scenarios {
+  with_input("# export\rshape bow tie\rring 0 0, 5 5, 5 0, 0 5, 0 0\r", () => {
+    run = run_command("in --repaired out")
+    expect run.stdout.lines().last() == "1 shape: 0 sound, 0 repairable, 1 rejected"
+    expect run.exit_code == 1
+    expect read_file("out")
+      == "# export\r# rejected: shape bow tie\r# rejected: ring 0 0, 5 5, 5 0, 0 5, 0 0\r"
+  })
+}
+
 test "input that can't be read ends with 2" with scenarios {
   with_input("shape a\nring 0 0, 1.5 0\n", () => {
     expect run_command("in") == CommandResult {
