@@ -27,6 +27,12 @@ table Name | written: Str  | in_report: Str | in_table: Str {
 
 fn one_of<T: Copy>(edit rng: Rng, choices: [T]) -> T { choices[rng.below(choices.size)] }
 
+// Each line may end in any of the usual ways, whatever the others do.
+fn line_ending(edit rng: Rng) -> Text {
+  space = if rng.below(3) == 0 { " " } else { "" }
+  "{space}{one_of(edit rng, ["\n", "\r\n", "\r"])}"
+}
+
 pub fn mixed_file(edit rng: Rng) -> MixedFile {
   var file = MixedFile {}
   if rng.below(4) == 0 {
@@ -67,7 +73,11 @@ fn MixedFile.add_line(edit self, line: Str, in_copy: Str) -> Size {
 
 fn MixedFile.add_filler(edit self, edit rng: Rng) {
   while rng.below(4) == 0 {
-    line = one_of(edit rng, ["\n", "\r\n", " \t\n", "# shape b\n", "  # rejected: ring 0 0\r\n"])
+    content = one_of(edit rng, ["", " \t", "# shape b", "  # rejected: ring 0 0"])
+    line = "{content}{line_ending(edit rng)}"
+
+    // That would be no new line, but a CR LF.
+    if line == "\n" and @text.ends_with("\r") { continue }
     _ = @add_line(line, line)
   }
 }
@@ -76,7 +86,7 @@ fn MixedFile.add_shape(edit self, edit rng: Rng, drawn: Shape) {
   name = one_of(edit rng, Name.all)
   is_rejected = judge(drawn) is not :accepted(_, _)
   @add_filler(edit rng)
-  heading = "shape {name.written}{one_of(edit rng, ["\n", " \r\n"])}"
+  heading = "shape {name.written}{line_ending(edit rng)}"
   line = @add_line(heading, if is_rejected { "# rejected: {heading}" } else { heading })
 
   var ring_lines = List<Size>()
@@ -107,7 +117,7 @@ fn MixedFile.add_shape(edit self, edit rng: Rng, drawn: Shape) {
 fn MixedFile.add_ring(edit self, edit rng: Rng, drawn: Shape, index: Size) -> Size {
   ring = drawn.rings[index]
   start = "{one_of(edit rng, ["", "  ", "\t"])}{ring.label?.name else "ring"} "
-  ending = one_of(edit rng, ["\n", "\r\n", " \n"])
+  ending = line_ending(edit rng)
   line = "{start}{corners_text(ring.points, ",")}{ending}"
   repaired = inspect(drawn).repaired else return @add_line(line, "# rejected: {line}")
   corners = repaired.rings[index].points
