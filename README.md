@@ -47,7 +47,7 @@ Both options may be left out.
 ## The file
 It's UTF-8 text. `shape NAME` begins a shape, and each `ring` line below it lists corners as `x y`,
 ending with the first again. Corners are whole numbers of up to 64 bits, and y grows upward. Blank
-lines and lines that begin with `#` are skipped.
+lines and lines that begin with `#` are skipped. A line may end in LF, CR LF or CR.
 
 A ring inside an odd number of others is a hole, and any other is a shell, so a shape may have
 several shells, and islands in its holes. If your source says which a ring is, write `shell` or

@@ -25,7 +25,7 @@ pub fn repaired_copy(text: Str, shapes: [Shape], inspections: [Inspection]) -> T
     }
   }
 
-  "{if text.starts_with(byte_order_mark) { byte_order_mark } else { "" }}{lines.join("\n")}"
+  "{if text.starts_with(byte_order_mark) { byte_order_mark } else { "" }}{lines.join("")}"
 }
 
 // Keeps the line's indent, its keyword and its ending.

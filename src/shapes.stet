@@ -29,10 +29,21 @@ pub SyntaxError is Shown {
 }
 
 const blanks = ascii_set(" \t")
+const line_breaks = ascii_set("\r\n")
 pub const byte_order_mark = "\u{feff}"
 
-// Returns the lines that `line` fields count. Each keeps its CR, if it has one.
-pub fn lines_of(text: Str) -> List<Str> { text.trim_prefix(byte_order_mark).split('\n').list() }
+// Returns the lines that `line` fields count. Each keeps its ending, which is LF, CR LF or CR.
+pub fn lines_of(text: Str) -> List<Str> {
+  var lines = List<Str>(), rest: Str = text.trim_prefix(byte_order_mark)
+  while rest.find_in(line_breaks) is some(at) {
+    end = if rest[at..].starts_with("\r\n") { at + 2 } else { at + 1 }
+    lines.push(rest[..end])
+    rest = rest[end..]
+  }
+
+  lines.push(rest)
+  lines
+}
 
 pub fn parse(text: Str) -> List<Shape> {
   var shapes = List<Shape>()
