@@ -3,26 +3,56 @@
 # take minutes if all the edges at a spot were compared in pairs.
 set -eu
 
-# Checks the file "in", and compares the exit code and the number of fatal faults.
+# Prints a shape with this name, from some awk that calls ring(x, y), to(x, y) and end().
+draw() {
+  awk -v name="$1" -v turns="$turns" '
+    function corner(x, y,  turn, was) {
+      for (turn = 0; turn < turns; turn++) { was = x; x = -y; y = was }
+      return sprintf("%.0f %.0f", x, y)
+    }
+    function ring(x, y) { first = corner(x, y); printf "ring %s", first }
+    function to(x, y) { printf ", %s", corner(x, y) }
+    function end() { print ", " first }
+    function triangle(a, b, c, d, e, f) { ring(a, b); to(c, d); to(e, f); end() }
+    BEGIN { print "shape " name ", turned " turns " times"; '"$2"' }'
+}
+
+# Takes a name, the exit code and the number of fatal faults that it should get, and a drawing.
 expect_quickly() {
+  draw "$1" "$4" > in
   code=0
   timeout 20 "$PROGRAM" in > report || code=$?
   [ "$code" != 124 ] || { echo "$(head -n 1 in): still running after 20 seconds"; exit 1; }
   found="$code $(grep -c '^  fatal' report || true)"
-  [ "$found" = "$1 $2" ] || { echo "$(head -n 1 in): expected $1 $2, but got $found"; exit 1; }
+  [ "$found" = "$2 $3" ] || { echo "$(head -n 1 in): expected $2 $3, but got $found"; exit 1; }
 }
 
-# 1,000 contours that were cut off at the edge of a map, which 5,000 plots touch from outside.
-awk 'BEGIN {
-  print "shape contours"
-  for (i = 1; i <= 1000; i++) printf "ring %d 0, %d 0, 0 %d, %d 0\n", -i, 10000 + i, i, -i
-  for (i = 0; i < 10000; i += 2) printf "ring %d 0, %d -1, %d -1, %d 0\n", i, i, i + 1, i
-}' > in
-expect_quickly 1 499500
+plots='for (i = 0; i < 10000; i += 2) triangle(i, 0, i, -1, i + 1, -1)'
 
-# 100,000 slices that touch at one point.
-awk 'BEGIN {
-  print "shape slices"
-  for (i = 0; i < 200000; i += 2) printf "ring 0 0, 9 %d, 9 %d, 0 0\n", i, i + 1
-}' > in
-expect_quickly 0 0
+# Quarter turns decide whether the edges start or end at a shared point, and which are vertical.
+for turns in 0 1 2; do
+  # 1,000 edges along the side of a map, which 5,000 plots touch. Each two of the 1,000 overlap.
+  expect_quickly contours 1 499500 "$plots"'
+    for (i = 1; i <= 1000; i++) triangle(-i, 0, 10000 + i, 0, 0, i)'
+  expect_quickly spiral 1 499500 "$plots"'
+    ring(-1001, -5)
+    for (i = 1; i <= 1000; i++) { to(-i, 0); to(10000 + i, 0); to(0, i) }
+    to(-1001, 0); end()'
+
+  # 100,000 rings that touch at one point: side by side, as holes, and each inside the next.
+  expect_quickly slices 0 0 '
+    for (i = 0; i < 200000; i += 2) triangle(0, 0, 9, i, 9, i + 1)'
+  expect_quickly holes 0 0 '
+    triangle(0, -9, 900000, -9, 0, 900000)
+    for (i = 0; i < 200000; i += 2) triangle(0, 0, 9, i + 1, 9, i)'
+  expect_quickly wedges 0 0 '
+    for (i = 1; i <= 100000; i++) {
+      y = i % 2 ? -i * i : i * i
+      triangle(0, 0, i, -y, i, y)
+    }'
+
+  # Two rings in such a crowd cross, at that point and at one other.
+  expect_quickly tangle 1 2 '
+    for (i = 0; i < 200000; i += 2) triangle(0, 0, 9, i, 9, i + 1)
+    triangle(0, 0, 9, -9, 9, -7); triangle(0, 0, 18, -16, 18, -12)'
+done
