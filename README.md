@@ -72,8 +72,7 @@ several shells, and islands in its holes. If your source says which a ring is, w
 Different rings may otherwise touch at points.
 
 A million corners take about 2 seconds and 300 to 550 MB. Every crossing is listed, and a million of
-those take about 7 seconds and 600 MB. Rings that share one point or edge are compared in pairs, and
-10,000 at one point take 2 seconds.
+those take about 7 seconds and 600 MB. 100,000 rings that touch at one point take under a second.
 
 ## What's proved
 These hold for every input on which the code returns. They're about a shape after it has been read,

@@ -1,11 +1,11 @@
 // The faults where edges meet. Two rings may touch at a point, but edges may not cross or overlap,
 // and a ring may not touch itself. The edges are those of tidied rings, one ring after another.
 import ./apart { edges_are_apart }
+import ./chords { Chord, chords_around, crossing_pairs, unlike_pairs }
 import ./faults { Edge, Fault, Kind }
-import ./geometry { Point, side }
+import ./geometry { Point }
 import ./segments { Crossing, meeting }
 import ./sweep { Stop }
-import ./tidy { is_spike }
 
 // One trip of a ring through a point. If the point is inside an edge, both edges are that one.
 data Pass { arrives: Edge, leaves: Edge }
@@ -80,17 +80,20 @@ fn overlaps(edges: [Edge], leaving: [Size], point: Point) -> List<Fault> {
   claim if edges_are_apart(edges) { result.is_empty() }
   claim are_contacts(result, edges)
 
-  var faults = List<Fault>()
+  // Of two edges whose overlap begins here, at least one starts here.
+  starting = leaving.filter(id => edges[id].segment.forward().from == point)
+  var faults = List<Fault>(), started: Size = 0
   for at, first in leaving {
-    for second in leaving[at + 1..] {
+    starts_here = starting.get(started) == first
+    if starts_here { started += 1 }
+
+    for second in if starts_here { leaving[at + 1..] } else { starting[started..] } {
       if first == second { panic("the sweep lists an edge once") }
 
       (a, b) = (edges[first], edges[second])
       :overlap(stretch) = meeting(a.segment, b.segment) else break
       proof apart.overlap_is_not_clear(a.segment, b.segment, stretch, a.ring == b.ring)
-      if stretch.from == point {
-        faults.push(Fault { kind: :overlap, location: :stretch(stretch), edges: [a, b] })
-      }
+      faults.push(Fault { kind: :overlap, location: :stretch(stretch), edges: [a, b] })
     }
   }
 
@@ -116,23 +119,37 @@ fn corner_faults(edges: [Edge], through: [Size], point: Point) -> List<Fault> {
 
   var faults = List<Fault>()
   passes = passes_through(edges, through, point)
-  for at, a in passes {
+  if passes.size < 2 { return faults }
+
+  paths = passes.map(pass => (pass.arrives.segment.from, pass.leaves.segment.to))
+  chords = chords_around(point, paths)
+  for (first, second) in suspect_pairs(passes, chords) {
     invariant are_contacts(faults, edges)
 
-    for b in passes[at + 1..] {
-      invariant are_contacts(faults, edges)
+    (a, b) = (passes[first], passes[second])
+    kind = pass_fault(a, b, chords[first], chords[second]) else continue
+    var named: List<Edge> = [a.arrives, a.leaves, b.arrives, b.leaves]
+    named.dedup()
 
-      kind = pass_fault(a, b, point) else continue
-      var named: List<Edge> = [a.arrives, a.leaves, b.arrives, b.leaves]
-      named.dedup()
-
-      // This step makes the proof much quicker.
-      prove every edge in named { edges.has(edge) and edge.segment.has_point(point) }
-      faults.push(Fault { kind, location: :point(point), edges: named })
-    }
+    // This step makes the proof much quicker.
+    prove every edge in named { edges.has(edge) and edge.segment.has_point(point) }
+    faults.push(Fault { kind, location: :point(point), edges: named })
   }
 
   faults
+}
+
+// Returns, in order, the pairs of passes that cross, and those of one ring that go different ways.
+fn suspect_pairs(passes: [Pass], chords: [Chord]) -> List<(Size, Size)> {
+  var pairs = crossing_pairs(chords)
+  indexes: List<Size> = List.filled_by(passes.size, index => index)
+  for of_ring in indexes.chunks_by(index => passes[index].leaves.ring) {
+    if of_ring.size > 1 { pairs.append(unlike_pairs(chords, of_ring)) }
+  }
+
+  pairs.sort()
+  pairs.dedup()
+  pairs
 }
 
 fn passes_through(edges: [Edge], through: [Size], point: Point) -> List<Pass> {
@@ -155,8 +172,8 @@ fn passes_through(edges: [Edge], through: [Size], point: Point) -> List<Pass> {
     } else if id > 0 and edges[id - 1].ring == leaves.ring {
       id - 1
     } else {
-      through.last_where(other => edges[other].ring == leaves.ring)
-        else panic("a ring closes where it starts")
+      // The ring starts here, so its last edge ends here.
+      through[through.partition_point(other => edges[other].ring <= leaves.ring) - 1]
     }
 
     prove passes.is_empty() or not edges_are_apart(edges) by {
@@ -170,26 +187,12 @@ fn passes_through(edges: [Edge], through: [Size], point: Point) -> List<Pass> {
   passes
 }
 
-fn pass_fault(a: Pass, b: Pass, point: Point) -> Kind? {
-  (from, to) = (b.arrives.segment.from, b.leaves.segment.to)
-
+fn pass_fault(a: Pass, b: Pass, of_a: Chord, of_b: Chord) -> Kind? {
   // Passes that share a direction are reported as an overlap.
-  if a.runs_toward(point, from) or a.runs_toward(point, to) { return none }
-  if a.has_on_left(point, from) != a.has_on_left(point, to) {
+  if of_a.shares_end_with(of_b) { return none }
+  if of_a.surrounds(of_b.low) != of_a.surrounds(of_b.high) {
     return crossing_kind(a.leaves, b.leaves)
   }
 
   if a.leaves.ring == b.leaves.ring { :self_touch } else { none }
-}
-
-fn Pass.runs_toward(self, point: Point, other: Point) -> Bool {
-  is_spike(@arrives.segment.from, point, other) or is_spike(@leaves.segment.to, point, other)
-}
-
-// Whether the direction from the point toward `other` is on the left of this pass.
-fn Pass.has_on_left(self, point: Point, other: Point) -> Bool {
-  (from, to) = (@arrives.segment.from, @leaves.segment.to)
-  before = side(from, point, other) is :left
-  after = side(point, to, other) is :left
-  if side(from, point, to) is :left { before and after } else { before or after }
 }

@@ -218,7 +218,9 @@ fn survey(edges: [Edge], ring_count: Size) -> Survey {
 
     contacts.append(contact_faults(edges, stop))
     nesting.visit(edges, stop)
-    if stop.place is :corner(point) and not is_lone_corner(stop) {
+
+    // Touches are only needed for finding cuts, which aren't checked in a tangled shape.
+    if contacts.is_empty() and stop.place is :corner(point) and not is_lone_corner(stop) {
       (first, last) = (stop.through[0], stop.through[stop.through.size - 1])
       if edges[first].ring != edges[last].ring {
         proof apart.at_shared_point(edges, first, last, point)
