@@ -12,6 +12,17 @@
   a program that reads the copy meets only sound shapes.
 - **How large is a whole number?** Any that fits in 64 bits with a sign. Areas and crossing points
   have no limit.
+- **Should a shape's list of faults have a cap?** It has none, since the spec asks for each fault,
+  and all are held in memory. A ring of 6,000 corners in the wrong order takes 45 seconds and 3 GB,
+  and twice the corners take four times that. If memory runs out, no shape in the file gets its
+  report. A cap would keep the verdicts, but leave some faults unnamed.
+- **Should a file that's been cut short be noticed?** It is if the cut leaves an open ring or a bad
+  line. But a cut between lines isn't, and nor is one that leaves a ring just its first corner, as
+  in `hole 20 2`, which counts as collapsed. The hole is then lost, and the area is too large.
+  Rejecting a lone corner would catch the second, but also reject rings that rounding shrank to a
+  point. Only a closing line in the format would catch both.
+- **Is the table for programs or for spreadsheets?** For programs, so names are kept exactly. A
+  spreadsheet may run a name that begins with `=` as a formula.
 
 ## Rules that must always hold
 1. A repair never changes which ground a shape encloses.
@@ -37,6 +48,8 @@
 - Two passes through a point that share a stretch from there are reported only as an overlap.
 - Roles, directions and cuts aren't checked while a shape has an open ring, a crossing, an overlap
   or a ring that touches itself. Mending those may bring more faults to light.
+- An open ring is reported only as open. Its spikes and crossings show once it's been closed.
 - A collapsed ring is dropped whatever its label, and wherever it lies.
 - An output that names the input, or the other output, ends the run with 2. If both outputs name
   one new file, the copy has been written by then.
+- If the shell sends the report to a file that an option also names, that output replaces the report.
