@@ -71,16 +71,21 @@ several shells, and islands in its holes. If your source says which a ring is, w
 
 Different rings may otherwise touch at points.
 
-A million corners take about 2 seconds and 300 to 550 MB. Every crossing is listed, and a million of
-those take about 7 seconds and 600 MB. 100,000 rings that touch at one point take under a second.
+A million corners take about 2 seconds and 300 to 550 MB. 100,000 rings that touch at one point
+take under a second. Every crossing is listed, and a million of those take about 7 seconds and
+600 MB. A ring of 3,000 corners in the wrong order can have that many.
 
 ## What's proved
 These hold for every input on which the code returns. They're about a shape after it has been read,
 and about its faults, rings and areas before they're written out.
 
+That a shape with a crossing, an overlap or a cut is always rejected isn't proved, but only tested.
+An area is that of the shape's ground only if no such fault was missed.
+
 **Repairs**
 - Each repaired ring is closed, and goes around every spot as often as the original did, apart from
-  its direction. So the repaired shape encloses the same ground.
+  its direction. So the repaired shape encloses the same ground, which is the spots that are inside
+  an odd number of its rings.
 - A repaired ring has no spike or repeated corner, and runs the right way for its role. A ring
   that's already like that is kept as it is. So a second repair changes no ring, if it accepts the
   shape and finds the same roles.
@@ -104,8 +109,6 @@ and about its faults, rings and areas before they're written out.
 - A fault at a point is on every edge that it names, except the edge of the surrounding ring that a
   wrong label names. A crossing away from any corner is the one spot that its two edges share, and
   an overlap's stretch is exactly what its two edges share.
-- Two edges that are judged apart share no spot, and two that are judged to touch share just that
-  point.
 
 **Files**
 - Nothing is saved unless the system has first said that its path isn't the input's file, and the
