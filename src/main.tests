@@ -31,6 +31,13 @@ test "a file with no shapes has no faults" with scenarios {
   })
 }
 
+test "the summary's counts are in plain digits" with scenarios {
+  with_input("shape a\nring 0 0, 4 0, 0 4, 0 0\nshape b\n{spiky}".repeat(1000), () => {
+    expect run_command("in").stdout.lines().last()
+      == "3000 shapes: 1000 sound, 1000 repairable, 1000 rejected"
+  })
+}
+
 test "a comment ends at a CR, and hides no shapes" with scenarios {
   with_input("# export\rshape bow tie\rring 0 0, 5 5, 5 0, 0 5, 0 0\r", () => {
     run = run_command("in --repaired out")
