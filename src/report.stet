@@ -30,7 +30,8 @@ pub fn summary(inspections: [Inspection]) -> Text {
     "{inspections.count(each => each.verdict() == verdict)} {verdict.name}"
   })
 
-  "{inspections.size.with_noun("shape", "shapes")}: {counts.join(", ")}\n"
+  noun = if inspections.size == 1 { "shape" } else { "shapes" }
+  "{inspections.size} {noun}: {counts.join(", ")}\n"
 }
 
 // Returns CSV with a row for each shape that wasn't rejected.
