@@ -79,6 +79,39 @@ test "a rejected shape ends with 1, and the copy is still written" with scenario
   })
 }
 
+const park = "shape park\nshell 0 0, 100 0, 100 100, 0 100, 0 0\n"
+
+test "a hole that's cut off after its first corner rejects its shape" with scenarios {
+  with_input("shape yard\nring 0 0, 4 0, 0 3, 0 0\n{park}hole 20 2", () => {
+    yard = "yard (line 1): sound, area 6\n  ring 1: shell, area 6\n"
+    stdout = yard + """
+      park (line 3): rejected
+        fatal: open ring at (20 2)
+          ring 2 (line 5), corners 1-1: (20 2) to (20 2)
+      2 shapes: 1 sound, 0 repairable, 1 rejected
+
+      """
+    expect run_command("in --repaired fixed") == CommandResult { exit_code: 1, stdout }
+    expect run_command("fixed")
+      == CommandResult { stdout: "{yard}1 shape: 1 sound, 0 repairable, 0 rejected\n" }
+  })
+}
+
+test "a ring that lists one spot twice is collapsed, and harmless" with scenarios {
+  with_input("{park}hole 20 2, 20 2\n", () => {
+    stdout = """
+      park (line 1): repairable, area 10000
+        ring 1: shell, area 10000
+        ring 2: collapsed
+        harmless: collapsed ring at (20 2)
+          ring 2 (line 3), corners 1-2: (20 2) to (20 2)
+      1 shape: 0 sound, 1 repairable, 0 rejected
+
+      """
+    expect run_command("in --repaired fixed") == CommandResult { stdout }
+  })
+}
+
 test "the input is never written over" with scenarios {
   with_input(spiky, () => {
     expect run_command("in --repaired ./in")
