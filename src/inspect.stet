@@ -70,6 +70,11 @@ pub fn inspect(shape: Shape) -> Inspection {
       }
   }
 
+  // A shape gets an area only if each ring lists its first corner again, as its last.
+  claim if result.repaired is not none {
+    every ring in shape.rings { ring.points[1..].last() == ring.points[0] }
+  }
+
   // A fault names edges of this shape, and they're at its spot.
   claim every fault in result.faults { fault.is_in(shape) }
 

@@ -225,6 +225,29 @@ test "a shape has the same faults, at the same spots, when it's turned and stret
   }
 }
 
+test "a file that's cut within a ring gets no area, unless the ring had come back to its start" {
+  var rng = random.new(5), rejected_count = 0
+  for _ in 0..200 {
+    var whole_lines = "shape a\n"
+    for line in nested_shape(edit rng).lines()[1..] {
+      for size in 1..line.size {
+        text = whole_lines + line[..size]
+        shapes = parse(text) catch _ { continue }
+        corners =
+          line[..size].split(',').map(corner => corner.words().list().last_items(2).join(" "))
+        if corners[1..].last() == corners[0] { continue }
+
+        expect (text, inspect(shapes[0]).verdict()) == (text, :rejected)
+        rejected_count += 1
+      }
+
+      whole_lines += "{line}\n"
+    }
+  }
+
+  expect rejected_count > 1_000
+}
+
 // Changes one byte of a file, or cuts the file short there.
 test "a damaged file is refused, or else its repair settles" (position: u16, new_byte: u8?) {
   var bytes =
