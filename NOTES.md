@@ -16,11 +16,6 @@
   and all are held in memory. A ring of 6,000 corners in the wrong order takes 45 seconds and 3 GB,
   and twice the corners take four times that. If memory runs out, no shape in the file gets its
   report. A cap would keep the verdicts, but leave some faults unnamed.
-- **Should a file that's been cut short be noticed?** It is if the cut leaves an open ring or a bad
-  line. But a cut between lines isn't, and nor is one that leaves a ring just its first corner, as
-  in `hole 20 2`, which counts as collapsed. The hole is then lost, and the area is too large.
-  Rejecting a lone corner would catch the second, but also reject rings that rounding shrank to a
-  point. Only a closing line in the format would catch both.
 - **Is the table for programs or for spreadsheets?** For programs, so names are kept exactly. A
   spreadsheet may run a name that begins with `=` as a formula.
 
@@ -31,6 +26,7 @@
 4. Repairing a repaired file changes nothing.
 5. A fault is reported at its exact spot, and a sound shape is never said to have one.
 6. The file that I gave is never written over, and no shape goes missing from the copy.
+7. A shape with a ring of one listed corner is never given an area.
 
 ## Other rules
 - A line that can't be read, such as one with a fractional corner, stops the run before anything is
@@ -49,6 +45,8 @@
 - Roles, directions and cuts aren't checked while a shape has an open ring, a crossing, an overlap
   or a ring that touches itself. Mending those may bring more faults to light.
 - An open ring is reported only as open. Its spikes and crossings show once it's been closed.
+- A ring of one listed corner is an `open ring at` that corner, and names corners 1-1. One that
+  lists a single spot twice or more is collapsed.
 - A collapsed ring is dropped whatever its label, and wherever it lies.
 - An output that names the input, or the other output, ends the run with 2. If both outputs name
   one new file, the copy has been written by then.

@@ -49,6 +49,10 @@ It's UTF-8 text. `shape NAME` begins a shape, and each `ring` line below it list
 ending with the first again. Corners are whole numbers of up to 64 bits, and y grows upward. Blank
 lines and lines that begin with `#` are skipped. A line may end in LF, CR LF or CR.
 
+A file that's cut short between lines can't be told from a whole one. The rings after the cut are
+lost with no warning, so an area may be wrong. A cut within a ring's line is noticed, unless what's
+left of the ring happens to be closed.
+
 A ring inside an odd number of others is a hole, and any other is a shell, so a shape may have
 several shells, and islands in its holes. If your source says which a ring is, write `shell` or
 `hole` in place of `ring`, and that's checked.
@@ -60,7 +64,7 @@ several shells, and islands in its holes. If your source says which a ring is, w
 | spike | The ring goes out and straight back, with no width | It's cut off |
 | collapsed ring | Nothing is left of it without its spikes | It's dropped |
 | wrong direction | A shell runs clockwise, or a hole counterclockwise | It's reversed |
-| open ring | It doesn't end where it starts | Rejected |
+| open ring | It doesn't end where it starts, or lists only one corner | Rejected |
 | self-crossing, rings cross | Edges cross, or pass through each other at a corner | Rejected |
 | ring touches itself | It meets itself at a point, without crossing | Rejected |
 | edges overlap | Two edges share a stretch | Rejected |
@@ -98,8 +102,9 @@ An area is that of the shape's ground only if no such fault was missed.
   and every label matches its ring's role. Finding the ring around it is only tested.
 
 **Rejections**
-- A shape is rejected exactly when a fatal fault was found, and always if a ring is open.
-- A shape isn't rejected if its rings are closed and have no labels, and if, once their spikes and
+- A shape is rejected exactly when a fatal fault was found, and always if a ring is open, as one
+  with a single listed corner is.
+- A shape isn't rejected if none of its rings is open or has a label, and if, once their spikes and
   repeated corners are out, at least one is left and none meets itself or another. That the right
   shapes are accepted when rings touch or have labels is only tested.
 

@@ -8,7 +8,7 @@ import ./geometry { Point }
 import ./ground { Spot, same_ground, winding }
 import ./nesting { Nesting, Placement, is_as_labeled, roles_alternate, runs_right_way }
 import ./pinches { Touch, pinch_faults }
-import ./rings { check_ring, is_whole }
+import ./rings { check_ring, comes_back, is_whole }
 import ./shapes { Shape }
 import ./sweep { sweep }
 import ./tidy { Outline, is_closed, is_tidy, reversing_keeps_tidy, tidy }
@@ -79,7 +79,7 @@ pub fn inspect(shape: Shape) -> Inspection {
   claim every fault in result.faults { fault.is_in(shape) }
 
   // It's never rejected if, without their spikes, its rings enclose something and don't meet.
-  claim if every ring in shape.rings { is_closed(ring.points) and ring.label is none } {
+  claim if every ring in shape.rings { comes_back(ring.points) and ring.label is none } {
     tidied = shape.rings.map(ring => tidy(ring.points))
     if rings_are_apart(tidied) and any outline in tidied { not outline.is_collapsed() } {
       result.repaired is not none
@@ -104,12 +104,14 @@ pub fn inspect(shape: Shape) -> Inspection {
 
   var faults = List<Fault>(), outlines = List<Outline>()
   for index, ring in shape.rings {
-    invariant needs_guesswork(faults)
-      or every at in 0..index { outlines[at].is_tidied(shape.rings[at].points) }
+    invariant needs_guesswork(faults) or every at in 0..index {
+      comes_back(shape.rings[at].points) and outlines[at].is_tidied(shape.rings[at].points)
+    }
+
     invariant faults.is_empty() == every at in 0..index { is_whole(shape.rings[at].points) }
     invariant every fault in faults { fault.is_in(shape) }
     invariant every at in 0..index { outlines[at].is_numbered_as_in(shape.rings[at].points) }
-    invariant if every at in 0..index { is_closed(shape.rings[at].points) } {
+    invariant if every at in 0..index { comes_back(shape.rings[at].points) } {
       not needs_guesswork(faults)
         and every at in 0..index { outlines[at] == tidy(shape.rings[at].points) }
     }

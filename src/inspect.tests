@@ -30,8 +30,8 @@ test "repeated corners and spikes are harmless, and a spike is named once, at it
 
 test "a collapsed ring is harmless, unless nothing else is left" {
   expect findings([square, "hole 1 1, 3 3, 1 1"]) == "repairable; collapsed ring at (1 1) 2:1-2"
-  expect findings(["ring 1 1"])
-    == "rejected; collapsed ring at (1 1) 1:1-1; no ring encloses any ground"
+  expect findings(["ring 1 1, 1 1"])
+    == "rejected; collapsed ring at (1 1) 1:1-2; no ring encloses any ground"
   expect findings([]) == "rejected; no ring encloses any ground"
 }
 
@@ -39,6 +39,15 @@ test "an open ring is rejected, with the edges at its loose ends" {
   expect findings(["ring 0 0, 4 0, 4 4, 0 4"])
     == "rejected; open ring from (0 4) to (0 0) 1:1-2 1:3-4"
   expect findings([square, "ring 1 1, 2 2"]) == "rejected; open ring from (2 2) to (1 1) 2:1-2"
+}
+
+test "a ring of one corner is open, whatever its label, and keeps roles from being checked" {
+  lone = "{each("ring", "shell", "hole")} 1 1"
+  expect findings([lone]) == "rejected; open ring at (1 1) 1:1-1"
+  expect findings([square, lone, "hole 11 1, 11 2, 12 1, 11 1"])
+    == "rejected; open ring at (1 1) 2:1-1"
+  expect findings([lone, "ring 0 0, 4 4, 4 0, 0 4, 0 0"])
+    == "rejected; open ring at (1 1) 1:1-1; self-crossing at (2 2) 2:1-2 2:3-4"
 }
 
 test "a self-crossing is found inside edges, at a corner on an edge, and where corners meet" {
@@ -89,7 +98,7 @@ fn roles(rings: [Str]) -> Text {
 const pond = "ring 2 2, 2 8, 8 8, 8 2, 2 2"
 
 test "nesting decides the roles, in whatever order the rings come" {
-  expect roles(["ring 4 4, 5 4, 4 5, 4 4", pond, "ring 3 3", square])
+  expect roles(["ring 4 4, 5 4, 4 5, 4 4", pond, "ring 3 3, 3 3", square])
     == "64.5: shell in ring 2, area 0.5; hole in ring 4, area 36; collapsed; shell, area 100"
 }
 

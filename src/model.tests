@@ -16,7 +16,7 @@ pub type Judgment =
 pub data Step { from: Point, to: Point }
 
 pub fn judge(shape: Shape) -> Judgment {
-  if shape.rings.any(ring => ring.points.first() != ring.points.last()) { return :open }
+  if shape.rings.any(ring => is_open(ring.points)) { return :open }
 
   walks = shape.rings.map(ring => without_retracing(walk(ring.points)))
   if is_tangled(walks) { return :tangled }
@@ -91,20 +91,27 @@ pub fn ring_descriptions(shape: Shape) -> List<Text> {
 
 pub fn half(twice: Int) -> Text { "{F64(twice) / 2.0}" }
 
+// A ring with only one corner listed never comes back to its start.
+fn is_open(points: [Point]) -> Bool { points.size == 1 or points.first() != points.last() }
+
 // A ring that's open or has collapsed has no steps.
 fn bare_walk(points: [Point]) -> List<Step> {
-  if points.first() == points.last() { without_retracing(walk(points)) } else { [] }
+  if is_open(points) { [] } else { without_retracing(walk(points)) }
 }
 
 fn written_findings(ring: Int, points: [Point]) -> List<Text> {
   (first, last) = (points[0], points[points.size - 1])
+  if points.size == 1 {
+    return [finding("open ring at ({first})", [corners_name(ring, 1, 1)])]
+  }
+
   if first != last {
     named = Set.of([1, points.size - 1]).map(corner => corners_name(ring, corner, corner + 1))
     return [finding("open ring from ({last}) to ({first})", named)]
   }
 
   if bare_walk(points).is_empty() {
-    return [finding("collapsed ring at ({first})", [corners_name(ring, 1, min(points.size, 2))])]
+    return [finding("collapsed ring at ({first})", [corners_name(ring, 1, 2)])]
   }
 
   var found = List<Text>(), moves = List<(Step, Step, Text)>()

@@ -4,15 +4,16 @@ import ./geometry { Point }
 import ./segments { Segment }
 import ./tidy { Outline, is_closed, is_spike, is_tidy, tidy }
 
-// The ring is closed, isn't a single corner, and has no repeated corner and no spike.
-pub spec fn is_whole(points: [Point]) -> Bool {
-  points.size >= 2 and is_closed(points) and is_tidy(points)
-}
+// The ring, as it's written, lists its first corner again as its last. Otherwise it's open.
+pub spec fn comes_back(points: [Point]) -> Bool { points.size >= 2 and is_closed(points) }
+
+// The ring isn't open, and has no repeated corner and no spike.
+pub spec fn is_whole(points: [Point]) -> Bool { comes_back(points) and is_tidy(points) }
 
 // Returns the tidied ring, or none if it's open.
 pub fn check_ring(ring: Size, points: [Point], edit faults: List<Fault>) -> Outline? {
   require points.size > 0
-  claim (result is not none) == is_closed(points)
+  claim (result is not none) == comes_back(points)
   claim if result is some(outline) { outline.is_tidied(points) }
 
   claim needs_guesswork(faults) == (result is none or needs_guesswork(old faults))
@@ -25,6 +26,13 @@ pub fn check_ring(ring: Size, points: [Point], edit faults: List<Fault>) -> Outl
   claim every at in (old faults).size..faults.size { faults[at].is_in_ring(ring, points) }
 
   (first, last) = (points[0], points[points.size - 1])
+  if points.size == 1 {
+    // A ring of one corner has no edge, so that corner stands for one.
+    edge = Edge { ring, from_corner: 1, to_corner: 1, segment: Segment { from: first, to: first } }
+    faults.push(Fault { kind: :open_ring, location: :point(first), edges: [edge] })
+    return none
+  }
+
   edges = Outline { points, numbers: List.filled_by(points.size, at => at + 1) }.edges(ring)
   if first != last {
     faults.push(Fault {
@@ -38,16 +46,7 @@ pub fn check_ring(ring: Size, points: [Point], edit faults: List<Fault>) -> Outl
 
   outline = tidy(points)
   if outline.is_collapsed() {
-    // A ring of one corner has no edge, so that corner stands for one.
-    corner = Edge {
-      ring,
-      from_corner: 1,
-      to_corner: 1,
-      segment: Segment { from: first, to: first },
-    }
-
-    edge = edges.first() else corner
-    faults.push(Fault { kind: :collapsed_ring, location: :point(first), edges: [edge] })
+    faults.push(Fault { kind: :collapsed_ring, location: :point(first), edges: [edges[0]] })
   } else if outline.points != points {
     faults.append(repeats_and_spikes(edges))
   }
