@@ -112,6 +112,24 @@ test "a ring that lists one spot twice is collapsed, and harmless" with scenario
   })
 }
 
+const more_tangles = "  more tangles not listed (see --max-tangles)\n"
+
+test "only the first 100 tangles are listed" with scenarios {
+  zigzag = List.filled_by(102, at => "{2 * at} {at % 2 * 2 - 1}")
+  with_input("shape zigzag\nring {zigzag.join(", ")}, 204 0, 0 0, 0 -1\n", () => {
+    var stdout = "zigzag (line 1): rejected\n"
+    for at in 0..100 {
+      stdout += "  fatal: self-crossing at ({2 * at + 1} 0)\n"
+      stdout += "    ring 1 (line 2), corners {at + 1}-{at + 2}: "
+      stdout += "({zigzag[at]}) to ({zigzag[at + 1]})\n"
+      stdout += "    ring 1 (line 2), corners 103-104: (204 0) to (0 0)\n"
+    }
+
+    stdout += "{more_tangles}1 shape: 0 sound, 0 repairable, 1 rejected\n"
+    expect run_command("in") == CommandResult { exit_code: 1, stdout }
+  })
+}
+
 test "the input is never written over" with scenarios {
   with_input(spiky, () => {
     expect run_command("in --repaired ./in")

@@ -17,14 +17,27 @@ draw() {
     BEGIN { print "shape " name ", turned " turns " times"; '"$2"' }'
 }
 
-# Takes a name, the exit code and the number of fatal faults that it should get, and a drawing.
-expect_quickly() {
-  draw "$1" "$4" > in
+# Runs the program on "in". Takes the exit code and the number of fatal faults that it should get.
+expect_report() {
   code=0
   timeout 20 "$PROGRAM" in > report || code=$?
   [ "$code" != 124 ] || { echo "$(head -n 1 in): still running after 20 seconds"; exit 1; }
   found="$code $(grep -c '^  fatal' report || true)"
-  [ "$found" = "$2 $3" ] || { echo "$(head -n 1 in): expected $2 $3, but got $found"; exit 1; }
+  [ "$found" = "$1 $2" ] || { echo "$(head -n 1 in): expected $1 $2, but got $found"; exit 1; }
+}
+
+# Takes a name, the exit code and the number of fatal faults that it should get, and a drawing.
+expect_quickly() {
+  draw "$1" "$4" > in
+  expect_report "$2" "$3"
+}
+
+# Takes a name and a drawing with far too many tangles. A sound shape after it must get its verdict.
+expect_first_tangles() {
+  { draw "$1" "$2"; draw yard 'triangle(0, 0, 4, 0, 0, 3)'; } > in
+  expect_report 1 100
+  [ "$(tail -n 4 report | head -n 1)" = '  more tangles not listed (see --max-tangles)' ]
+  [ "$(tail -n 1 report)" = '2 shapes: 1 sound, 0 repairable, 1 rejected' ]
 }
 
 plots='for (i = 0; i < 10000; i += 2) triangle(i, 0, i, -1, i + 1, -1)'
@@ -55,4 +68,12 @@ for turns in 0 1 2; do
   expect_quickly tangle 1 2 '
     for (i = 0; i < 200000; i += 2) triangle(0, 0, 9, i, 9, i + 1)
     triangle(0, 0, 9, -9, 9, -7); triangle(0, 0, 18, -16, 18, -12)'
+
+  # 100,000 corners on a circle, in shuffled order.
+  expect_first_tangles shuffled '
+    srand(1)
+    for (i = 0; i < 100000; i++) { j = int(rand() * (i + 1)); order[i] = order[j]; order[j] = i }
+    ring(1e9, -1)
+    for (i = 0; i < 100000; i++) to(1e9 * cos(order[i] / 16000), 1e9 * sin(order[i] / 16000))
+    end()'
 done
