@@ -2,6 +2,7 @@
 import random
 import server/scenarios { CommandResult, check_all_or_nothing, read_file, run_command, write_file }
 import ./mixed_files { MixedFile, mixed_file }
+import ./random_shapes { crowded_shape, faulty_shape, random_shape }
 
 // Runs a test's commands on a machine where the file "in" holds this text.
 fn with_input(text: Str, scene: fn()) {
@@ -212,5 +213,59 @@ test "a file of sound, repairable and rejected shapes gets its exact report, cop
     }
 
     expect neighbors.size == 9  // Each verdict has come after each.
+  })
+}
+
+// Splits a report into entries, and each of those into its heading, its rings and its faults.
+fn entries(report: Str) -> List<List<Text>> {
+  one_per_line = report.replace("\n    ", "; ").replace("\n  ", "|")
+  one_per_line.lines().map(line => line.split('|').map(item => Text(item)))
+}
+
+fn is_tangle(item: Str) -> Bool {
+  titles = ["self-crossing", "rings cross", "ring touches itself", "edges overlap"]
+  titles.any(title => item.starts_with("fatal: {title}"))
+}
+
+fn first_spot(tangle: Str) -> Text { tangle.cut(')').0.cut('(').1 else panic("it has a spot") }
+
+// Compares a shape's entry with the one that lists all of its tangles.
+fn expect_limited(entry: [Text], full: [Text], limit: Size) {
+  tangles = full.filter(item => is_tangle(item))
+  if tangles.size <= limit {
+    expect entry == full
+    return
+  }
+
+  listed = entry.filter(item => is_tangle(item))
+  expect entry == full.filter(item => not is_tangle(item)) + listed + [more_tangles.trim()]
+  expect listed == tangles.filter(tangle => listed.has(tangle))
+  expect listed.map(tangle => first_spot(tangle))
+    == tangles[..limit].map(tangle => first_spot(tangle))
+}
+
+test "a limit leaves out only the later tangles, says so, and changes nothing else" with scenarios {
+  with_input("", () => {
+    var rng = random.new(6), text = ""
+    for _ in 0..100 {
+      text += crowded_shape(edit rng) + faulty_shape(edit rng, true) + random_shape(edit rng)
+    }
+
+    write_file("in", text)
+    full = run_command("in --repaired full --areas full.csv --max-tangles {Int.max_value()}")
+    expect full.exit_code == 1 and not full.stdout.contains(more_tangles)
+
+    full_entries = entries(full.stdout)
+    for limit in [1, 2, 3, 4, 5, 6, 8, 11, 15, 20, 30, 50, 100] {
+      command = "in --repaired out --areas out.csv --max-tangles {limit}"
+      run = run_command(command)
+      expect run.exit_code == 1 and run.stdout.contains(more_tangles)
+      expect read_file("out") == read_file("full") and read_file("out.csv") == read_file("full.csv")
+      expect run_command(command) == run
+
+      limited = entries(run.stdout)
+      expect limited.size == full_entries.size
+      for at, entry in limited { expect_limited(entry, full_entries[at], limit) }
+    }
   })
 }

@@ -78,6 +78,22 @@ pub fn faulty_shape(edit rng: Rng, may_tangle: Bool) -> Text {
   text
 }
 
+// Returns a shape whose rings keep coming back to one point, so that many tangles begin at a spot.
+pub fn crowded_shape(edit rng: Rng) -> Text {
+  size = 2 + rng.below(5)
+  hub = random_point(edit rng, size)
+  var text = "shape a\n"
+  for _ in 0..=rng.below(4) {
+    corners = List.filled_by(3 + rng.below(10), at => {
+      if at % 3 == 0 and rng.below(4) > 0 { hub } else { random_point(edit rng, size) }
+    })
+
+    text += ring_line(edit rng, size, corners)
+  }
+
+  text
+}
+
 // Random rings seldom nest, so these are scaled copies of a few outlines, around nearby centers.
 pub fn nested_shape(edit rng: Rng) -> Text {
   var text = "shape a\n"

@@ -40,6 +40,12 @@ expect_first_tangles() {
   [ "$(tail -n 1 report)" = '2 shapes: 1 sound, 0 repairable, 1 rejected' ]
 }
 
+# Draws a ring with 50,000 edges through (0 0), which meet nowhere else.
+star='
+  ring(-10, 0); to(-9, 0)
+  for (i = 0; i < 50000; i += 2) { to(9, i); to(9, i + 1); to(-9, -i - 1); to(-9, -i - 2) }
+  to(-10, -50000); end()'
+
 plots='for (i = 0; i < 10000; i += 2) triangle(i, 0, i, -1, i + 1, -1)'
 
 # Quarter turns decide whether the edges start or end at a shared point, and which are vertical.
@@ -75,5 +81,31 @@ for turns in 0 1 2; do
     for (i = 0; i < 100000; i++) { j = int(rand() * (i + 1)); order[i] = order[j]; order[j] = i }
     ring(1e9, -1)
     for (i = 0; i < 100000; i++) to(1e9 * cos(order[i] / 16000), 1e9 * sin(order[i] / 16000))
+    end()'
+
+  # Edges cross at one spot: between corners, and at another ring's corner.
+  expect_first_tangles star "$star"
+  expect_first_tangles pinned "$star; triangle(0, 0, 1, -90000, 2, -90000)"
+
+  # At one corner, a ring touches itself, rings cross, and many rings each touch themselves.
+  expect_first_tangles petals '
+    ring(0, 0)
+    for (i = 0; i < 70000; i += 2) { to(9, i); to(9, i + 1); to(0, 0) }
+    end()'
+  expect_first_tangles fans '
+    for (i = 1; i <= 35000; i++) triangle(0, 0, 9, i, 9, 35000 + i)'
+  expect_first_tangles flowers '
+    for (i = 0; i < 70000; i += 4) {
+      ring(0, 0); to(9, i); to(9, i + 1); to(0, 0); to(9, i + 2); to(9, i + 3); end()
+    }'
+
+  # Edges lie along one line, and begin one after another, or all at once.
+  expect_first_tangles coil '
+    ring(-35001, -5)
+    for (i = 1; i <= 35000; i++) { to(-i, 0); to(i, 0); to(0, i) }
+    to(-35001, 0); end()'
+  expect_first_tangles laps '
+    ring(0, 0)
+    for (i = 1; i <= 35000; i++) { to(9, 0); to(9, i); to(0, 0) }
     end()'
 done
