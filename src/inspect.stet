@@ -49,14 +49,21 @@ pub spec fn RepairedShape.has_roles(self) -> Bool {
 }
 
 // A shape that's rejected has no repair. A sound one's repair is the shape as it was.
-pub data Inspection { faults: List<Fault>, repaired: RepairedShape? }
+pub data Inspection {
+  faults: List<Fault>,
+  has_more_tangles: Bool,  // than `faults` lists
+  repaired: RepairedShape?,
+}
 
 pub fn Inspection.verdict(self) -> Verdict {
   if @repaired is none { return :rejected }
   if @faults.is_empty() { :sound } else { :repairable }
 }
 
-pub fn inspect(shape: Shape) -> Inspection {
+// How many tangles to list for a shape. They're the faults where edges meet.
+pub type TangleLimit = Int where it >= 1
+
+pub fn inspect(shape: Shape, max_tangles: TangleLimit) -> Inspection {
   claim (result.repaired is none) == result.faults.any(fault => not fault.kind.is_harmless)
   claim if result.repaired is some(repaired) {
     repaired.rings.size == shape.rings.size
@@ -122,46 +129,56 @@ pub fn inspect(shape: Shape) -> Inspection {
   }
 
   twice_areas = outlines.map(outline => twice_signed_area(outline.points))
-  nesting = check_layout(shape, outlines, twice_areas, edit faults)
-  if needs_guesswork(faults) { return Inspection { faults, repaired: none } }
-  Inspection { faults, repaired: repair(outlines, twice_areas, nesting) }
+  Layout { nesting, has_more_tangles } =
+    take check_layout(shape, outlines, twice_areas, max_tangles, edit faults)
+  if needs_guesswork(faults) {
+    return Inspection { faults, has_more_tangles, repaired: none }
+  }
+
+  Inspection { faults, has_more_tangles, repaired: repair(outlines, twice_areas, nesting) }
 }
+
+data Layout { nesting: Nesting, has_more_tangles: Bool }
 
 // Adds the faults in how the tidied rings lie.
 fn check_layout(
   shape: Shape,
   outlines: [Outline],
   twice_areas: [Integer],
+  max_tangles: TangleLimit,
   edit faults: List<Fault>,
-) -> Nesting {
+) -> Layout {
   proved require outlines.size == shape.rings.size and twice_areas.size == shape.rings.size
   proved require every index, ring in shape.rings { outlines[index].is_numbered_as_in(ring.points) }
   proved require every fault in faults { fault.is_in(shape) }
   claim every fault in faults { fault.is_in(shape) }
   claim if needs_guesswork(old faults) { needs_guesswork(faults) }
-  claim result.placements.size == outlines.size
+  claim result.nesting.placements.size == outlines.size
   claim if rings_are_apart(outlines) and not needs_guesswork(old faults) {
     needs_guesswork(faults)
       == ((every outline in outlines { outline.is_collapsed() }) or any index, ring in shape.rings {
-        not is_as_labeled(result.placements[index], ring.label)
+        not is_as_labeled(result.nesting.placements[index], ring.label)
       })
   }
 
   claim if not needs_guesswork(faults) {
-    (every index, ring in shape.rings { is_as_labeled(result.placements[index], ring.label) })
+    (every index, ring in shape.rings {
+      is_as_labeled(result.nesting.placements[index], ring.label)
+    })
       and faults.is_empty()
         == ((old faults).is_empty() and every index in 0..shape.rings.size {
-          runs_right_way(result.placements[index], twice_areas[index].value())
+          runs_right_way(result.nesting.placements[index], twice_areas[index].value())
         })
   }
 
   edges = all_edges(outlines)
   prove every edge in edges { edge.is_in(shape) }
-  Survey { contacts, nesting, touches } = take survey(edges, outlines.size)
-  faults.append(contacts)
+  Survey { contacts, nesting, touches } = take survey(edges, outlines.size, max_tangles)
+  has_more_tangles = contacts.size > max_tangles
+  faults.extend(contacts.first_items(max_tangles))
 
   // While a ring is open or edges cross, there's no telling what's inside what.
-  if needs_guesswork(faults) { return nesting }
+  if needs_guesswork(faults) { return Layout { nesting, has_more_tangles } }
 
   if edges.is_empty() {
     faults.push(Fault { kind: :empty_shape, location: :whole_shape, edges: [] })
@@ -184,7 +201,7 @@ fn check_layout(
   }
 
   faults.append(pinch_faults(touches, nesting))
-  nesting
+  Layout { nesting, has_more_tangles }
 }
 
 fn all_edges(outlines: [Outline]) -> List<Edge> {
@@ -210,7 +227,8 @@ fn all_edges(outlines: [Outline]) -> List<Edge> {
 // What one sweep across a shape's edges finds.
 data Survey { contacts: List<Fault>, nesting: Nesting, touches: List<Touch> }
 
-fn survey(edges: [Edge], ring_count: Size) -> Survey {
+// The sweep ends as soon as it has found more than `max_tangles` contacts.
+fn survey(edges: [Edge], ring_count: Size, max_tangles: TangleLimit) -> Survey {
   proved require are_chained(edges)
   claim result.nesting.placements.size == ring_count and result.nesting.is_among(edges)
   claim are_contacts(result.contacts, edges)
@@ -238,6 +256,8 @@ fn survey(edges: [Edge], ring_count: Size) -> Survey {
         touches.push(touch)
       }
     }
+
+    contacts.size <= max_tangles
   })
 
   Survey { contacts, nesting, touches }

@@ -1,4 +1,5 @@
 import ./area
+import ./helpers { high_limit }
 import ./report
 import ./shapes
 
@@ -6,7 +7,7 @@ import ./shapes
 // edges in the form ring:corner-corner.
 fn findings(rings: [Str]) -> Text {
   shape = shapes.parse("shape a\n{rings.join("\n")}")[0]
-  inspection = inspect(shape)
+  inspection = inspect(shape, high_limit)
   var text = "{inspection.verdict().name}"
   for fault in inspection.faults {
     edges = fault.edges.map(edge => " {edge.ring + 1}:{edge.from_corner}-{edge.to_corner}")
@@ -91,7 +92,7 @@ test "an open ring doesn't hide the faults of the others, whose corners keep the
 // Returns a shape's area, and what each ring turned out to be.
 fn roles(rings: [Str]) -> Text {
   shape = shapes.parse("shape a\n{rings.join("\n")}")[0]
-  repaired = inspect(shape).repaired else return "rejected"
+  repaired = inspect(shape, high_limit).repaired else return "rejected"
   "{area.area_text(repaired.twice_area)}: {repaired.rings.map(ring => report.ring_text(ring)).join("; ")}"
 }
 

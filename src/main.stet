@@ -2,7 +2,7 @@
 import cli
 import io
 import system
-import ./inspect { inspect }
+import ./inspect { TangleLimit, inspect }
 import ./report
 import ./rewrite { repaired_copy }
 import ./shapes
@@ -13,12 +13,16 @@ claim never uses io.save_or_print except [run]
 // Checks the shapes in FILE, and prints their faults and areas.
 data Options {
   file: cli.File,
-  repaired: cli.File?,  // write a copy with the harmless faults repaired
-  areas: cli.File?,     // write the areas as a table
+  repaired: cli.File?,             // write a copy with the harmless faults repaired
+  areas: cli.File?,                // write the areas as a table
+  max_tangles: TangleLimit = 100,  // list at most N crossings, self-touches and overlaps in a shape
 }
 
 Options is cli.Cli {
-  file as "FILE", repaired as "--repaired COPY", areas as "--areas CSV"
+  file as "FILE",
+  repaired as "--repaired COPY",
+  areas as "--areas CSV",
+  max_tangles as "--max-tangles N"
 }
 
 // The ways that a run can fail. Each one holds the message for the user.
@@ -33,7 +37,7 @@ fn run(options: Options) -> Bool {
 
   text = io.read_text(options.file.path()) catch e { fail Failure.bad_input("{e}") }
   parsed = shapes.parse(text) catch e { fail Failure.bad_input("{e}") }
-  inspections = parsed.map(shape => inspect(shape))
+  inspections = parsed.map(shape => inspect(shape, options.max_tangles))
 
   // Files come first, so that they're written even if the report's reader goes away.
   if options.repaired is some(out) { save(options, out, repaired_copy(text, parsed, inspections)) }

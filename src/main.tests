@@ -1,6 +1,7 @@
 // These tests run the real main on a simulated machine.
 import random
 import server/scenarios { CommandResult, check_all_or_nothing, read_file, run_command, write_file }
+import ./helpers { high_limit }
 import ./mixed_files { MixedFile, mixed_file }
 import ./random_shapes { crowded_shape, faulty_shape, random_shape }
 
@@ -131,6 +132,102 @@ test "only the first 100 tangles are listed" with scenarios {
   })
 }
 
+const star = """
+  shape star
+  ring 0 6, 10 6, 14 6, 10 6, 2 0, 5 10, 8 0, 0 6
+  shape yard
+  ring 0 0, 4 0, 0 3, 0 0
+  """
+
+test "a spike doesn't count toward the limit, and a list that just fits is complete"
+    with scenarios {
+  with_input(star, () => {
+    first_two = """
+      star (line 1): rejected
+        harmless: spike at (14 6)
+          ring 1 (line 2), corners 2-3: (10 6) to (14 6)
+          ring 1 (line 2), corners 3-4: (14 6) to (10 6)
+        fatal: self-crossing at (152/49 180/49)
+          ring 1 (line 2), corners 5-6: (2 0) to (5 10)
+          ring 1 (line 2), corners 7-8: (8 0) to (0 6)
+        fatal: self-crossing at (19/5 6)
+          ring 1 (line 2), corners 1-2: (0 6) to (10 6)
+          ring 1 (line 2), corners 5-6: (2 0) to (5 10)
+
+      """
+    rest = """
+        fatal: self-crossing at (5 9/4)
+          ring 1 (line 2), corners 2-5: (10 6) to (2 0)
+          ring 1 (line 2), corners 7-8: (8 0) to (0 6)
+        fatal: self-crossing at (31/5 6)
+          ring 1 (line 2), corners 1-2: (0 6) to (10 6)
+          ring 1 (line 2), corners 6-7: (5 10) to (8 0)
+        fatal: self-crossing at (338/49 180/49)
+          ring 1 (line 2), corners 2-5: (10 6) to (2 0)
+          ring 1 (line 2), corners 6-7: (5 10) to (8 0)
+
+      """
+    ending = """
+      yard (line 3): sound, area 6
+        ring 1: shell, area 6
+      2 shapes: 1 sound, 0 repairable, 1 rejected
+
+      """
+    expect run_command("in --max-tangles 2")
+      == CommandResult { exit_code: 1, stdout: first_two + more_tangles + ending }
+    expect run_command("in --max-tangles 5")
+      == CommandResult { exit_code: 1, stdout: first_two + rest + ending }
+  })
+}
+
+test "each shape's tangles are counted separately, and cuts aren't tangles" with scenarios {
+  input = """
+    shape plots
+    ring 0 0, 4 0, 4 4, 0 4, 0 0
+    ring 4 1, 8 1, 8 3, 4 3, 4 1
+    ring 7 2, 10 2, 10 5, 7 2
+    shape bow tie
+    ring 0 0, 5 5, 5 0, 0 5, 0 0
+    shape split
+    ring 0 0, 4 0, 4 4, 0 4, 0 0
+    ring 0 2, 2 3, 4 2, 2 1, 0 2
+    """
+  with_input(input, () => {
+    stdout = """
+      plots (line 1): rejected
+        fatal: edges overlap from (4 1) to (4 3)
+          ring 1 (line 2), corners 2-3: (4 0) to (4 4)
+          ring 2 (line 3), corners 4-5: (4 3) to (4 1)
+        more tangles not listed (see --max-tangles)
+      bow tie (line 5): rejected
+        fatal: self-crossing at (5/2 5/2)
+          ring 1 (line 6), corners 1-2: (0 0) to (5 5)
+          ring 1 (line 6), corners 3-4: (5 0) to (0 5)
+      split (line 7): rejected
+        fatal: holes cut the shape apart at (0 2)
+          ring 1 (line 8), corners 4-5: (0 4) to (0 0)
+          ring 2 (line 9), corners 1-2: (0 2) to (2 3)
+          ring 2 (line 9), corners 4-5: (2 1) to (0 2)
+        fatal: holes cut the shape apart at (4 2)
+          ring 1 (line 8), corners 2-3: (4 0) to (4 4)
+          ring 2 (line 9), corners 2-3: (2 3) to (4 2)
+          ring 2 (line 9), corners 3-4: (4 2) to (2 1)
+      3 shapes: 0 sound, 0 repairable, 3 rejected
+
+      """
+    expect run_command("in --max-tangles 1") == CommandResult { exit_code: 1, stdout }
+  })
+}
+
+test "a bad limit ends with 2, names the option and writes nothing" with scenarios {
+  limit = each("0", "-1", "1.5", "1e3", "0x10", "1,000", "1_000", "all", "9223372036854775808", "")
+  with_input(star, () => {
+    run = run_command("in --repaired out --areas out.csv --max-tangles {limit}")
+    expect run.exit_code == 2 and run.stdout == "" and run.stderr.contains("--max-tangles")
+    expect read_file("out") is none and read_file("out.csv") is none
+  })
+}
+
 test "the input is never written over" with scenarios {
   with_input(spiky, () => {
     expect run_command("in --repaired ./in")
@@ -185,14 +282,14 @@ test "the table is never written over the copy" with scenarios {
 fn expect_whole_run(file: MixedFile) {
   write_file("in", file.text)
   exit_code: u8 = if file.verdicts.has("rejected") { 1 } else { 0 }
-  expect run_command("in --repaired once --areas areas")
+  expect run_command("in --repaired once --areas areas --max-tangles {high_limit}")
     == CommandResult { exit_code, stdout: file.report() }
   expect read_file("once") == file.repaired
   expect read_file("areas") == file.areas
   expect read_file("in") == file.text
 
   is_all_sound = file.verdicts.all(verdict => verdict == "sound")
-  expect run_command("in")
+  expect run_command("in --max-tangles {high_limit}")
     == CommandResult { exit_code: if is_all_sound { 0 } else { 1 }, stdout: file.report() }
 
   // The copy's shapes are all sound, and keep their names, their lines and their areas.
@@ -252,10 +349,11 @@ test "a limit leaves out only the later tangles, says so, and changes nothing el
     }
 
     write_file("in", text)
-    full = run_command("in --repaired full --areas full.csv --max-tangles {Int.max_value()}")
+    full = run_command("in --repaired full --areas full.csv --max-tangles {high_limit}")
     expect full.exit_code == 1 and not full.stdout.contains(more_tangles)
 
     full_entries = entries(full.stdout)
+    expect (full_entries.map(entry => entry.count(item => is_tangle(item))).max() else 0) > 100
     for limit in [1, 2, 3, 4, 5, 6, 8, 11, 15, 20, 30, 50, 100] {
       command = "in --repaired out --areas out.csv --max-tangles {limit}"
       run = run_command(command)

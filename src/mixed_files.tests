@@ -2,6 +2,7 @@
 // own count of the lines, and takes verdicts, roles and areas from the model.
 import random { Rng }
 import ./geometry { Point }
+import ./helpers { high_limit }
 import ./inspect { inspect }
 import ./model { half, judge }
 import ./random_shapes { faulty_shape, random_shape }
@@ -119,7 +120,7 @@ fn MixedFile.add_ring(edit self, edit rng: Rng, drawn: Shape, index: Size) -> Si
   start = "{one_of(edit rng, ["", "  ", "\t"])}{ring.label?.name else "ring"} "
   ending = line_ending(edit rng)
   line = "{start}{corners_text(ring.points, ",")}{ending}"
-  repaired = inspect(drawn).repaired else return @add_line(line, "# rejected: {line}")
+  repaired = inspect(drawn, high_limit).repaired else return @add_line(line, "# rejected: {line}")
   corners = repaired.rings[index].points
   in_copy = if model.ring_descriptions(drawn)[index] == "collapsed" {
     "# collapsed: {line}"
@@ -141,7 +142,7 @@ const harmless_titles = ["repeated corner", "spike", "collapsed ring", "wrong di
 // The faults are those that the shape has when it's alone, which rules.tests checks.
 fn fault_lines(drawn: Shape, ring_lines: [Size]) -> Text {
   var lines = ""
-  for fault in inspect(drawn).faults {
+  for fault in inspect(drawn, high_limit).faults {
     severity = if harmless_titles.has(fault.kind.title) { "harmless" } else { "fatal" }
     lines += "  {severity}: {fault_text(fault)}\n"
     for edge in fault.edges {

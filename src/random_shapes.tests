@@ -84,7 +84,7 @@ pub fn crowded_shape(edit rng: Rng) -> Text {
   hub = random_point(edit rng, size)
   var text = "shape a\n"
   for _ in 0..=rng.below(4) {
-    corners = List.filled_by(3 + rng.below(10), at => {
+    corners = List.filled_by(3 + rng.below(14), at => {
       if at % 3 == 0 and rng.below(4) > 0 { hub } else { random_point(edit rng, size) }
     })
 

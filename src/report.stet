@@ -22,6 +22,7 @@ pub fn shape_report(shape: Shape, inspection: Inspection) -> Text {
     for edge in fault.edges { text += "    {edge_text(shape, edge)}\n" }
   }
 
+  if inspection.has_more_tangles { text += "  more tangles not listed (see --max-tangles)\n" }
   text
 }
 

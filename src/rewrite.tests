@@ -1,9 +1,10 @@
+import ./helpers { high_limit }
 import ./inspect { inspect }
 import ./shapes { parse }
 
 fn repair(text: Str) -> Text {
   shapes = parse(text)
-  repaired_copy(text, shapes, shapes.map(shape => inspect(shape)))
+  repaired_copy(text, shapes, shapes.map(shape => inspect(shape, high_limit)))
 }
 
 test "a sound file is copied byte for byte" {

@@ -3,9 +3,10 @@ import big { Integer }
 import random
 import ./faults { Edge, Fault, Kind, Location }
 import ./geometry { Point }
+import ./helpers { high_limit }
 import ./inspect { Inspection, inspect }
 import ./model { Judgment, Step, encloses, finding, judge, step_name, walk }
-import ./random_shapes { faulty_shape, nested_shape, random_shape }
+import ./random_shapes { crowded_shape, faulty_shape, nested_shape, random_shape }
 import ./report { fault_text, ring_text }
 import ./rewrite { repaired_copy }
 import ./segments { Crossing, Segment }
@@ -112,7 +113,7 @@ fn expect_same_rings(text: Str, shape: Shape, inspection: Inspection) {
 fn expect_safe_repair(text: Str, shape: Shape, inspection: Inspection) {
   repaired = repaired_copy(text, [shape], [inspection])
   again = parse(repaired)
-  expect repaired_copy(repaired, again, again.map(each => inspect(each))) == repaired
+  expect repaired_copy(repaired, again, again.map(each => inspect(each, high_limit))) == repaired
 
   :accepted(_, twice_area) = judge(shape) else {
     expect repaired == text.lines().map(line => "# rejected: {line}\n").join("")
@@ -132,7 +133,7 @@ test "random shapes are judged as the model judges them, and are repaired safely
   for _ in 0..5_000 {
     text = random_shape(edit rng)
     shape = parse(text)[0]
-    inspection = inspect(shape)
+    inspection = inspect(shape, high_limit)
     expect (text, judgment_of(inspection)) == (text, judge(shape))
     expect_same_faults(text, shape, inspection)
     expect_same_rings(text, shape, inspection)
@@ -148,7 +149,7 @@ test "every fault is found in a shape that has many" {
   for round in 0..2_000 {
     text = faulty_shape(edit rng, round % 2 == 0)
     shape = parse(text)[0]
-    inspection = inspect(shape)
+    inspection = inspect(shape, high_limit)
     expect_same_faults(text, shape, inspection)
     expect_same_rings(text, shape, inspection)
     found_twice.extend(
@@ -159,12 +160,21 @@ test "every fault is found in a shape that has many" {
   expect found_twice == Set.of(Kind.all.filter(kind => kind is not :empty_shape))
 }
 
+test "every tangle is found where many begin at one spot" {
+  var rng = random.new(7)
+  for _ in 0..300 {
+    text = crowded_shape(edit rng)
+    shape = parse(text)[0]
+    expect_same_faults(text, shape, inspect(shape, high_limit))
+  }
+}
+
 test "rings that are nested deeply get the model's roles and areas" {
   var rng = random.new(3), deep_count = 0
   for _ in 0..300 {
     text = nested_shape(edit rng)
     shape = parse(text)[0]
-    inspection = inspect(shape)
+    inspection = inspect(shape, high_limit)
     expect (text, judgment_of(inspection)) == (text, judge(shape))
     expect_same_faults(text, shape, inspection)
     expect_same_rings(text, shape, inspection)
@@ -218,9 +228,10 @@ test "a shape has the same faults, at the same spots, when it's turned and stret
   for round in 0..1_200 {
     text = if round < 600 { random_shape(edit rng) } else { faulty_shape(edit rng, round % 2 == 0) }
     var shape = copy parse(text)[0]
-    before = inspect(shape).faults.map(fault => without_bearings(fault, stretched_location(fault)))
+    before = inspect(shape, high_limit).faults
+      .map(fault => without_bearings(fault, stretched_location(fault)))
     for edit ring in shape.rings { ring.points = ring.points.map(point => stretched(point)) }
-    after = inspect(shape).faults.map(fault => without_bearings(fault, fault.location))
+    after = inspect(shape, high_limit).faults.map(fault => without_bearings(fault, fault.location))
     expect (text, after.sorted()) == (text, before.sorted())
   }
 }
@@ -237,7 +248,7 @@ test "a file that's cut within a ring gets no area, unless the ring had come bac
           line[..size].split(',').map(corner => corner.words().list().last_items(2).join(" "))
         if corners[1..].last() == corners[0] { continue }
 
-        expect (text, inspect(shapes[0]).verdict()) == (text, :rejected)
+        expect (text, inspect(shapes[0], high_limit).verdict()) == (text, :rejected)
         rejected_count += 1
       }
 
@@ -257,7 +268,7 @@ test "a damaged file is refused, or else its repair settles" (position: u16, new
   text = bytes.utf8() else return
   shapes = parse(text) catch _ { return }
 
-  repaired = repaired_copy(text, shapes, shapes.map(shape => inspect(shape)))
+  repaired = repaired_copy(text, shapes, shapes.map(shape => inspect(shape, high_limit)))
   again = parse(repaired)
-  expect repaired_copy(repaired, again, again.map(shape => inspect(shape))) == repaired
+  expect repaired_copy(repaired, again, again.map(shape => inspect(shape, high_limit))) == repaired
 }

@@ -25,8 +25,9 @@ type Sweep {
   crossings: Heap<Crossing>,  // those ahead that are known so far, some more than once
 }
 
-// Calls `visit` once for each stop, in order. `block_size` only affects the speed.
-pub fn sweep(segments: [Segment], block_size: Size = 256, visit: fn(Stop)) {
+// Calls `visit` once for each stop, in order, for as long as it returns true. `block_size` only
+// affects the speed.
+pub fn sweep(segments: [Segment], block_size: Size = 256, visit: fn(Stop) -> Bool) {
   var state = Sweep {
     segments: segments.map(segment => segment.forward()),
     column: Column.new(block_size),
@@ -40,11 +41,11 @@ pub fn sweep(segments: [Segment], block_size: Size = 256, visit: fn(Stop)) {
   for group in ends.chunks_by(end => end.0) {
     corner = group[0].0
     while state.next_crossing_before(corner) is some(spot) {
-      state.stop_at(:crossing(spot), [], visit)
+      if not state.stop_at(:crossing(spot), [], visit) { return }
     }
 
     starting = group.map(end => end.1).filter(id => state.segments[id].from == corner)
-    state.stop_at(:corner(corner), starting, visit)
+    if not state.stop_at(:corner(corner), starting, visit) { return }
   }
 }
 
@@ -61,7 +62,7 @@ fn Sweep.next_crossing_before(edit self, corner: Point) -> Crossing? {
   if order < 0 { next } else { none }
 }
 
-fn Sweep.stop_at(edit self, place: Place, starting: [Size], visit: fn(Stop)) {
+fn Sweep.stop_at(edit self, place: Place, starting: [Size], visit: fn(Stop) -> Bool) -> Bool {
   run = @column.find(id => level(@segments[id], place))
   through = (@column.members(run) + starting).sorted()
   var leaving = through.filter(id => not (place is :corner(corner) and @segments[id].to == corner))

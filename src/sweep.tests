@@ -1,4 +1,5 @@
 import random
+import ./helpers { point }
 
 fn place_text(place: Place) -> Text {
   match place {
@@ -46,8 +47,24 @@ test "the sweep stops once at every end and crossing, with all the segments that
     sweep(segments, block_size: 1, stop => {
       expect not stops.has(place_text(stop.place))
       stops[place_text(stop.place)] = Set.of(stop.through)
+      true
     })
 
     expect stops == stops_by_brute_force(segments)
   }
+}
+
+test "the sweep ends when it's told to, at a corner or at a crossing" {
+  segments = [("0 0", "4 4"), ("0 4", "4 0")].map(((from, to)) => {
+    Segment { from: point(from), to: point(to) }
+  })
+
+  count = each(1..=5)
+  var places = List<Text>()
+  sweep(segments, stop => {
+    places.push(place_text(stop.place))
+    places.size < count
+  })
+
+  expect places.join(", ") == ["0 0", "0 4", "2 2", "4 0", "4 4"][..count].join(", ")
 }

@@ -17,10 +17,11 @@ draw() {
     BEGIN { print "shape " name ", turned " turns " times"; '"$2"' }'
 }
 
-# Runs the program on "in". Takes the exit code and the number of fatal faults that it should get.
+# Runs the program on "in". Takes the exit code and the number of fatal faults that it should get,
+# and perhaps an option.
 expect_report() {
   code=0
-  timeout 20 "$PROGRAM" in > report || code=$?
+  timeout 20 "$PROGRAM" ${3-} in > report || code=$?
   [ "$code" != 124 ] || { echo "$(head -n 1 in): still running after 20 seconds"; exit 1; }
   found="$code $(grep -c '^  fatal' report || true)"
   [ "$found" = "$1 $2" ] || { echo "$(head -n 1 in): expected $1 $2, but got $found"; exit 1; }
@@ -29,7 +30,7 @@ expect_report() {
 # Takes a name, the exit code and the number of fatal faults that it should get, and a drawing.
 expect_quickly() {
   draw "$1" "$4" > in
-  expect_report "$2" "$3"
+  expect_report "$2" "$3" --max-tangles=1000000
 }
 
 # Takes a name and a drawing with far too many tangles. A sound shape after it must get its verdict.
