@@ -1,5 +1,6 @@
 // On a small circle around a point, each pass of a ring through that point is a chord. There may be
-// very many, so the pairs that matter are found without trying every pair.
+// very many, so the pairs that matter are found without trying every pair. A search ends as
+// soon as it has found more pairs than there's `room` for.
 import ./geometry { Point, side }
 
 // The ends are places on the circle, numbered in order around it.
@@ -9,7 +10,7 @@ pub Chord is Ordered
 
 pub fn Chord.surrounds(self, place: Size) -> Bool { @low < place < @high }
 
-pub fn Chord.shares_end_with(self, other: Chord) -> Bool {
+fn Chord.shares_end_with(self, other: Chord) -> Bool {
   @low == other.low or @low == other.high or @high == other.low or @high == other.high
 }
 
@@ -38,7 +39,7 @@ fn comes_before(center: Point, a: Point, b: Point) -> Bool {
 }
 
 // Returns the indexes of each two chords that cross inside the circle, the lower index first.
-pub fn crossing_pairs(chords: [Chord]) -> List<(Size, Size)> {
+pub fn crossing_pairs(chords: [Chord], room: Int) -> List<(Size, Size)> {
   var order: List<Size> = List.filled_by(chords.size, index => index)
   order.sort_by(index => (chords[index].low, -chords[index].high))
 
@@ -49,20 +50,28 @@ pub fn crossing_pairs(chords: [Chord]) -> List<(Size, Size)> {
     while open.last() is some(last) and chords[last].high <= low { _ = open.pop() }
 
     ending_inside = open.partition_point(other => chords[other].high >= high)
-    for other in open[ending_inside..] { pairs.push(in_order(index, other)) }
+    for other in open[ending_inside..] {
+      pairs.push(in_order(index, other))
+      if pairs.size > room { return pairs }
+    }
+
     open.insert(ending_inside, index)
   }
 
   pairs
 }
 
-// Returns each two of these indexes whose chords differ, the lower index first.
-pub fn unlike_pairs(chords: [Chord], indexes: [Size]) -> List<(Size, Size)> {
+// Returns each two of these indexes whose chords share no end, the lower index first.
+pub fn separate_pairs(chords: [Chord], indexes: [Size], room: Int) -> List<(Size, Size)> {
   var pairs = List<(Size, Size)>(), done: Size = 0
   sorted = indexes.sorted_by(index => chords[index])
   for alike in sorted.chunks_by(index => chords[index]) {
     for index in alike {
-      for other in sorted[..done] { pairs.push(in_order(index, other)) }
+      for other in sorted[..done] {
+        if chords[index].shares_end_with(chords[other]) { continue }
+        pairs.push(in_order(index, other))
+        if pairs.size > room { return pairs }
+      }
     }
 
     done += alike.size

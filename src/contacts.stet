@@ -1,7 +1,11 @@
 // The faults where edges meet. Two rings may touch at a point, but edges may not cross or overlap,
 // and a ring may not touch itself. The edges are those of tidied rings, one ring after another.
+//
+// The faults at one spot can grow as the square of its edges. So each search here is told how many
+// there's `room` for, and ends as soon as it has found more than that. The only pairs that it tries
+// in vain are about as many as the overlaps that were found before.
 import ./apart { edges_are_apart }
-import ./chords { Chord, chords_around, crossing_pairs, unlike_pairs }
+import ./chords { Chord, chords_around, crossing_pairs, separate_pairs }
 import ./faults { Edge, Fault, Kind }
 import ./geometry { Point }
 import ./segments { Crossing, meeting }
@@ -35,7 +39,7 @@ pub spec fn are_contacts(faults: [Fault], edges: [Edge]) -> Bool {
   every fault in faults { not fault.kind.is_harmless and fault.is_among(edges) }
 }
 
-pub fn contact_faults(edges: [Edge], stop: Stop) -> List<Fault> {
+pub fn contact_faults(edges: [Edge], stop: Stop, room: Int) -> List<Fault> {
   proved require are_chained(edges)
   require is_lone_corner(stop) or is_on_its_edges(edges, stop)
   claim if edges_are_apart(edges) { result.is_empty() }
@@ -44,9 +48,12 @@ pub fn contact_faults(edges: [Edge], stop: Stop) -> List<Fault> {
   if is_lone_corner(stop) { return [] }
 
   match stop.place {
-    :crossing(spot) => crossings(edges, stop.through, spot)
-    :corner(point) =>
-      overlaps(edges, stop.leaving, point) + corner_faults(edges, stop.through, point)
+    :crossing(spot) => crossings(edges, stop.through, spot, room)
+    :corner(point) => {
+      found = overlaps(edges, stop.leaving, point, room)
+      if found.size > room { return found }
+      found + corner_faults(edges, stop.through, point, room - found.size)
+    }
   }
 }
 
@@ -54,7 +61,7 @@ fn crossing_kind(a: Edge, b: Edge) -> Kind {
   if a.ring == b.ring { :self_crossing } else { :rings_cross }
 }
 
-fn crossings(edges: [Edge], through: [Size], spot: Crossing) -> List<Fault> {
+fn crossings(edges: [Edge], through: [Size], spot: Crossing, room: Int) -> List<Fault> {
   proved require spot.divisor.value() > 0
   proved require every id in through { id < edges.size and spot.is_on_line_of(edges[id].segment) }
   claim if edges_are_apart(edges) { result.is_empty() }
@@ -68,6 +75,7 @@ fn crossings(edges: [Edge], through: [Size], spot: Crossing) -> List<Fault> {
         proof segments.where_lines_cross(a.segment, b.segment, spot)
         proof apart.crossing_is_not_clear(a.segment, b.segment, spot, a.ring == b.ring)
         faults.push(Fault { kind: crossing_kind(a, b), location: :crossing(spot), edges: [a, b] })
+        if faults.size > room { return faults }
       }
     }
   }
@@ -76,7 +84,7 @@ fn crossings(edges: [Edge], through: [Size], spot: Crossing) -> List<Fault> {
 }
 
 // Returns the overlaps that begin at the point. Edges that leave in one direction are neighbors.
-fn overlaps(edges: [Edge], leaving: [Size], point: Point) -> List<Fault> {
+fn overlaps(edges: [Edge], leaving: [Size], point: Point, room: Int) -> List<Fault> {
   claim if edges_are_apart(edges) { result.is_empty() }
   claim are_contacts(result, edges)
 
@@ -94,6 +102,7 @@ fn overlaps(edges: [Edge], leaving: [Size], point: Point) -> List<Fault> {
       :overlap(stretch) = meeting(a.segment, b.segment) else break
       proof apart.overlap_is_not_clear(a.segment, b.segment, stretch, a.ring == b.ring)
       faults.push(Fault { kind: :overlap, location: :stretch(stretch), edges: [a, b] })
+      if faults.size > room { return faults }
     }
   }
 
@@ -112,7 +121,7 @@ spec fn Pass.is_through(self, edges: [Edge], point: Point) -> Bool {
     and @leaves.segment.has_point(point)
 }
 
-fn corner_faults(edges: [Edge], through: [Size], point: Point) -> List<Fault> {
+fn corner_faults(edges: [Edge], through: [Size], point: Point, room: Int) -> List<Fault> {
   proved require are_chained(edges) and are_through(edges, through, point)
   claim if edges_are_apart(edges) { result.is_empty() }
   claim are_contacts(result, edges)
@@ -123,11 +132,11 @@ fn corner_faults(edges: [Edge], through: [Size], point: Point) -> List<Fault> {
 
   paths = passes.map(pass => (pass.arrives.segment.from, pass.leaves.segment.to))
   chords = chords_around(point, paths)
-  for (first, second) in suspect_pairs(passes, chords) {
+  for (first, second) in faulty_pairs(passes, chords, room) {
     invariant are_contacts(faults, edges)
 
     (a, b) = (passes[first], passes[second])
-    kind = pass_fault(a, b, chords[first], chords[second]) else continue
+    kind = pass_fault(a, b, chords[first], chords[second])
     var named: List<Edge> = [a.arrives, a.leaves, b.arrives, b.leaves]
     named.dedup()
 
@@ -139,14 +148,21 @@ fn corner_faults(edges: [Edge], through: [Size], point: Point) -> List<Fault> {
   faults
 }
 
-// Returns, in order, the pairs of passes that cross, and those of one ring that go different ways.
-fn suspect_pairs(passes: [Pass], chords: [Chord]) -> List<(Size, Size)> {
-  var pairs = crossing_pairs(chords)
+// Returns, in order, the pairs of passes that cross, and those of one ring that only touch. Passes
+// that share a direction are left out, since they're reported as an overlap.
+fn faulty_pairs(passes: [Pass], chords: [Chord], room: Int) -> List<(Size, Size)> {
+  var pairs = List<(Size, Size)>()
   indexes: List<Size> = List.filled_by(passes.size, index => index)
   for of_ring in indexes.chunks_by(index => passes[index].leaves.ring) {
-    if of_ring.size > 1 { pairs.append(unlike_pairs(chords, of_ring)) }
+    if of_ring.size > 1 {
+      pairs.append(separate_pairs(chords, of_ring, room - pairs.size))
+    }
+
+    if pairs.size > room { break }
   }
 
+  // This may find the same pairs again, so it gets all of the room.
+  pairs.append(crossing_pairs(chords, room))
   pairs.sort()
   pairs.dedup()
   pairs
@@ -187,12 +203,7 @@ fn passes_through(edges: [Edge], through: [Size], point: Point) -> List<Pass> {
   passes
 }
 
-fn pass_fault(a: Pass, b: Pass, of_a: Chord, of_b: Chord) -> Kind? {
-  // Passes that share a direction are reported as an overlap.
-  if of_a.shares_end_with(of_b) { return none }
-  if of_a.surrounds(of_b.low) != of_a.surrounds(of_b.high) {
-    return crossing_kind(a.leaves, b.leaves)
-  }
-
-  if a.leaves.ring == b.leaves.ring { :self_touch } else { none }
+fn pass_fault(a: Pass, b: Pass, of_a: Chord, of_b: Chord) -> Kind {
+  if of_a.surrounds(of_b.low) == of_a.surrounds(of_b.high) { return :self_touch }
+  crossing_kind(a.leaves, b.leaves)
 }

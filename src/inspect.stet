@@ -241,7 +241,7 @@ fn survey(edges: [Edge], ring_count: Size, max_tangles: TangleLimit) -> Survey {
     invariant are_contacts(contacts, edges) and nesting.is_among(edges)
     invariant every touch in touches { touch.is_among(edges) }
 
-    contacts.append(contact_faults(edges, stop))
+    contacts.append(contact_faults(edges, stop, max_tangles - contacts.size))
     nesting.visit(edges, stop)
 
     // Touches are only needed for finding cuts, which aren't checked in a tangled shape.
