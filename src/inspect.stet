@@ -173,9 +173,9 @@ fn check_layout(
 
   edges = all_edges(outlines)
   prove every edge in edges { edge.is_in(shape) }
-  Survey { contacts, nesting, touches } = take survey(edges, outlines.size, max_tangles)
-  has_more_tangles = contacts.size > max_tangles
-  faults.extend(contacts.first_items(max_tangles))
+  Survey { contacts, has_more_tangles, nesting, touches } =
+    take survey(edges, outlines.size, max_tangles)
+  faults.append(contacts)
 
   // While a ring is open or edges cross, there's no telling what's inside what.
   if needs_guesswork(faults) { return Layout { nesting, has_more_tangles } }
@@ -225,7 +225,12 @@ fn all_edges(outlines: [Outline]) -> List<Edge> {
 }
 
 // What one sweep across a shape's edges finds.
-data Survey { contacts: List<Fault>, nesting: Nesting, touches: List<Touch> }
+data Survey {
+  contacts: List<Fault>,
+  has_more_tangles: Bool,
+  nesting: Nesting,
+  touches: List<Touch>,
+}
 
 // The sweep ends as soon as it has found more than `max_tangles` contacts.
 fn survey(edges: [Edge], ring_count: Size, max_tangles: TangleLimit) -> Survey {
@@ -260,7 +265,9 @@ fn survey(edges: [Edge], ring_count: Size, max_tangles: TangleLimit) -> Survey {
     contacts.size <= max_tangles
   })
 
-  Survey { contacts, nesting, touches }
+  has_more_tangles = contacts.size > max_tangles
+  if has_more_tangles { contacts.truncate(max_tangles) }
+  Survey { contacts, has_more_tangles, nesting, touches }
 }
 
 fn repair(outlines: [Outline], twice_areas: [Integer], nesting: Nesting) -> RepairedShape {
