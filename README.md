@@ -107,6 +107,9 @@ An area is that of the shape's ground only if no such fault was missed.
 - A shape isn't rejected if none of its rings is open or has a label, and if, once their spikes and
   repeated corners are out, at least one is left and none meets itself or another. That the right
   shapes are accepted when rings touch or have labels is only tested.
+- No more tangles are listed than the limit. A shape is said to have more only if it's rejected and
+  just that many are listed. That it really has more, and is said to whenever it does, is only
+  tested.
 
 **Spots**
 - Every fault but an empty shape names an edge, and a named edge's ends are the corners with those

@@ -36,7 +36,7 @@ pub spec fn are_chained(edges: [Edge]) -> Bool {
 }
 
 pub spec fn are_contacts(faults: [Fault], edges: [Edge]) -> Bool {
-  every fault in faults { not fault.kind.is_harmless and fault.is_among(edges) }
+  every fault in faults { fault.kind.is_tangle() and fault.is_among(edges) }
 }
 
 pub fn contact_faults(edges: [Edge], stop: Stop, room: Int) -> List<Fault> {

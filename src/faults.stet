@@ -19,6 +19,11 @@ pub table Kind    | title: Str                    | is_harmless: Bool {
   empty_shape     | "no ring encloses any ground" | false
 }
 
+// The faults where edges meet. Only so many of a shape's are listed.
+pub spec fn Kind.is_tangle(self) -> Bool {
+  self is :self_crossing | :rings_cross | :self_touch | :overlap
+}
+
 // `ring` is an index in the shape's rings. The corners are numbered as in the file, from 1. They're
 // neighbors there, unless a spike or a repeated corner between them has been taken out.
 pub data Edge { ring: Size, from_corner: Size, to_corner: Size, segment: Segment }
@@ -28,6 +33,8 @@ pub type Location = point(Point) | crossing(Crossing) | stretch(Segment) | whole
 pub data Fault { kind: Kind, location: Location, edges: List<Edge> }
 
 pub fn needs_guesswork(faults: [Fault]) -> Bool { faults.any(fault => not fault.kind.is_harmless) }
+
+pub spec fn tangle_count(faults: [Fault]) -> Int { faults.count(fault => fault.kind.is_tangle()) }
 
 // The fault's edges are where it says that it is.
 pub spec fn Fault.is_at_its_spot(self) -> Bool {

@@ -3,7 +3,7 @@ import big { Integer }
 import ./apart { edges_are_apart, rings_are_apart }
 import ./area { shoelace, twice_signed_area }
 import ./contacts { are_chained, are_contacts, contact_faults, is_lone_corner }
-import ./faults { Edge, Fault, needs_guesswork }
+import ./faults { Edge, Fault, needs_guesswork, tangle_count }
 import ./geometry { Point }
 import ./ground { Spot, same_ground, winding }
 import ./nesting { Nesting, Placement, is_as_labeled, roles_alternate, runs_right_way }
@@ -60,7 +60,7 @@ pub fn Inspection.verdict(self) -> Verdict {
   if @faults.is_empty() { :sound } else { :repairable }
 }
 
-// How many tangles to list for a shape. They're the faults where edges meet.
+// How many tangles to list for a shape.
 pub type TangleLimit = Int where it >= 1
 
 pub fn inspect(shape: Shape, max_tangles: TangleLimit) -> Inspection {
@@ -80,6 +80,12 @@ pub fn inspect(shape: Shape, max_tangles: TangleLimit) -> Inspection {
   // A shape gets an area only if each ring lists its first corner again, as its last.
   claim if result.repaired is not none {
     every ring in shape.rings { ring.points[1..].last() == ring.points[0] }
+  }
+
+  // The limit is kept, and only a rejected shape that has reached it is said to have more tangles.
+  claim tangle_count(result.faults) <= max_tangles
+  claim if result.has_more_tangles {
+    result.repaired is none and tangle_count(result.faults) == max_tangles
   }
 
   // A fault names edges of this shape, and they're at its spot.
@@ -117,6 +123,7 @@ pub fn inspect(shape: Shape, max_tangles: TangleLimit) -> Inspection {
 
     invariant faults.is_empty() == every at in 0..index { is_whole(shape.rings[at].points) }
     invariant every fault in faults { fault.is_in(shape) }
+    invariant tangle_count(faults) == 0
     invariant every at in 0..index { outlines[at].is_numbered_as_in(shape.rings[at].points) }
     invariant if every at in 0..index { comes_back(shape.rings[at].points) } {
       not needs_guesswork(faults)
@@ -151,6 +158,12 @@ fn check_layout(
   proved require outlines.size == shape.rings.size and twice_areas.size == shape.rings.size
   proved require every index, ring in shape.rings { outlines[index].is_numbered_as_in(ring.points) }
   proved require every fault in faults { fault.is_in(shape) }
+  proved require tangle_count(faults) == 0
+  claim tangle_count(faults) <= max_tangles
+  claim if result.has_more_tangles {
+    needs_guesswork(faults) and tangle_count(faults) == max_tangles
+  }
+
   claim every fault in faults { fault.is_in(shape) }
   claim if needs_guesswork(old faults) { needs_guesswork(faults) }
   claim result.nesting.placements.size == outlines.size
@@ -194,6 +207,7 @@ fn check_layout(
         })
 
     invariant every fault in faults { fault.is_in(shape) }
+    invariant tangle_count(faults) == 0
 
     if nesting.role_fault(index, ring.label, twice_areas[index]) is some(fault) {
       faults.push(fault)
@@ -236,7 +250,8 @@ data Survey {
 fn survey(edges: [Edge], ring_count: Size, max_tangles: TangleLimit) -> Survey {
   proved require are_chained(edges)
   claim result.nesting.placements.size == ring_count and result.nesting.is_among(edges)
-  claim are_contacts(result.contacts, edges)
+  claim are_contacts(result.contacts, edges) and result.contacts.size <= max_tangles
+  claim if result.has_more_tangles { result.contacts.size == max_tangles }
   claim if edges_are_apart(edges) { result.contacts.is_empty() and result.touches.is_empty() }
   claim every touch in result.touches { touch.is_among(edges) }
 

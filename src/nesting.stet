@@ -103,7 +103,7 @@ pub fn Nesting.role_fault(self, ring: Size, label: Role?, twice_area: Integer) -
     == (is_as_labeled(@placements[ring], label)
       and runs_right_way(@placements[ring], twice_area.value()))
   claim if result is some(fault) {
-    fault.kind.is_harmless == is_as_labeled(@placements[ring], label)
+    fault.kind.is_harmless == is_as_labeled(@placements[ring], label) and not fault.kind.is_tangle()
   }
 
   claim if result is some(fault) {

@@ -1,5 +1,5 @@
 // The faults that show in one ring's list of corners.
-import ./faults { Edge, Fault, needs_guesswork }
+import ./faults { Edge, Fault, needs_guesswork, tangle_count }
 import ./geometry { Point }
 import ./segments { Segment }
 import ./tidy { Outline, is_closed, is_spike, is_tidy, tidy }
@@ -17,6 +17,7 @@ pub fn check_ring(ring: Size, points: [Point], edit faults: List<Fault>) -> Outl
   claim if result is some(outline) { outline.is_tidied(points) }
 
   claim needs_guesswork(faults) == (result is none or needs_guesswork(old faults))
+  claim tangle_count(faults) == tangle_count(old faults)
   claim faults.is_empty() == ((old faults).is_empty() and is_whole(points))
   claim if result is some(outline) {
     outline.is_numbered_as_in(points) and outline == tidy(points)
