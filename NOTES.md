@@ -12,10 +12,6 @@
   a program that reads the copy meets only sound shapes.
 - **How large is a whole number?** Any that fits in 64 bits with a sign. Areas and crossing points
   have no limit.
-- **Should a shape's list of faults have a cap?** It has none, since the spec asks for each fault,
-  and all are held in memory. A ring of 6,000 corners in the wrong order takes 45 seconds and 3 GB,
-  and twice the corners take four times that. If memory runs out, no shape in the file gets its
-  report. A cap would keep the verdicts, but leave some faults unnamed.
 - **Is the table for programs or for spreadsheets?** For programs, so names are kept exactly. A
   spreadsheet may run a name that begins with `=` as a formula.
 
@@ -27,6 +23,9 @@
 5. A fault is reported at its exact spot, and a sound shape is never said to have one.
 6. The file that I gave is never written over, and no shape goes missing from the copy.
 7. A shape with a ring of one listed corner is never given an area.
+8. The limit on tangles never changes a verdict, an area, the copy, the table or the exit code, and
+   a rejected shape's offending edges are still named.
+9. A list of faults is either complete or says that it isn't.
 
 ## Other rules
 - A line that can't be read, such as one with a fractional corner, stops the run before anything is
@@ -41,9 +40,12 @@
 - A fault in a whole ring's role or direction is reported at its leftmost corner, the lowest if
   there are several. A wrong label also names the leftmost edge of the ring around it, if there is
   one. A cut is reported at each of its pinch points.
+- An overlap takes its place among the tangles by its left end. Where the limit falls among several
+  that begin at one spot, any of those may be listed, but they're the same on every run.
+- Tangles that aren't listed cost no time or memory.
 - Two passes through a point that share a stretch from there are reported only as an overlap.
-- Roles, directions and cuts aren't checked while a shape has an open ring, a crossing, an overlap
-  or a ring that touches itself. Mending those may bring more faults to light.
+- Roles, directions and cuts aren't checked while a shape has an open ring or a tangle. Mending those
+  may bring more faults to light.
 - An open ring is reported only as open. Its spikes and crossings show once it's been closed.
 - A ring of one listed corner is an `open ring at` that corner, and names corners 1-1. One that
   lists a single spot twice or more is collapsed.

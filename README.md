@@ -32,10 +32,12 @@ Then `polycheck fields.txt --repaired fixed.txt --areas areas.csv` prints:
         ring 1 (line 7), corners 3-4: (5 0) to (0 5)
     3 shapes: 1 sound, 1 repairable, 1 rejected
 
-Both options may be left out.
+Any option may be left out.
 - `--repaired` writes the same lines, with the faulty rings rewritten. Rejected shapes and collapsed
   rings are turned into comments.
 - `--areas` writes the columns `shape,line,area,twice_area` for each shape that wasn't rejected.
+- `--max-tangles N` lists up to N of each shape's tangles (see below), in place of 100. N is a whole
+  number from 1 up that fits in 64 bits with a sign.
 
 | Exit code | Meaning |
 |-|-|
@@ -75,9 +77,14 @@ several shells, and islands in its holes. If your source says which a ring is, w
 
 Different rings may otherwise touch at points.
 
-A million corners take about 2 seconds and 300 to 550 MB. 100,000 rings that touch at one point
-take under a second. Every crossing is listed, and a million of those take about 7 seconds and
-600 MB. A ring of 3,000 corners in the wrong order can have that many.
+Self-crossings, rings that cross, rings that touch themselves and overlaps are called tangles. A ring
+of 3,000 corners in the wrong order can have a million, so only a shape's first 100 are listed, from
+left to right. If it has more, its entry ends with `more tangles not listed (see --max-tangles)`.
+Other faults are all listed, and don't count toward the limit.
+
+A million corners take about 2 seconds and 300 to 550 MB, however tangled they are. 100,000 rings
+that touch at one point take under a second. With a high limit, a million crossings take about
+7 seconds and 600 MB to list.
 
 ## What's proved
 These hold for every input on which the code returns. They're about a shape after it has been read,
@@ -133,10 +140,14 @@ before writing anything.
 
 ## What's only tested
 - That every fault is found, and is of the right kind, that a pinch really cuts the shape, and which
-  ring is around which. 7,300 random shapes on a small grid, many with several faults, are compared
+  ring is around which. 7,600 random shapes on a small grid, many with several faults, are compared
   with a separate, plain model: the whole list of faults, each with its spot and its edges there,
   and each ring's role and area. 1,200 more are turned and stretched to the ends of the range, and
   the sweep is compared with a search that tries every pair.
+- That the tangles listed are the first, that a list is complete or says that it isn't, and that the
+  limit changes no verdict, area, copy, table or exit code. 300 random shapes are run with 13 limits
+  and compared with their full reports. Eight kinds of badly tangled shape, each of about 100,000
+  corners, are timed.
 - Reading the file, and writing the report, the table and the copy. So it's tested that the written
   copy has the same ground, that no shape goes missing from it, and that repairing a whole repaired
   file changes nothing. 150 random files that mix sound, repairable and rejected shapes are run, and
