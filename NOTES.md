@@ -1,19 +1,7 @@
 # Notes
 
 ## Open questions about the spec
-- **Which faults are harmless?** Repeated corners, spikes, rings with no area and rings that run the
-  wrong way are repaired. Everything else rejects the shape. That includes an open ring, which may
-  have been cut short, and a pinch or a ring that touches itself, where the ground is plain but it
-  would be a guess whether one piece or two was meant.
-- **What makes a hole stray, if the program works out the roles?** Nesting alone decides a ring's
-  role, and its direction never does. A file may also label a ring `shell` or `hole`, and a label
-  that the nesting contradicts rejects the shape. So only a labeled hole can be stray.
-- **Where do rejected shapes go in the repaired copy?** They stay, as comments. Nothing is lost, and
-  a program that reads the copy meets only sound shapes.
-- **How large is a whole number?** Any that fits in 64 bits with a sign. Areas and crossing points
-  have no limit.
-- **Is the table for programs or for spreadsheets?** For programs, so names are kept exactly. A
-  spreadsheet may run a name that begins with `=` as a formula.
+None.
 
 ## Rules that must always hold
 1. A repair never changes which ground a shape encloses.
@@ -28,6 +16,17 @@
 9. A list of faults is either complete or says that it isn't.
 
 ## Other rules
+- Only repeated corners, spikes, collapsed rings and rings that run the wrong way are harmless. An
+  open ring may have been cut short, and at a pinch or a self-touch it would be a guess whether one
+  piece or two was meant.
+- Nesting alone decides a ring's role, and its direction never does. A label that the nesting
+  contradicts rejects the shape, so only a labeled hole can be stray.
+- Rejected shapes stay in the repaired copy as comments, so a program that reads it meets only sound
+  shapes.
+- A corner is any two whole numbers that fit in 64 bits with a sign. Areas and crossing points have
+  no limit.
+- The table is for programs, so it keeps names exactly. A spreadsheet may run a name that begins
+  with `=` as a formula.
 - A line that can't be read, such as one with a fractional corner, stops the run before anything is
   written. A corner is never rounded.
 - Names needn't differ. The line number tells shapes apart, and is the same in the repaired copy.
@@ -50,6 +49,7 @@
 - A ring of one listed corner is an `open ring at` that corner, and names corners 1-1. One that
   lists a single spot twice or more is collapsed.
 - A collapsed ring is dropped whatever its label, and wherever it lies.
+- If an option is given twice, only the last counts.
 - An output that names the input, or the other output, ends the run with 2. If both outputs name
   one new file, the copy has been written by then.
 - If the shell sends the report to a file that an option also names, that output replaces the report.
