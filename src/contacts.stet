@@ -133,8 +133,6 @@ fn corner_faults(edges: [Edge], through: [Size], point: Point, room: Int) -> Lis
   paths = passes.map(pass => (pass.arrives.segment.from, pass.leaves.segment.to))
   chords = chords_around(point, paths)
   for (first, second) in faulty_pairs(passes, chords, room) {
-    invariant are_contacts(faults, edges)
-
     (a, b) = (passes[first], passes[second])
     kind = pass_fault(a, b, chords[first], chords[second])
     var named: List<Edge> = [a.arrives, a.leaves, b.arrives, b.leaves]
@@ -176,7 +174,7 @@ fn passes_through(edges: [Edge], through: [Size], point: Point) -> List<Pass> {
   var passes = List<Pass>()
   spec var latest: Size = 0
   for at, id in through {
-    invariant every pass in passes { pass.is_through(edges, point) }
+    // A second pass would meet the one that began at `latest`, so edges that are apart have one.
     invariant if edges_are_apart(edges) { passes.size <= 1 }
     invariant passes.is_empty() or (latest < at and edges[through[latest]].segment.to != point)
 

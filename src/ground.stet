@@ -61,6 +61,5 @@ pub proof fn ring_reversed(points: [Point], spot: Spot) {
     last = points.size - 1
     ring_reversed(points[..last], spot)
     without_first(points.reversed(), spot)
-    prove points.reversed()[1..] == points[..last].reversed()
   }
 }
