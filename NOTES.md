@@ -43,8 +43,8 @@ None.
   that begin at one spot, any of those may be listed, but they're the same on every run.
 - Tangles that aren't listed cost no time or memory.
 - Two passes through a point that share a stretch from there are reported only as an overlap.
-- Roles, directions and cuts aren't checked while a shape has an open ring or a tangle. Mending those
-  may bring more faults to light.
+- Roles, directions and cuts aren't checked while a shape has an open ring or a tangle. Mending
+  those may bring more faults to light.
 - An open ring is reported only as open. Its spikes and crossings show once it's been closed.
 - A ring of one listed corner is an `open ring at` that corner, and names corners 1-1. One that
   lists a single spot twice or more is collapsed.

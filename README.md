@@ -77,10 +77,10 @@ several shells, and islands in its holes. If your source says which a ring is, w
 
 Different rings may otherwise touch at points.
 
-Self-crossings, rings that cross, rings that touch themselves and overlaps are called tangles. A ring
-of 3,000 corners in the wrong order can have a million, so only a shape's first 100 are listed, from
-left to right. If it has more, its entry ends with `more tangles not listed (see --max-tangles)`.
-Other faults are all listed, and don't count toward the limit.
+Self-crossings, rings that cross, rings that touch themselves and overlaps are called tangles. A
+ring of 3,000 corners in the wrong order can have a million, so only a shape's first 100 are listed,
+from left to right. If it has more, its entry ends with `more tangles not listed (see
+--max-tangles)`. Other faults are all listed, and don't count toward the limit.
 
 A million corners take about 2 seconds and 300 to 550 MB, however tangled they are. 100,000 rings
 that touch at one point take under a second. With a high limit, a million crossings take about
