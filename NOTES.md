@@ -1,7 +1,10 @@
 # Notes
 
 ## Open questions about the spec
-None.
+1. Should a `bbox` be worked out again when a spike is cut off, or a geometry becomes null? Only what
+   the ticket describes may change, so it's kept, and may then be larger than the shape.
+2. Should the coordinates of points and lines be checked for their nesting? A skipped feature doesn't
+   affect the exit code, so they only have to be valid JSON.
 
 ## Rules that must always hold
 1. A repair never changes which ground a shape encloses.
@@ -14,6 +17,11 @@ None.
 8. The limit on tangles never changes a verdict, an area, the copy, the table or the exit code, and
    a rejected shape's offending edges are still named.
 9. A list of faults is either complete or says that it isn't.
+10. A GeoJSON copy is valid JSON with every feature in its place and its properties untouched. Every
+    shape left in it is sound.
+11. No corner is ever rounded, in the checks, the report or the copy.
+12. A feature gets the verdict, faults and area that its labeled rings get in the line format,
+    counted in grid steps, unless a hole lies in another polygon's shell.
 
 ## Other rules
 - Only repeated corners, spikes, collapsed rings and rings that run the wrong way are harmless. An
@@ -21,15 +29,16 @@ None.
   piece or two was meant.
 - Nesting alone decides a ring's role, and its direction never does. A label that the nesting
   contradicts rejects the shape, so only a labeled hole can be stray.
-- Rejected shapes stay in the repaired copy as comments, so a program that reads it meets only sound
-  shapes.
-- A corner is any two whole numbers that fit in 64 bits with a sign. Areas and crossing points have
-  no limit.
+- Rejected shapes stay in the repaired copy, as comments or in `rejected_geometry`, so a program that
+  reads it meets only sound shapes.
+- A corner is any two whole numbers of grid steps that fit in 64 bits with a sign. Areas and crossing
+  points have no limit.
 - The table is for programs, so it keeps names exactly. A spreadsheet may run a name that begins
   with `=` as a formula.
 - A line that can't be read, such as one with a fractional corner, stops the run before anything is
-  written. A corner is never rounded.
-- Names needn't differ. The line number tells shapes apart, and is the same in the repaired copy.
+  written.
+- Names needn't differ. The line's or feature's number tells shapes apart, and is the same in the
+  repaired copy.
 - The report shows a name's control characters as U+FFFD. The table and the copy keep them.
 - A corner in the middle of a straight edge isn't a fault, and is kept.
 - Spikes are cut off before edges are compared, so a spike that crosses something is still harmless.
@@ -53,3 +62,22 @@ None.
 - An output that names the input, or the other output, ends the run with 2. If both outputs name
   one new file, the copy has been written by then.
 - If the shell sends the report to a file that an option also names, that output replaces the report.
+
+### GeoJSON
+- A feature needs its `type` and its `geometry`, even if that's null. Its `properties` may be missing.
+- An `id` names a shape if it's a string, even an empty one, or a number, which is shown as it's
+  spelled. In a name, an escape for half a surrogate pair is read as U+FFFD.
+- The members that mustn't be given twice are each `type`, `features` and `geometry`, and in a shape,
+  `coordinates`, `properties`, `name`, `id` and `rejected_geometry`. Names are compared once their
+  escapes are decoded.
+- A position is two or more numbers, and nothing else.
+- A polygon that has no rings to begin with takes a number, isn't a fault, and stays in the copy.
+- A polygon's shell is its first ring. So a hole isn't stray just for lying in another polygon's
+  stray hole. One whose own shell has collapsed is always stray, unless it has collapsed too.
+- Where a rewritten ring lists one corner twice in a row, or comes back to it from a spike, the
+  first listing is kept, with its height. A ring that's only turned around starts where it did.
+- A rewritten ring keeps the spacing between as many positions as it still has. What's removed takes
+  one comma with it, and the spacing around that.
+- A new `rejected_geometry` comes straight after `geometry`. A feature that isn't rejected keeps any
+  that it has.
+- The file is UTF-8. A byte-order mark at its start is allowed, and is kept in the copy.
