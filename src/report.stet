@@ -8,7 +8,7 @@ import ./shapes { Shape }
 
 pub fn shape_report(shape: Shape, inspection: Inspection) -> Text {
   name = printf.replace_control_chars(shape.name)
-  var text = "{name} (line {shape.line}): {inspection.verdict().name}"
+  var text = "{name} ({shape.origin}): {inspection.verdict().name}"
   if inspection.repaired is some(repaired) {
     text += ", area {area_text(repaired.twice_area)}\n"
     for index, ring in repaired.rings { text += "  ring {index + 1}: {ring_text(ring)}\n" }
@@ -45,7 +45,7 @@ pub fn area_table(shapes: [Shape], inspections: [Inspection]) -> Text {
     repaired = inspections[index].repaired else continue
     writer.write_row([
       shape.name,
-      "{shape.line}",
+      "{shape.origin.number}",
       area_text(repaired.twice_area),
       "{repaired.twice_area}",
     ])
@@ -72,6 +72,6 @@ pub fn fault_text(fault: Fault) -> Text {
 }
 
 fn edge_text(shape: Shape, edge: Edge) -> Text {
-  ring = "ring {edge.ring + 1} (line {shape.rings[edge.ring].line})"
+  ring = "ring {edge.ring + 1} ({shape.rings[edge.ring].origin})"
   "{ring}, corners {edge.from_corner}-{edge.to_corner}: ({edge.segment.from}) to ({edge.segment.to})"
 }

@@ -10,13 +10,13 @@ pub fn repaired_copy(text: Str, shapes: [Shape], inspections: [Inspection]) -> T
   var lines: List<Text> = lines_of(text).map(line => Text(line))
   for index, shape in shapes {
     repaired = inspections[index].repaired else {
-      lines[shape.line - 1].insert(0, "# rejected: ")
-      for ring in shape.rings { lines[ring.line - 1].insert(0, "# rejected: ") }
+      lines[shape.origin.number - 1].insert(0, "# rejected: ")
+      for ring in shape.rings { lines[ring.origin.number - 1].insert(0, "# rejected: ") }
       continue
     }
 
     for at, ring in shape.rings {
-      edit line = lines[ring.line - 1]
+      edit line = lines[ring.origin.number - 1]
       if repaired.rings[at].placement is none {
         line.insert(0, "# collapsed: ")
       } else if repaired.rings[at].points != ring.points {

@@ -3,13 +3,22 @@ import ./geometry { Point }
 
 pub type Role = shell | hole
 
+pub type Unit = line | feature | polygon
+
+// Where a shape or a ring is in its file. The number is counted from 1.
+pub data Origin { unit: Unit, number: Size }
+
+pub Origin is Shown {
+  fn text(self) -> Text { "{@unit.name} {@number}" }
+}
+
 pub data Ring {
-  line: Size,    // counted from 1
+  origin: Origin,
   label: Role?,  // what the file says that it is
   points: List<Point>,
 } where points.size > 0
 
-pub data Shape { name: Text, line: Size, rings: List<Ring> }
+pub data Shape { name: Text, origin: Origin, rings: List<Ring> }
 
 pub data SyntaxError { line: Size, problem: Problem }
 
@@ -32,7 +41,7 @@ const blanks = ascii_set(" \t")
 const line_breaks = ascii_set("\r\n")
 pub const byte_order_mark = "\u{feff}"
 
-// Returns the lines that `line` fields count. Each keeps its ending, which is LF, CR LF or CR.
+// Returns the lines that origins and errors count. Each keeps its ending, which is LF, CR LF or CR.
 pub fn lines_of(text: Str) -> List<Str> {
   var lines = List<Str>(), rest: Str = text.trim_prefix(byte_order_mark)
   while rest.find_in(line_breaks) is some(at) {
@@ -52,18 +61,19 @@ pub fn parse(text: Str) -> List<Shape> {
     content = written.trim()
     if content.is_empty() or content.starts_with("#") { continue }
 
+    origin = Origin { unit: :line, number: line }
     keyword = content[..content.find_in(blanks) else content.size]
     rest = content[keyword.size..].trim()
     if keyword == "shape" {
       if rest.is_empty() { fail SyntaxError { line, problem: :missing_name } }
-      shapes.push(Shape { name: rest, line, rings: [] })
+      shapes.push(Shape { name: rest, origin, rings: [] })
       continue
     }
 
     label = Role.from_name(keyword)
     if label is none and keyword != "ring" { fail SyntaxError { line, problem: :unknown_keyword } }
     edit shape = shapes.last() else fail SyntaxError { line, problem: :ring_before_shape }
-    shape.rings.push(Ring { line, label, points: parse_points(rest, line) })
+    shape.rings.push(Ring { origin, label, points: parse_points(rest, line) })
   }
 
   shapes

@@ -1,15 +1,21 @@
+fn line(number: Size) -> Origin { Origin { unit: :line, number } }
+
 test "reads names, labels and corners, and skips comments and blank lines" {
   text = "\u{feff}# map\r\nshape Low Field \r\n\r\n  ring 0 0,-1\t+2\r\n  hole\t3  4\nshape b"
   expect parse(text) == [
     Shape {
       name: "Low Field",
-      line: 2,
+      origin: line(2),
       rings: [
-        Ring { line: 4, label: none, points: [Point { x: 0, y: 0 }, Point { x: -1, y: 2 }] },
-        Ring { line: 5, label: :hole, points: [Point { x: 3, y: 4 }] },
+        Ring {
+          origin: line(4),
+          label: none,
+          points: [Point { x: 0, y: 0 }, Point { x: -1, y: 2 }],
+        },
+        Ring { origin: line(5), label: :hole, points: [Point { x: 3, y: 4 }] },
       ],
     },
-    Shape { name: "b", line: 6, rings: [] },
+    Shape { name: "b", origin: line(6), rings: [] },
   ]
 }
 
