@@ -108,6 +108,20 @@ pub fn inspect(shape: Shape, max_tangles: TangleLimit) -> Inspection {
     }
   }
 
+  // If every ring is a polygon's shell or hole, then each hole that's kept is directly inside its
+  // own polygon's shell, which is kept too. So dropping collapsed rings never makes a hole a shell.
+  claim if result.repaired is some(repaired)
+      and every ring in shape.rings { ring.origin.unit is :polygon and ring.label is not none } {
+    every index, ring in shape.rings {
+      if ring.label == :hole and repaired.rings[index].placement is some(placement) {
+        placement.parent is some(parent)
+          and shape.rings[parent].origin == ring.origin
+          and shape.rings[parent].label == :shell
+          and repaired.rings[parent].placement is not none
+      }
+    }
+  }
+
   // A shape that isn't rejected is called sound exactly when every ring is kept as it was.
   claim if result.repaired is some(repaired) {
     result.faults.is_empty() == every index, ring in repaired.rings {
@@ -169,15 +183,12 @@ fn check_layout(
   claim result.nesting.placements.size == outlines.size
   claim if rings_are_apart(outlines) and not needs_guesswork(old faults) {
     needs_guesswork(faults)
-      == ((every outline in outlines { outline.is_collapsed() }) or any index, ring in shape.rings {
-        not is_as_labeled(result.nesting.placements[index], ring.label)
-      })
+      == ((every outline in outlines { outline.is_collapsed() })
+        or any index in 0..shape.rings.size { not result.nesting.is_as_stated(index, shape.rings) })
   }
 
   claim if not needs_guesswork(faults) {
-    (every index, ring in shape.rings {
-      is_as_labeled(result.nesting.placements[index], ring.label)
-    })
+    (every index in 0..shape.rings.size { result.nesting.is_as_stated(index, shape.rings) })
       and faults.is_empty()
         == ((old faults).is_empty() and every index in 0..shape.rings.size {
           runs_right_way(result.nesting.placements[index], twice_areas[index].value())
@@ -197,9 +208,9 @@ fn check_layout(
     faults.push(Fault { kind: :empty_shape, location: :whole_shape, edges: [] })
   }
 
-  for index, ring in shape.rings {
+  for index in 0..shape.rings.size {
     invariant needs_guesswork(faults)
-      or every at in 0..index { is_as_labeled(nesting.placements[at], shape.rings[at].label) }
+      or every at in 0..index { nesting.is_as_stated(at, shape.rings) }
     invariant needs_guesswork(faults)
       or faults.is_empty()
         == ((old faults).is_empty() and every at in 0..index {
@@ -209,7 +220,7 @@ fn check_layout(
     invariant every fault in faults { fault.is_in(shape) }
     invariant tangle_count(faults) == 0
 
-    if nesting.role_fault(index, ring.label, twice_areas[index]) is some(fault) {
+    if nesting.role_fault(index, shape.rings, twice_areas[index]) is some(fault) {
       faults.push(fault)
     }
   }

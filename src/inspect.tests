@@ -1,12 +1,18 @@
 import ./area
-import ./helpers { high_limit }
+import ./helpers { high_limit, points, shape_of }
 import ./report
 import ./shapes
 
 // Inspects a shape with these lines, and returns its verdict and faults, each fault followed by its
 // edges in the form ring:corner-corner.
-fn findings(rings: [Str]) -> Text {
-  shape = shapes.parse("shape a\n{rings.join("\n")}")[0]
+fn findings(rings: [Str]) -> Text { findings_in(shapes.parse("shape a\n{rings.join("\n")}")[0]) }
+
+// The same, for polygons whose rings are separated by semicolons.
+fn polygon_findings(polygons: [Str]) -> Text {
+  findings_in(shape_of(polygons.map(polygon => polygon.split(';').map(ring => points(ring)))))
+}
+
+fn findings_in(shape: Shape) -> Text {
   inspection = inspect(shape, high_limit)
   var text = "{inspection.verdict().name}"
   for fault in inspection.faults {
@@ -151,4 +157,31 @@ test "three holes that meet at one point cut nothing off" {
 
 test "an island may touch the edge of its pond many times" {
   expect findings([square, pond, "shell 2 5, 5 2, 8 5, 5 8, 2 5"]) == "sound"
+}
+
+const field = "0 0, 10 0, 10 10, 0 10, 0 0"
+const lake = "2 2, 2 8, 8 8, 8 2, 2 2"
+const far_field = "20 0, 30 0, 20 10, 20 0"
+
+test "a hole is stray in another polygon's shell, whichever way it runs" {
+  expect polygon_findings(["{field}; {lake}", far_field]) == "sound"
+  expect polygon_findings([field, "{far_field}; {lake}"])
+    == "rejected; stray hole at (2 2) 3:4-5 1:1-2"
+  expect polygon_findings([field, "{far_field}; 2 2, 8 2, 2 8, 2 2"])
+    == "rejected; stray hole at (2 2) 3:1-2 1:1-2"
+}
+
+test "a hole is stray in an island, though its own shell is around that" {
+  expect polygon_findings(["{field}; {lake}; 4 4, 4 5, 5 4, 4 4", "3 3, 7 3, 7 7, 3 7, 3 3"])
+    == "rejected; stray hole at (4 4) 3:3-4 4:1-2"
+}
+
+test "a hole whose shell has collapsed isn't given to another" {
+  expect polygon_findings([field, "20 0, 30 0, 20 0; {lake}"])
+    == "rejected; collapsed ring at (20 0) 2:1-2; stray hole at (2 2) 3:4-5 1:1-2"
+}
+
+test "another polygon's stray hole isn't a shell" {
+  expect polygon_findings(["{far_field}; {field}", "40 0, 50 0, 40 9, 40 0; {lake}"])
+    == "rejected; stray hole at (0 0) 2:1-2"
 }

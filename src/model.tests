@@ -3,7 +3,7 @@
 // and traces the ground's borders to count its pieces.
 import math { tau }
 import ./geometry { Point }
-import ./shapes { Role, Shape }
+import ./shapes { Shape }
 
 pub type Judgment =
   | open
@@ -32,6 +32,7 @@ pub fn judge(shape: Shape) -> Judgment {
 
     is_shell = walks.count(other => other != steps and has_middle(other, steps[0])) % 2 == 0
     if ring.label is some(label) and (label is :shell) != is_shell { return :mislabeled }
+    if has_wrong_owner(shape, walks, index) { return :mislabeled }
 
     is_backward = is_counterclockwise(steps) != is_shell
     has_repeat = steps_of(ring.points).any(edge => edge.from == edge.to)
@@ -59,7 +60,7 @@ pub fn findings(shape: Shape) -> List<Text> {
   if judge(shape) is :open | :tangled { return found.sorted() }
 
   if walks.all(steps => steps.is_empty()) { found.push(finding("no ring encloses any ground", [])) }
-  for index, ring in shape.rings { found.append(role_findings(walks, index, ring.label)) }
+  for index in 0..shape.rings.size { found.append(role_findings(shape, walks, index)) }
   (found + pinch_findings(walks)).sorted()
 }
 
@@ -86,6 +87,14 @@ pub fn ring_descriptions(shape: Shape) -> List<Text> {
     role = if is_hole(walks, ring) { "hole" } else { "shell" }
     inside = if parent_of(walks, ring) is some(parent) { " in ring {parent + 1}" } else { "" }
     "{role}{inside}, area {half(twice_area_by_pick(walks[ring]))}"
+  })
+}
+
+// Returns the shell around each hole, and none for each other ring.
+pub fn shells_around(shape: Shape) -> List<Int?> {
+  walks = shape.rings.map(ring => bare_walk(ring.points))
+  List.filled_by(walks.size, ring => {
+    if walks[ring].is_empty() or not is_hole(walks, ring) { none } else { parent_of(walks, ring) }
   })
 }
 
@@ -244,12 +253,22 @@ fn first_step(steps: [Step]) -> Step {
     else panic("a corner has steps")
 }
 
-fn role_findings(walks: [List<Step>], ring: Int, label: Role?) -> List<Text> {
+// A polygon's shell is its first ring. Whether this is a later one, directly in another's shell.
+fn has_wrong_owner(shape: Shape, walks: [List<Step>], ring: Int) -> Bool {
+  if shape.rings[ring].origin.unit is not :polygon { return false }
+  polygons = shape.rings.map(each => each.origin.number)
+  own_shell = polygons.find(polygons[ring])
+  parent = parent_of(walks, ring) else return false
+  own_shell != ring and own_shell != parent and polygons.find(polygons[parent]) == parent
+}
+
+fn role_findings(shape: Shape, walks: [List<Step>], ring: Int) -> List<Text> {
   steps = walks[ring]
   if steps.is_empty() { return [] }
 
   var named: List<Text> = [step_name(ring, first_step(steps))]
-  if label is some(stated) and (stated is :hole) != is_hole(walks, ring) {
+  if shape.rings[ring].label is some(stated)
+      and ((stated is :hole) != is_hole(walks, ring) or has_wrong_owner(shape, walks, ring)) {
     if parent_of(walks, ring) is some(parent) {
       named.push(step_name(parent, first_step(walks[parent])))
     }

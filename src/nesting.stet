@@ -2,7 +2,7 @@
 // the sweep first meets it. The answers only mean something if no edges cross or overlap.
 import big { Integer }
 import ./faults { Edge, Fault, Kind }
-import ./shapes { Role }
+import ./shapes { Ring, Role }
 import ./sweep { Stop }
 
 pub data Placement {
@@ -93,17 +93,32 @@ pub spec fn is_as_labeled(placement: Placement?, label: Role?) -> Bool {
   placement is none or label is none or label == placement?.role
 }
 
+// The ring is one of a polygon's holes, but lies directly in the shell of another polygon.
+pub fn is_in_other_shell(placement: Placement?, ring: Ring, rings: [Ring]) -> Bool {
+  parent = placement?.parent else return false
+  ring.origin.unit is :polygon
+    and ring.label == :hole
+    and rings[parent].label == :shell
+    and rings[parent].origin != ring.origin
+}
+
+// The ring lies where its label and its polygon say that it should.
+pub spec fn Nesting.is_as_stated(self, ring: Size, rings: [Ring]) -> Bool {
+  is_as_labeled(@placements[ring], rings[ring].label)
+    and not is_in_other_shell(@placements[ring], rings[ring], rings)
+}
+
 pub fn Placement.is_backward(self, twice_area: Integer) -> Bool {
   twice_area.sign() == if @role is :shell { -1 } else { 1 }
 }
 
-// Compares a ring's role with its label, and if those agree, with its direction.
-pub fn Nesting.role_fault(self, ring: Size, label: Role?, twice_area: Integer) -> Fault? {
+// Compares a ring's place with its label and its polygon, and if those agree, with its direction.
+pub fn Nesting.role_fault(self, ring: Size, rings: [Ring], twice_area: Integer) -> Fault? {
+  proved require rings.size == @placements.size
   claim (result is none)
-    == (is_as_labeled(@placements[ring], label)
-      and runs_right_way(@placements[ring], twice_area.value()))
+    == (@is_as_stated(ring, rings) and runs_right_way(@placements[ring], twice_area.value()))
   claim if result is some(fault) {
-    fault.kind.is_harmless == is_as_labeled(@placements[ring], label) and not fault.kind.is_tangle()
+    fault.kind.is_harmless == @is_as_stated(ring, rings) and not fault.kind.is_tangle()
   }
 
   claim if result is some(fault) {
@@ -115,7 +130,8 @@ pub fn Nesting.role_fault(self, ring: Size, label: Role?, twice_area: Integer) -
   placement = try @placements[ring]
   corner = placement.first_edge.segment.forward().from
   var edges: List<Edge> = [placement.first_edge]
-  if label is some(stated) and stated != placement.role {
+  if rings[ring].label is some(stated)
+      and (stated != placement.role or is_in_other_shell(placement, rings[ring], rings)) {
     if placement.parent is some(parent) { edges.push(@placement(parent).first_edge) }
     kind: Kind = if stated is :hole { :stray_hole } else { :nested_shell }
     return Fault { kind, location: :point(corner), edges }

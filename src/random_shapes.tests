@@ -2,7 +2,7 @@
 // and share corners.
 import random { Rng }
 import ./geometry { Point }
-import ./helpers { points }
+import ./helpers { Polygon, points }
 import ./model { judge }
 import ./shapes { parse }
 
@@ -110,4 +110,25 @@ pub fn nested_shape(edit rng: Rng) -> Text {
   }
 
   text
+}
+
+// Sorts a random shape's rings into polygons. Most holes go to the shell that they lie in.
+pub fn random_polygons(edit rng: Rng) -> List<Polygon> {
+  text = match rng.below(8) {
+    0 => faulty_shape(edit rng, true)
+    1 | 2 => nested_shape(edit rng)
+    else => random_shape(edit rng)
+  }
+
+  shape = parse(text)[0]
+  var by_shell = Map<Int, Polygon>()
+  for index, around in model.shells_around(shape) {
+    shell = if rng.below(8) == 0 { rng.below(shape.rings.size) } else { around else index }
+    edit polygon = by_shell.get_or_insert(shell, [])
+    polygon.insert(if shell == index { 0 } else { polygon.size }, shape.rings[index].points)
+  }
+
+  var polygons = by_shell.values()
+  if rng.below(10) == 0 { polygons.insert(rng.below(polygons.size + 1), []) }
+  polygons
 }

@@ -3,10 +3,10 @@ import big { Integer }
 import random
 import ./faults { Edge, Fault, Kind, Location }
 import ./geometry { Point }
-import ./helpers { high_limit }
+import ./helpers { high_limit, shape_of }
 import ./inspect { Inspection, inspect }
 import ./model { Judgment, Step, encloses, finding, judge, step_name, walk }
-import ./random_shapes { crowded_shape, faulty_shape, nested_shape, random_shape }
+import ./random_shapes { crowded_shape, faulty_shape, nested_shape, random_polygons, random_shape }
 import ./report { fault_text, ring_text }
 import ./rewrite { repaired_copy }
 import ./segments { Crossing, Segment }
@@ -187,6 +187,23 @@ test "rings that are nested deeply get the model's roles and areas" {
   }
 
   expect deep_count >= 10
+}
+
+test "polygons get the model's faults, with any holes that are in the wrong shell" {
+  var rng = random.new(8), wrong_owner_count = 0
+  for _ in 0..1_000 {
+    shape = shape_of(random_polygons(edit rng))
+    inspection = inspect(shape, high_limit)
+    expect (shape, judgment_of(inspection)) == (shape, judge(shape))
+    expect_same_faults("{shape}", shape, inspection)
+    expect_same_rings("{shape}", shape, inspection)
+
+    var as_lines = copy shape
+    for edit ring in as_lines.rings { ring.origin.unit = :line }
+    if judge(as_lines) != judge(shape) { wrong_owner_count += 1 }
+  }
+
+  expect wrong_owner_count >= 10
 }
 
 // Stretching and turning changes the order of the sweep, and takes the corners to the range's ends.
