@@ -2,6 +2,7 @@
 import cli
 import io
 import system
+import ./grid { Grid }
 import ./inspect { TangleLimit, inspect }
 import ./report
 import ./rewrite { repaired_copy }
@@ -44,7 +45,7 @@ fn run(options: Options) -> Bool {
   if options.areas is some(out) { save(options, out, report.area_table(parsed, inspections)) }
 
   io.with_stdout(add => {
-    for index, shape in parsed { add(report.shape_report(shape, inspections[index])) }
+    for index, shape in parsed { add(report.shape_report(shape, inspections[index], Grid {})) }
     add(report.summary(inspections))
   }) catch e {
     fail Failure.write_failed("the report is incomplete: {e}")

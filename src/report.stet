@@ -3,10 +3,12 @@ import csv
 import printf
 import ./area { area_text }
 import ./faults { Edge, Fault }
+import ./grid { Grid }
 import ./inspect { Inspection, RepairedRing, Verdict }
+import ./segments { Segment }
 import ./shapes { Shape }
 
-pub fn shape_report(shape: Shape, inspection: Inspection) -> Text {
+pub fn shape_report(shape: Shape, inspection: Inspection, grid: Grid) -> Text {
   name = printf.replace_control_chars(shape.name)
   var text = "{name} ({shape.origin}): {inspection.verdict().name}"
   if inspection.repaired is some(repaired) {
@@ -18,8 +20,8 @@ pub fn shape_report(shape: Shape, inspection: Inspection) -> Text {
 
   for fault in inspection.faults {
     severity = if fault.kind.is_harmless { "harmless" } else { "fatal" }
-    text += "  {severity}: {fault_text(fault)}\n"
-    for edge in fault.edges { text += "    {edge_text(shape, edge)}\n" }
+    text += "  {severity}: {fault_text(fault, grid)}\n"
+    for edge in fault.edges { text += "    {edge_text(shape, edge, grid)}\n" }
   }
 
   if inspection.has_more_tangles { text += "  more tangles not listed (see --max-tangles)\n" }
@@ -60,18 +62,22 @@ pub fn ring_text(ring: RepairedRing) -> Text {
   "{placement.role.name}{inside}, area {area_text(ring.twice_area.abs())}"
 }
 
-pub fn fault_text(fault: Fault) -> Text {
+pub fn fault_text(fault: Fault, grid: Grid = Grid {}) -> Text {
   location = match fault.location {
-    :point(point) => " at ({point})"
-    :crossing(spot) => " at ({spot})"
-    :stretch(stretch) => " from ({stretch.from}) to ({stretch.to})"
+    :point(point) => " at ({grid.point_text(point)})"
+    :crossing(spot) => " at ({grid.crossing_text(spot)})"
+    :stretch(stretch) => " from {segment_text(stretch, grid)}"
     :whole_shape => ""
   }
 
   "{fault.kind.title}{location}"
 }
 
-fn edge_text(shape: Shape, edge: Edge) -> Text {
+fn edge_text(shape: Shape, edge: Edge, grid: Grid) -> Text {
   ring = "ring {edge.ring + 1} ({shape.rings[edge.ring].origin})"
-  "{ring}, corners {edge.from_corner}-{edge.to_corner}: ({edge.segment.from}) to ({edge.segment.to})"
+  "{ring}, corners {edge.from_corner}-{edge.to_corner}: {segment_text(edge.segment, grid)}"
+}
+
+fn segment_text(segment: Segment, grid: Grid) -> Text {
+  "({grid.point_text(segment.from)}) to ({grid.point_text(segment.to)})"
 }

@@ -176,12 +176,6 @@ fn later(a: Point, b: Point) -> Point {
 // The place (x / divisor, y / divisor). The divisor is positive.
 pub data Crossing { x: Integer, y: Integer, divisor: Integer }
 
-pub Crossing is Shown {
-  fn text(self) -> Text {
-    "{fraction_text(@x, @divisor)} {fraction_text(@y, @divisor)}"
-  }
-}
-
 pub spec fn Crossing.is_on_line_of(self, segment: Segment) -> Bool {
   (segment.to.x - segment.from.x) * (@y.value() - segment.from.y * @divisor.value())
     == (segment.to.y - segment.from.y) * (@x.value() - segment.from.x * @divisor.value())
@@ -249,14 +243,4 @@ fn exact_turn(a: Point, b: Point, c: Point) -> Integer {
   Integer.from_i128(cross(a, b))
     .add(Integer.from_i128(cross(b, c)))
     .add(Integer.from_i128(cross(c, a)))
-}
-
-// Writes a fraction in its lowest terms, as in "-5/2" or "3".
-fn fraction_text(dividend: Integer, divisor: Integer) -> Text {
-  common = dividend.magnitude.gcd(divisor.magnitude)
-  top = dividend.magnitude.div_rem(common) else panic("a crossing's divisor isn't 0")
-  bottom = divisor.magnitude.div_rem(common) else panic("a crossing's divisor isn't 0")
-  sign = if dividend.negative { "-" } else { "" }
-  if bottom.quotient.to_u64() == 1 { return "{sign}{top.quotient}" }
-  "{sign}{top.quotient}/{bottom.quotient}"
 }

@@ -1,8 +1,9 @@
+import ./grid { Grid }
 import ./helpers { point, points }
 
 fn segment(text: Str) -> Segment { Segment { from: points(text)[0], to: points(text)[1] } }
 fn meeting_of(a: Str, b: Str) -> Meeting { meeting(segment(a), segment(b)) }
-fn crossing_of(a: Str, b: Str) -> Text { "{crossing(segment(a), segment(b))}" }
+fn crossing_of(a: Str, b: Str) -> Text { Grid {}.crossing_text(crossing(segment(a), segment(b))) }
 
 expect meeting_of("0 0, 4 4", "0 4, 4 0") == :crossing
 expect meeting_of("0 0, 4 4", "0 1, 4 5") == :apart

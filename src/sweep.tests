@@ -1,10 +1,11 @@
 import random
+import ./grid { Grid }
 import ./helpers { point }
 
 fn place_text(place: Place) -> Text {
   match place {
     :corner(corner) => "{corner}"
-    :crossing(spot) => "{spot}"
+    :crossing(spot) => Grid {}.crossing_text(spot)
   }
 }
 
@@ -23,7 +24,7 @@ fn stops_by_brute_force(segments: [Segment]) -> Map<Text, Set<Size>> {
       }
 
       if meeting(segment, other) is :crossing {
-        stops.get_or_insert("{crossing(segment, other)}", Set()).extend([id])
+        stops.get_or_insert(place_text(:crossing(crossing(segment, other))), Set()).extend([id])
       }
     }
   }

@@ -1,0 +1,48 @@
+// Converts between a file's numbers and the whole grid steps that the checks work in.
+import big { Integer }
+import json
+import ./geometry { Point }
+import ./segments { Crossing }
+
+pub type Decimals = Int where 0 <= it <= 18
+
+// A step is 10 to the power of minus `decimals`, in the file's units.
+pub data Grid { decimals: Decimals = 0 }
+
+// Returns none unless the JSON number is a whole number of steps that fits in an Int.
+pub fn Grid.steps(self, number: [u8]) -> Int? {
+  json.parse(number).root().decimal(Int.min_value(), Int.max_value(), @decimals) catch _ { none }
+}
+
+pub fn Grid.point_text(self, point: Point) -> Text {
+  if @decimals == 0 { return "{point}" }
+  "{@decimal_text(point.x)} {@decimal_text(point.y)}"
+}
+
+pub fn Grid.crossing_text(self, spot: Crossing) -> Text {
+  "{@quotient_text(spot.x, spot.divisor)} {@quotient_text(spot.y, spot.divisor)}"
+}
+
+// Writes a plain decimal with no needless zeros, as in "-0.05" or "20".
+fn Grid.decimal_text(self, steps: Int) -> Text {
+  sign = if steps < 0 { "-" } else { "" }
+  digits = "{steps}".trim_prefix("-").pad_start(@decimals + 1, '0')
+  whole = digits[..digits.size - @decimals]
+  fraction = digits[whole.size..].trim_end_chars("0")
+  if fraction.is_empty() { "{sign}{whole}" } else { "{sign}{whole}.{fraction}" }
+}
+
+// Writes a decimal if the quotient is a whole number of steps, or else a fraction in its lowest
+// terms, as in "-5/2".
+fn Grid.quotient_text(self, steps: Integer, divisor: Integer) -> Text {
+  division = steps.div_rem_floor(divisor) else panic("a crossing's divisor isn't 0")
+  if division.remainder.is_zero() {
+    return @decimal_text(division.quotient.to_int() else panic("a crossing is between corners"))
+  }
+
+  in_units = divisor.mul_int(Int(10).pow(@decimals)).magnitude
+  common = steps.magnitude.gcd(in_units)
+  top = steps.magnitude.div_rem(common) else panic("a crossing's divisor isn't 0")
+  bottom = in_units.div_rem(common) else panic("a crossing's divisor isn't 0")
+  "{if steps.negative { "-" } else { "" }}{top.quotient}/{bottom.quotient}"
+}
