@@ -23,3 +23,21 @@ pub fn shape_of(polygons: [Polygon]) -> Shape {
 
 // No shape has this many tangles, so all of them are listed.
 pub const high_limit = Int.max_value()
+
+// A FeatureCollection with a line for each feature.
+pub fn collection(features: [Str]) -> Text {
+  `{"type": "FeatureCollection", "features": [` + "\n{features.join(",\n")}\n]}\n"
+}
+
+// A feature that has these other members before its geometry.
+pub fn feature(members: Str, geometry: Str) -> Text {
+  `{"type": "Feature", ` + members + `, "geometry": ` + geometry + "}"
+}
+
+pub fn polygon(coordinates: Str) -> Text {
+  `{"type": "Polygon", "coordinates": ` + coordinates + "}"
+}
+
+pub fn multi_polygon(coordinates: Str) -> Text {
+  `{"type": "MultiPolygon", "coordinates": ` + coordinates + "}"
+}

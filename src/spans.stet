@@ -9,7 +9,7 @@ pub data Span { from: Size, end: Size }
 // A value in a text that `parse` has accepted.
 pub type Value { text: [u8], pub readonly span: Span }
 
-pub data Member { name: Text, value: Value }
+pub data Member { name: Value, value: Value }
 
 // A way into an object or an array. A member's span is that of its name.
 pub type Step = member(Span) | item(index: Size)
@@ -60,12 +60,13 @@ pub fn Value.members(self) -> List<Member>? {
   var cursor = Cursor { text: @text, at: @span.from }, members = List<Member>()
   if not cursor.eat("\{") { return none }
   while not cursor.eat_token("}") {
-    (quoted, span) = (cursor.name(), cursor.value()) catch _ {
-      panic("parse has accepted the text")
-    }
+    (name, span) = (cursor.name(), cursor.value()) catch _ { panic("parse has accepted the text") }
 
-    name = quoted.string_in(@text) else panic("a name is a string")
-    members.push(Member { name, value: Value { text: @text, span } })
+    members.push(Member {
+      name: Value { text: @text, span: name },
+      value: Value { text: @text, span },
+    })
+
     _ = cursor.eat_token(",")
   }
 

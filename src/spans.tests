@@ -5,7 +5,7 @@ fn Value.spelled(self) -> Text { @span.of(@text).utf8_lossy() }
 test "finds members and items as they're spelled, and decodes strings" {
   root = parse("\u{feff} " + `{ "\u0061" : [ 1.50e+1 , "]\"é" ,{},[ ],null ] ,"a":true }` + "\n")
   members = try root.members()
-  expect members.map(member => member.name) == ["a", "a"]
+  expect members.filter_map(member => member.name.string()) == ["a", "a"]
   expect members[1].value.spelled() == "true" and root.items() is none
 
   items = try members[0].value.items()
@@ -64,7 +64,7 @@ test "values may be nested to any depth" {
 fn rebuilt(value: Value) -> Text {
   if value.items() is some(items) { return "[{items.map(item => rebuilt(item)).join(",")}]" }
   members = value.members() else return value.spelled()
-  "\{{members.map(each => "{json.quote(each.name)}:{rebuilt(each.value)}").join(",")}}"
+  "\{{members.map(each => "{each.name.spelled()}:{rebuilt(each.value)}").join(",")}}"
 }
 
 test "a damaged text is accepted just when the json library accepts it, and has the same value" {
