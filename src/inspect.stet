@@ -3,7 +3,7 @@ import big { Integer }
 import ./apart { edges_are_apart, rings_are_apart }
 import ./area { shoelace, twice_signed_area }
 import ./contacts { are_chained, are_contacts, contact_faults, is_lone_corner }
-import ./faults { Edge, Fault, needs_guesswork, tangle_count }
+import ./faults { Edge, Fault, has_corner, needs_guesswork, tangle_count }
 import ./geometry { Point }
 import ./ground { Spot, same_ground, winding }
 import ./nesting { Nesting, Placement, is_as_labeled, roles_alternate, runs_right_way }
@@ -16,7 +16,19 @@ import ./tidy { Outline, is_closed, is_tidy, reversing_keeps_tidy, tidy }
 pub type Verdict = sound | repairable | rejected
 
 // A collapsed ring has no placement and no area.
-pub data RepairedRing { points: List<Point>, placement: Placement?, twice_area: Integer }
+pub data RepairedRing {
+  points: List<Point>,
+  numbers: List<Size>,  // of those corners in the file, counted from 1
+  placement: Placement?,
+  twice_area: Integer,
+}
+
+// Each corner is the one that has its number in the written ring, and the last is the first again.
+pub spec fn RepairedRing.is_made_of(self, written: [Point]) -> Bool {
+  @numbers.size == @points.size
+    and @numbers.last() == @numbers.first()
+    and every at, corner in @points { has_corner(written, @numbers[at], corner) }
+}
 
 // The ring's area, added for a shell and taken away for a hole, whichever way it runs.
 pub spec fn RepairedRing.twice_area_by_role(self) -> Int {
@@ -75,6 +87,11 @@ pub fn inspect(shape: Shape, max_tangles: TangleLimit) -> Inspection {
           and is_tidy(repaired.rings[index].points)
           and same_ground(repaired.rings[index].points, ring.points)
       }
+  }
+
+  // A repair only picks among a ring's own corners, so none is moved or rounded.
+  claim if result.repaired is some(repaired) {
+    every index, ring in repaired.rings { ring.is_made_of(shape.rings[index].points) }
   }
 
   // A shape gets an area only if each ring lists its first corner again, as its last.
@@ -327,7 +344,8 @@ fn repair(outlines: [Outline], twice_areas: [Integer], nesting: Nesting) -> Repa
         and (ring.points == outlines[at].points) == ring.could_keep(outlines[at].points)
     }
 
-    ring = repair_ring(outline.points, twice_areas[index], nesting.placements[index])
+    ring =
+      repair_ring(outline.points, outline.numbers, twice_areas[index], nesting.placements[index])
     total = total.add(ring.twice_area)
     rings.push(ring)
   }
@@ -336,7 +354,12 @@ fn repair(outlines: [Outline], twice_areas: [Integer], nesting: Nesting) -> Repa
 }
 
 // Turns a tidied ring around, if it runs the wrong way for its role.
-fn repair_ring(points: [Point], twice_area: Integer, placement: Placement?) -> RepairedRing {
+fn repair_ring(
+  points: [Point],
+  take numbers: List<Size>,
+  twice_area: Integer,
+  placement: Placement?,
+) -> RepairedRing {
   // The copy leaves out a ring that has no placement, so the sweep must have met all the others.
   require (placement is none) == (points.size < 2)
   proved require is_closed(points) and is_tidy(points) and twice_area.value() == shoelace(points)
@@ -346,8 +369,11 @@ fn repair_ring(points: [Point], twice_area: Integer, placement: Placement?) -> R
   claim same_ground(result.points, points) and is_closed(result.points) and is_tidy(result.points)
   claim (result.points == points) == result.could_keep(points)
 
+  // The file's last position may differ from its first in its spelling or its height.
+  numbers[numbers.size - 1] = numbers[0]
+
   if not (placement is some(found) and found.is_backward(twice_area)) {
-    return RepairedRing { points, placement, twice_area }
+    return RepairedRing { points, numbers, placement, twice_area }
   }
 
   prove every spot: Spot { winding(points.reversed(), spot) == -winding(points, spot) } by {
@@ -357,5 +383,10 @@ fn repair_ring(points: [Point], twice_area: Integer, placement: Placement?) -> R
   proof reversing_keeps_tidy(points)
   proof area.shoelace_reversed(points)
 
-  RepairedRing { points: points.reversed(), placement, twice_area: twice_area.neg() }
+  RepairedRing {
+    points: points.reversed(),
+    numbers: numbers.reversed(),
+    placement,
+    twice_area: twice_area.neg(),
+  }
 }

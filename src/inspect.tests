@@ -185,3 +185,17 @@ test "another polygon's stray hole isn't a shell" {
   expect polygon_findings(["{far_field}; {field}", "40 0, 50 0, 40 9, 40 0; {lake}"])
     == "rejected; stray hole at (0 0) 2:1-2"
 }
+
+fn kept_corners(ring: Str) -> List<Size> {
+  repaired = inspect(shape_of([[points(ring)]]), high_limit).repaired else panic("it's harmless")
+  repaired.rings[0].numbers
+}
+
+test "a repaired ring says which corners it kept, and ends with its first" {
+  expect kept_corners("0 0, 4 0, 4 0, 0 4, 0 0") == [1, 2, 4, 1]
+  expect kept_corners("0 0, 0 4, 4 0, 0 0") == [1, 3, 2, 1]
+  expect kept_corners("9 9, 4 0, 0 0, 0 4, 4 0, 9 9") == [2, 4, 3, 2]
+
+  // The spike's tip is at a later corner, and isn't mistaken for it.
+  expect kept_corners("0 0, 4 4, 0 0, 4 0, 4 4, 0 4, 0 0") == [1, 4, 5, 6, 1]
+}
