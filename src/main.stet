@@ -2,13 +2,15 @@
 import cli
 import io
 import system
-import ./grid { Grid }
-import ./inspect { TangleLimit, inspect }
+import ./geojson { Collection }
+import ./geojson_copy
+import ./grid { Decimals, Grid }
+import ./inspect { Inspection, TangleLimit, inspect }
 import ./report
-import ./rewrite { repaired_copy }
-import ./shapes
+import ./rewrite
+import ./shapes { Shape, Unit }
 
-claim never uses files except [io.read_text, io.is_same_file, io.save_or_print]
+claim never uses files except [io.read, io.read_text, io.is_same_file, io.save_or_print]
 claim never uses io.save_or_print except [run]
 
 // Checks the shapes in FILE, and prints their faults and areas.
@@ -17,17 +19,59 @@ data Options {
   repaired: cli.File?,             // write a copy with the harmless faults repaired
   areas: cli.File?,                // write the areas as a table
   max_tangles: TangleLimit = 100,  // list at most N crossings, self-touches and overlaps in a shape
-}
+  geojson: Bool,                   // read and write a GeoJSON FeatureCollection
+  decimals: Decimals = 0,          // put GeoJSON's corners on a grid of N decimal places
+} where geojson or decimals == 0, "--decimals needs --geojson"
 
 Options is cli.Cli {
   file as "FILE",
   repaired as "--repaired COPY",
   areas as "--areas CSV",
-  max_tangles as "--max-tangles N"
+  max_tangles as "--max-tangles N",
+  decimals as "--decimals N"
 }
 
 // The ways that a run can fail. Each one holds the message for the user.
 type Failure = bad_input(Text) | write_failed(Text)
+
+// A file's text, and what was read from it.
+type Input = lines(Text, List<Shape>) | geojson(List<u8>, Collection)
+
+fn read_input(options: Options, grid: Grid) -> Input {
+  if options.geojson {
+    // It's read as bytes, so that an error in its UTF-8 can name the feature.
+    text = io.read(options.file.path())
+    collection = geojson.parse(text, grid)
+    return :geojson(text, collection)
+  }
+
+  text = io.read_text(options.file.path())
+  parsed = shapes.parse(text)
+  :lines(text, parsed)
+}
+
+fn Input.shapes(self) -> [Shape] {
+  match self {
+    :lines(_, parsed) => parsed
+    :geojson(_, collection) => collection.shapes
+  }
+}
+
+// What the shapes' origins count.
+fn Input.unit(self) -> Unit {
+  if self is :lines(_, _) { :line } else { :feature }
+}
+
+fn Input.skipped_count(self) -> Size {
+  if self is :geojson(_, collection) { collection.skipped_count } else { 0 }
+}
+
+fn Input.repaired_copy(self, inspections: [Inspection]) -> List<u8> {
+  match self {
+    :lines(text, parsed) => rewrite.repaired_copy(text, parsed, inspections).into_bytes()
+    :geojson(text, collection) => geojson_copy.repaired_copy(text, collection, inspections)
+  }
+}
 
 // Returns whether the shapes are fit to use: all are sound, or will be in the repaired copy.
 fn run(options: Options) -> Bool {
@@ -36,17 +80,20 @@ fn run(options: Options) -> Bool {
     out is some(path) and io.is_same_file(path, options.file.path()) returned false
   }
 
-  text = io.read_text(options.file.path()) catch e { fail Failure.bad_input("{e}") }
-  parsed = shapes.parse(text) catch e { fail Failure.bad_input("{e}") }
+  grid = Grid { decimals: options.decimals }
+  input = read_input(options, grid) catch e { fail Failure.bad_input("{e}") }
+  parsed = input.shapes()
   inspections = parsed.map(shape => inspect(shape, options.max_tangles))
 
   // Files come first, so that they're written even if the report's reader goes away.
-  if options.repaired is some(out) { save(options, out, repaired_copy(text, parsed, inspections)) }
-  if options.areas is some(out) { save(options, out, report.area_table(parsed, inspections)) }
+  if options.repaired is some(out) { save(options, out, input.repaired_copy(inspections)) }
+  if options.areas is some(out) {
+    save(options, out, report.area_table(parsed, inspections, input.unit()))
+  }
 
   io.with_stdout(add => {
-    for index, shape in parsed { add(report.shape_report(shape, inspections[index], Grid {})) }
-    add(report.summary(inspections))
+    for index, shape in parsed { add(report.shape_report(shape, inspections[index], grid)) }
+    add(report.summary(inspections, input.skipped_count()))
   }) catch e {
     fail Failure.write_failed("the report is incomplete: {e}")
   }
@@ -60,7 +107,7 @@ fn run(options: Options) -> Bool {
 
 // The names are compared before each save, since two names for a new file only show as the same
 // once it exists.
-fn save(options: Options, out: cli.File, text: Str) {
+fn save(options: Options, out: cli.File, text: [u8]) {
   refuse_same_file(options.repaired, options.file, "--repaired names the input file")
   refuse_same_file(options.areas, options.file, "--areas names the input file")
   refuse_same_file(options.areas, options.repaired, "--areas and --repaired name the same file")

@@ -6,7 +6,7 @@ import ./faults { Edge, Fault }
 import ./grid { Grid }
 import ./inspect { Inspection, RepairedRing, Verdict }
 import ./segments { Segment }
-import ./shapes { Shape }
+import ./shapes { Shape, Unit }
 
 pub fn shape_report(shape: Shape, inspection: Inspection, grid: Grid) -> Text {
   name = printf.replace_control_chars(shape.name)
@@ -28,21 +28,22 @@ pub fn shape_report(shape: Shape, inspection: Inspection, grid: Grid) -> Text {
   text
 }
 
-pub fn summary(inspections: [Inspection]) -> Text {
+pub fn summary(inspections: [Inspection], skipped_count: Size) -> Text {
   counts = Verdict.all.map(verdict => {
     "{inspections.count(each => each.verdict() == verdict)} {verdict.name}"
   })
 
   noun = if inspections.size == 1 { "shape" } else { "shapes" }
-  "{inspections.size} {noun}: {counts.join(", ")}\n"
+  skipped = if skipped_count > 0 { "; {skipped_count} skipped" } else { "" }
+  "{inspections.size} {noun}: {counts.join(", ")}{skipped}\n"
 }
 
 // Returns CSV with a row for each shape that wasn't rejected.
-pub fn area_table(shapes: [Shape], inspections: [Inspection]) -> Text {
+pub fn area_table(shapes: [Shape], inspections: [Inspection], unit: Unit) -> Text {
   require inspections.size == shapes.size
 
   var writer = csv.Writer.for_programs(',', :lf)
-  writer.write_row(["shape", "line", "area", "twice_area"])
+  writer.write_row(["shape", unit.name, "area", "twice_area"])
   for index, shape in shapes {
     repaired = inspections[index].repaired else continue
     writer.write_row([
