@@ -1,3 +1,4 @@
+import json
 import ./geojson
 import ./grid { Grid }
 import ./helpers { collection, feature, high_limit, multi_polygon, polygon }
@@ -64,4 +65,14 @@ test "an earlier rejected_geometry is replaced where it is" {
   name = `"rejected\u005fgeometry" : `
   expect_feature(feature(name + "null", open), feature(name + open, "null"))
   expect_feature(feature(`"id": 1`, "{open} ,{name}[1]"), feature(`"id": 1`, "null ,{name}{open}"))
+}
+
+test "a damaged file is refused, or else its repair is JSON and settles" {
+  faulty = multi_polygon("[[{flat}], [[[0, 0], [0, 9], [0, 9], [9, 0], [0, 0]], {flat}, {pond}]]")
+  whole = collection([feature(`"id": 1`, faulty), feature(`"rejected_geometry": 2`, open)])
+  replacement = each("", "0", "7", "-", "[", "]", ",", "\"", "}", "[]", "0.1")
+  for at in 0..whole.size {
+    once = repair(whole[..at] + replacement + whole[at + 1..]) catch _ { continue }
+    expect json.find_error(once, false) is none and repair(once) == once
+  }
 }

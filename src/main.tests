@@ -1,7 +1,9 @@
 // These tests run the real main on a simulated machine.
+import json
 import random
 import server/scenarios { CommandResult, check_all_or_nothing, read_file, run_command, write_file }
 import ./helpers { collection, feature, high_limit, multi_polygon, polygon }
+import ./mixed_features { MixedFeatures, mixed_features }
 import ./mixed_files { MixedFile, mixed_file }
 import ./random_shapes { crowded_shape, faulty_shape, random_shape }
 
@@ -552,5 +554,34 @@ test "--decimals is from 0 to 18, and only 0 without --geojson" with scenarios {
       run = run_command(command)
       expect run.exit_code == 2 and run.stdout == "" and run.stderr.contains("--decimals")
     }
+  })
+}
+
+// Returns the file's report.
+fn expect_geojson_run(file: MixedFeatures) -> Text {
+  write_file("in", file.json.text)
+  write_file("lines", file.as_lines)
+  options = "--geojson --decimals {file.decimals}"
+  expected = run_command("lines --repaired fixed_lines --max-tangles {high_limit}")
+  expect run_command("in {options} --repaired once --areas areas --max-tangles {high_limit}")
+    == CommandResult { ..expected, stdout: file.report(expected.stdout) }
+  expect read_file("once") == file.json.repaired and read_file("in") == file.json.text
+  expect json.find_error(file.json.repaired, false) is none
+
+  // The copy's shapes are all sound, and keep their names, their numbers and their areas.
+  expect run_command("once {options} --areas areas_again").exit_code == 0
+  expect read_file("areas_again") == read_file("areas")
+  expect run_command("once {options} --repaired twice").exit_code == 0
+  expect read_file("twice") == file.json.repaired
+  expected.stdout
+}
+
+test "random features are judged as their rings are in the line format, and get their exact copy"
+    with scenarios {
+  with_input("", () => {
+    var rng = random.new(10), reports = ""
+    for _ in 0..200 { reports += expect_geojson_run(mixed_features(edit rng)) }
+    expect ["sound", "repairable", "rejected"].all(verdict => reports.count("): {verdict}") > 20)
+    expect reports.count(": collapsed\n") > 20 and reports.contains("/")
   })
 }

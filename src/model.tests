@@ -199,7 +199,7 @@ fn line_equation(step: Step) -> (Int, Int, Int) {
   (a, b, a * step.from.x + b * step.from.y)
 }
 
-fn fraction(top: Int, bottom: Int) -> Text {
+pub fn fraction(top: Int, bottom: Int) -> Text {
   common = top.abs().gcd(bottom.abs()) * bottom.sign()
   if bottom == common { "{top / common}" } else { "{top / common}/{bottom / common}" }
 }
