@@ -11,6 +11,11 @@ pub data Grid { decimals: Decimals = 0 }
 
 // Returns none unless the JSON number is a whole number of steps that fits in an Int.
 pub fn Grid.steps(self, number: [u8]) -> Int? {
+  claim if result is some(steps) {
+    spelled = json.without_bom(number)
+    json.decimal_at(spelled, json.top_value_offset(spelled), @decimals) == steps
+  }
+
   json.parse(number).root().decimal(Int.min_value(), Int.max_value(), @decimals) catch _ { none }
 }
 

@@ -30,6 +30,17 @@ pub spec fn RepairedRing.is_made_of(self, written: [Point]) -> Bool {
     and every at, corner in @points { has_corner(written, @numbers[at], corner) }
 }
 
+// The same, for a ring that was repaired from this outline.
+spec fn RepairedRing.is_picked_from(self, outline: Outline) -> Bool {
+  @numbers.size == @points.size
+    and @numbers.last() == @numbers.first()
+    and every at, corner in @points {
+      any from, other in outline.points {
+        other == corner and outline.numbers[from] == @numbers[at]
+      }
+    }
+}
+
 // The ring's area, added for a shell and taken away for a hole, whichever way it runs.
 pub spec fn RepairedRing.twice_area_by_role(self) -> Int {
   placement = @placement else return 0
@@ -327,6 +338,7 @@ fn repair(outlines: [Outline], twice_areas: [Integer], nesting: Nesting) -> Repa
       and is_closed(ring.points)
       and is_tidy(ring.points)
       and ring.placement == nesting.placements[index]
+      and ring.is_picked_from(outlines[index])
       and ring.could_keep(ring.points)
       and (ring.points == outlines[index].points) == ring.could_keep(outlines[index].points)
   }
@@ -337,6 +349,7 @@ fn repair(outlines: [Outline], twice_areas: [Integer], nesting: Nesting) -> Repa
     invariant every at, ring in rings {
       ring.has_exact_area()
         and ring.placement == nesting.placements[at]
+        and ring.is_picked_from(outlines[at])
         and (ring.placement is none) == (ring.points.size < 2)
         and same_ground(ring.points, outlines[at].points)
         and is_closed(ring.points)
@@ -344,8 +357,7 @@ fn repair(outlines: [Outline], twice_areas: [Integer], nesting: Nesting) -> Repa
         and (ring.points == outlines[at].points) == ring.could_keep(outlines[at].points)
     }
 
-    ring =
-      repair_ring(outline.points, outline.numbers, twice_areas[index], nesting.placements[index])
+    ring = repair_ring(outline, twice_areas[index], nesting.placements[index])
     total = total.add(ring.twice_area)
     rings.push(ring)
   }
@@ -354,22 +366,25 @@ fn repair(outlines: [Outline], twice_areas: [Integer], nesting: Nesting) -> Repa
 }
 
 // Turns a tidied ring around, if it runs the wrong way for its role.
-fn repair_ring(
-  points: [Point],
-  take numbers: List<Size>,
-  twice_area: Integer,
-  placement: Placement?,
-) -> RepairedRing {
+fn repair_ring(outline: Outline, twice_area: Integer, placement: Placement?) -> RepairedRing {
   // The copy leaves out a ring that has no placement, so the sweep must have met all the others.
-  require (placement is none) == (points.size < 2)
-  proved require is_closed(points) and is_tidy(points) and twice_area.value() == shoelace(points)
+  require (placement is none) == (outline.points.size < 2)
+  proved require is_closed(outline.points)
+    and is_tidy(outline.points)
+    and twice_area.value() == shoelace(outline.points)
+  claim result.is_picked_from(outline)
   claim result.has_exact_area()
     and result.placement == placement
-    and result.points.size == points.size
-  claim same_ground(result.points, points) and is_closed(result.points) and is_tidy(result.points)
-  claim (result.points == points) == result.could_keep(points)
+    and result.points.size == outline.points.size
+  claim same_ground(result.points, outline.points)
+    and is_closed(result.points)
+    and is_tidy(result.points)
+  claim (result.points == outline.points) == result.could_keep(outline.points)
+
+  points = outline.points
 
   // The file's last position may differ from its first in its spelling or its height.
+  var numbers = copy outline.numbers
   numbers[numbers.size - 1] = numbers[0]
 
   if not (placement is some(found) and found.is_backward(twice_area)) {
