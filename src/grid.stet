@@ -40,14 +40,15 @@ fn Grid.decimal_text(self, steps: Int) -> Text {
 // Writes a decimal if the quotient is a whole number of steps, or else a fraction in its lowest
 // terms, as in "-5/2".
 fn Grid.quotient_text(self, steps: Integer, divisor: Integer) -> Text {
-  division = steps.div_rem_floor(divisor) else panic("a crossing's divisor isn't 0")
-  if division.remainder.is_zero() {
-    return @decimal_text(division.quotient.to_int() else panic("a crossing is between corners"))
-  }
-
-  in_units = divisor.mul_int(Int(10).pow(@decimals)).magnitude
+  steps_per_unit = Int(10).pow(@decimals)
+  in_units = divisor.mul_int(steps_per_unit).magnitude
   common = steps.magnitude.gcd(in_units)
   top = steps.magnitude.div_rem(common) else panic("a crossing's divisor isn't 0")
   bottom = in_units.div_rem(common) else panic("a crossing's divisor isn't 0")
+  if bottom.quotient.to_u64() is some(small) and u64(steps_per_unit) % small == 0 {
+    whole = steps.div_rem_floor(divisor)?.quotient.to_int()
+    return @decimal_text(whole else panic("a crossing is between corners"))
+  }
+
   "{if steps.negative { "-" } else { "" }}{top.quotient}/{bottom.quotient}"
 }
