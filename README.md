@@ -38,6 +38,8 @@ Any option may be left out.
 - `--areas` writes the columns `shape,line,area,twice_area` for each shape that wasn't rejected.
 - `--max-tangles N` lists up to N of each shape's tangles (see below), in place of 100. N is a whole
   number from 1 up that fits in 64 bits with a sign.
+- `--geojson` reads and writes GeoJSON in place of lines, and `--decimals N` lets its corners have
+  up to N decimal places (see below).
 
 | Exit code | Meaning |
 |-|-|
@@ -59,6 +61,40 @@ A ring inside an odd number of others is a hole, and any other is a shell, so a 
 several shells, and islands in its holes. If your source says which a ring is, write `shell` or
 `hole` in place of `ring`, and that's checked.
 
+## GeoJSON
+With `--geojson`, the file is a FeatureCollection, and so is the repaired copy:
+
+    polycheck map.geojson --geojson --decimals 7 --repaired fixed.geojson
+
+Features are numbered from 1, and each Polygon or MultiPolygon is one shape. It's named by its `name`
+property if that's a nonempty string, else by its `id`, else `unnamed`. A feature whose geometry is
+null, points or lines is skipped, and the summary then ends like `; 2 skipped`.
+
+Rings are numbered through the whole shape. Each polygon's first ring is labeled a shell, and the
+others holes. The report says `(feature 3)` and `ring 4 (polygon 2)` where it would give a line, and
+the table's `line` column is `feature`.
+
+`--decimals N` puts corners on a grid of N decimal places, from 0, the default, to 18. Numbers are
+read exactly, and each x and y must be a whole number of grid steps that fits in 64 bits with a sign.
+Heights play no part in the checks. **Areas count the grid's squares,** so with `--decimals 2` a
+square of side 1 has the area 10000. Spots and edges are in the file's units: a plain decimal on the
+grid, and otherwise a fraction, as in `(0.05 1/40)`.
+
+The copy keeps every byte, apart from these:
+- A rewritten ring is made of its own positions, each spelled as it was, and ends with its first.
+- A collapsed ring is removed, and so is a polygon that this leaves empty.
+- A rejected feature's `geometry` becomes null, and the old one goes into its `rejected_geometry`,
+  replacing any that it had.
+
+These end the run with 2 before anything is written, and the message names the feature at fault:
+- broken JSON, or anything but a FeatureCollection of Features
+- a member that the program needs, given twice in one object
+- a GeometryCollection, or an unknown geometry type
+- a shape whose coordinates are nested wrongly, or a ring with no positions
+- a corner that's off the grid or out of range
+
+50,000 features of 20 corners each take about 3 seconds and 210 MB.
+
 ## The faults
 | Fault | What it is | Repair |
 |-|-|-|
@@ -70,7 +106,7 @@ several shells, and islands in its holes. If your source says which a ring is, w
 | self-crossing, rings cross | Edges cross, or pass through each other at a corner | Rejected |
 | ring touches itself | It meets itself at a point, without crossing | Rejected |
 | edges overlap | Two edges share a stretch | Rejected |
-| stray hole | A `hole` is outside every shell, or directly inside another hole | Rejected |
+| stray hole | A `hole` is outside every shell, or directly inside another hole or, in GeoJSON, another polygon's shell | Rejected |
 | shell inside a shell | A `shell` lies where only a hole can | Rejected |
 | holes cut the shape apart | Rings that touch fence some of a shell's ground off | Rejected |
 | no ring encloses any ground | The shape has no rings, or only collapsed ones | Rejected |
@@ -87,8 +123,8 @@ that touch at one point take under a second. With a high limit, a million crossi
 7 seconds and 600 MB to list.
 
 ## What's proved
-These hold for every input on which the code returns. They're about a shape after it has been read,
-and about its faults, rings and areas before they're written out.
+These hold for every input on which the code returns. Apart from those under Files, they're about a
+shape after it has been read, and about its faults, rings and areas before they're written out.
 
 That a shape with a crossing, an overlap or a cut is always rejected isn't proved, but only tested.
 An area is that of the shape's ground only if no such fault was missed.
@@ -101,12 +137,16 @@ An area is that of the shape's ground only if no such fault was missed.
   that's already like that is kept as it is. So a second repair changes no ring, if it accepts the
   shape and finds the same roles.
 - An accepted shape has no faults exactly when none of its rings was changed or has collapsed.
+- Each corner of a repaired ring is one of that ring's own, unmoved, and the repair says rightly
+  which. It ends with the very one that it starts with.
 
 **Areas**
 - Twice a shape's area is exactly the shoelace sum of its repaired rings, with no rounding. Each
   shell's area is added, and each hole's is taken away.
 - In an accepted shape, a ring is a hole exactly when the ring that was found around it is a shell,
   and every label matches its ring's role. Finding the ring around it is only tested.
+- In an accepted GeoJSON shape, the ring that was found around a hole is its own polygon's shell,
+  and hasn't collapsed.
 
 **Rejections**
 - A shape is rejected exactly when a fatal fault was found, and always if a ring is open, as one
@@ -128,6 +168,9 @@ An area is that of the shape's ground only if no such fault was missed.
 **Files**
 - Nothing is saved unless the system has first said that its path isn't the input's file, and the
   program writes files in no other way.
+- If a GeoJSON number is accepted as an x or a y, it's exactly that many grid steps, as Stet's JSON
+  library defines its value. Finding the number in the file, and that every number on the grid and
+  in range is accepted, are only tested.
 
 ## What's checked as it runs
 The search for where edges meet, called the sweep, isn't proved. The proofs above rely on it for
@@ -152,4 +195,10 @@ before writing anything.
   copy has the same ground, that no shape goes missing from it, and that repairing a whole repaired
   file changes nothing. 150 random files that mix sound, repairable and rejected shapes are run, and
   their reports, copies, tables and exit codes have to match exactly.
+- Reading GeoJSON, and writing its report, table and copy. So it's tested that the copy is valid
+  JSON, keeps every other byte, holds only sound shapes and isn't changed by a second repair, and
+  that the report rounds no corner. 200 random files, with mixed spacing, spelling and order, have to
+  get their exact copies, and the reports that their rings get in the line format. 1,000 random
+  shapes, some with holes in the wrong polygon, are compared with the model. 30,000 damaged texts
+  have to be accepted just when Stet's JSON library accepts them.
 - That a link to the input counts as the input, and that a crash leaves the old copy or the new one.
