@@ -1,10 +1,10 @@
 # Notes
 
 ## Open questions about the spec
-1. Should a `bbox` be worked out again when a spike is cut off, or a geometry becomes null? Only what
-   the ticket describes may change, so it's kept, and may then be larger than the shape.
-2. Should the coordinates of points and lines be checked for their nesting? A skipped feature doesn't
-   affect the exit code, so they only have to be valid JSON.
+1. Is an extra row the right way for the table of faults to say that a shape has more tangles? The
+   ticket only gives rows to faults, but rule 9 says that a list that's cut short has to say so. So
+   that shape's rows end with one whose `fault` is `more tangles not listed (see --max-tangles)`. It
+   has no severity, marker or spot.
 
 ## Rules that must always hold
 1. A repair never changes which ground a shape encloses.
@@ -14,14 +14,16 @@
 5. A fault is reported at its exact spot, and a sound shape is never said to have one.
 6. The file that I gave is never written over, and no shape goes missing from the copy.
 7. A shape with a ring of one listed corner is never given an area.
-8. The limit on tangles never changes a verdict, an area, the copy, the table or the exit code, and
-   a rejected shape's offending edges are still named.
+8. The limit on tangles never changes a verdict, an area, the copy, the table of areas or the exit
+   code, and a rejected shape's offending edges are still named.
 9. A list of faults is either complete or says that it isn't.
 10. A GeoJSON copy is valid JSON with every feature in its place and its properties untouched. Every
     shape left in it is sound.
 11. No corner is ever rounded, in the checks, the report or the copy.
 12. A feature gets the verdict, faults and area that its labeled rings get in the line format,
     counted in grid steps, unless a hole lies in another polygon's shell.
+13. Every fault in the report is in the table of faults, with its exact spot.
+14. A marker is within half a grid step of the point that it marks, in x and in y.
 
 ## Other rules
 - Only repeated corners, spikes, collapsed rings and rings that run the wrong way are harmless. An
@@ -33,13 +35,13 @@
   reads it meets only sound shapes.
 - A corner is any two whole numbers of grid steps that fit in 64 bits with a sign. Areas and crossing
   points have no limit.
-- The table is for programs, so it keeps names exactly. A spreadsheet may run a name that begins
+- The tables are for programs, so they keep names exactly. A spreadsheet may run a name that begins
   with `=` as a formula.
 - A line that can't be read, such as one with a fractional corner, stops the run before anything is
   written.
 - Names needn't differ. The line's or feature's number tells shapes apart, and is the same in the
   repaired copy.
-- The report shows a name's control characters as U+FFFD. The table and the copy keep them.
+- The report shows a name's control characters as U+FFFD. The tables and the copy keep them.
 - A corner in the middle of a straight edge isn't a fault, and is kept.
 - Spikes are cut off before edges are compared, so a spike that crosses something is still harmless.
 - An edge is named by its corners' numbers in the file. They aren't neighbors if a spike or a
@@ -59,8 +61,8 @@
   lists a single spot twice or more is collapsed.
 - A collapsed ring is dropped whatever its label, and wherever it lies.
 - If an option is given twice, only the last counts.
-- An output that names the input, or the other output, ends the run with 2. If both outputs name
-  one new file, the copy has been written by then.
+- An output that names the input, or another output, ends the run with 2. The copy is written first,
+  then the areas, then the faults. If two name one new file, the earlier has been written by then.
 - If the shell sends the report to a file that an option also names, that output replaces the report.
 
 ### GeoJSON
@@ -71,6 +73,8 @@
   `coordinates`, `properties`, `name`, `id` and `rejected_geometry`. Names are compared once their
   escapes are decoded.
 - A position is two or more numbers, and nothing else.
+- The coordinates of points and lines aren't checked. They only have to be valid JSON.
+- A `bbox` is kept as it was, so after a repair it may be larger than the shape.
 - A polygon that has no rings to begin with takes a number, isn't a fault, and stays in the copy.
 - A polygon's shell is its first ring. So a hole isn't stray just for lying in another polygon's
   stray hole. One whose own shell has collapsed is always stray, unless it has collapsed too.
