@@ -29,7 +29,7 @@ pub fn Grid.crossing_text(self, spot: Crossing) -> Text {
 }
 
 // Writes a plain decimal with no needless zeros, as in "-0.05" or "20".
-fn Grid.decimal_text(self, steps: Int) -> Text {
+pub fn Grid.decimal_text(self, steps: Int) -> Text {
   sign = if steps < 0 { "-" } else { "" }
   digits = "{steps}".trim_prefix("-").pad_start(@decimals + 1, '0')
   whole = digits[..digits.size - @decimals]

@@ -18,6 +18,7 @@ data Options {
   file: cli.File,
   repaired: cli.File?,             // write a copy with the harmless faults repaired
   areas: cli.File?,                // write the areas as a table
+  faults: cli.File?,               // write the faults as a table that a map can plot
   max_tangles: TangleLimit = 100,  // list at most N crossings, self-touches and overlaps in a shape
   geojson: Bool,                   // read and write a GeoJSON FeatureCollection
   decimals: Decimals = 0,          // put GeoJSON's corners on a grid of N decimal places
@@ -27,6 +28,7 @@ Options is cli.Cli {
   file as "FILE",
   repaired as "--repaired COPY",
   areas as "--areas CSV",
+  faults as "--faults CSV",
   max_tangles as "--max-tangles N",
   decimals as "--decimals N"
 }
@@ -91,6 +93,10 @@ fn run(options: Options) -> Bool {
     save(options, out, report.area_table(parsed, inspections, input.unit()))
   }
 
+  if options.faults is some(out) {
+    save(options, out, report.fault_table(parsed, inspections, input.unit(), grid))
+  }
+
   io.with_stdout(add => {
     for index, shape in parsed { add(report.shape_report(shape, inspections[index], grid)) }
     add(report.summary(inspections, input.skipped_count()))
@@ -110,7 +116,10 @@ fn run(options: Options) -> Bool {
 fn save(options: Options, out: cli.File, text: [u8]) {
   refuse_same_file(options.repaired, options.file, "--repaired names the input file")
   refuse_same_file(options.areas, options.file, "--areas names the input file")
+  refuse_same_file(options.faults, options.file, "--faults names the input file")
   refuse_same_file(options.areas, options.repaired, "--areas and --repaired name the same file")
+  refuse_same_file(options.faults, options.repaired, "--faults and --repaired name the same file")
+  refuse_same_file(options.faults, options.areas, "--faults and --areas name the same file")
   io.save_or_print(out.path(), add => add(text)) catch e { fail Failure.write_failed("{e}") }
 }
 

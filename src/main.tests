@@ -585,3 +585,147 @@ test "random features are judged as their rings are in the line format, and get 
     expect reports.count(": collapsed\n") > 20 and reports.contains("/")
   })
 }
+
+const fault_heading = "shape,line,severity,fault,x,y,spot\n"
+const sound_yard = "shape yard\n  ring 0 0, 4 0, 0 3, 0 0\n"
+const yard_and_barn = "{sound_yard}shape barn\n  ring 0 0, 9 0, 4 0, 0 4, 0 0\n"
+const barn_row = "barn,3,harmless,spike,9,0,at (9 0)\n"
+
+const yard_and_barn_entries = """
+  yard (line 1): sound, area 6
+    ring 1: shell, area 6
+  barn (line 3): repairable, area 8
+    ring 1: shell, area 8
+    harmless: spike at (9 0)
+      ring 1 (line 4), corners 1-2: (0 0) to (9 0)
+      ring 1 (line 4), corners 2-3: (9 0) to (4 0)
+
+  """
+
+test "the table of faults has a marker and the exact spot for each" with scenarios {
+  rejected = """
+    shape bow tie
+      ring 0 0, 5 5, 5 0, 0 5, 0 0
+    shape gap, north
+      ring 0 0, 4 0, 4 3, 0 3
+
+    """
+  with_input(yard_and_barn + rejected, () => {
+    stdout = yard_and_barn_entries + """
+      bow tie (line 5): rejected
+        fatal: self-crossing at (5/2 5/2)
+          ring 1 (line 6), corners 1-2: (0 0) to (5 5)
+          ring 1 (line 6), corners 3-4: (5 0) to (0 5)
+      gap, north (line 7): rejected
+        fatal: open ring from (0 3) to (0 0)
+          ring 1 (line 8), corners 1-2: (0 0) to (4 0)
+          ring 1 (line 8), corners 3-4: (4 3) to (0 3)
+      4 shapes: 1 sound, 1 repairable, 2 rejected
+
+      """
+    expect run_command("in --faults faults") == CommandResult { exit_code: 1, stdout }
+    expect read_file("faults") == """
+      shape,line,severity,fault,x,y,spot
+      barn,3,harmless,spike,9,0,at (9 0)
+      bow tie,5,fatal,self-crossing,3,3,at (5/2 5/2)
+      "gap, north",7,fatal,open ring,0,3,from (0 3) to (0 0)
+
+      """
+  })
+}
+
+test "a feature's marker is in the file's units, and a fault with no spot has none" with scenarios {
+  input = collection([
+    named("well", `{"type": "Point", "coordinates": [0.5, 0.5]}`),
+    named("bow tie", polygon("[[[0, 0], [-0.1, -0.05], [-0.1, 0], [0, -0.05], [0, 0]]]")),
+    feature(`"properties": null`, polygon("[]")),
+  ])
+  with_input(input, () => {
+    stdout = """
+      bow tie (feature 2): rejected
+        fatal: self-crossing at (-0.05 -1/40)
+          ring 1 (polygon 1), corners 1-2: (0 0) to (-0.1 -0.05)
+          ring 1 (polygon 1), corners 3-4: (-0.1 0) to (0 -0.05)
+      unnamed (feature 3): rejected
+        fatal: no ring encloses any ground
+      2 shapes: 0 sound, 0 repairable, 2 rejected; 1 skipped
+
+      """
+    expect run_command("in --geojson --decimals 2 --faults faults")
+      == CommandResult { exit_code: 1, stdout }
+    expect read_file("faults") == """
+      shape,feature,severity,fault,x,y,spot
+      bow tie,2,fatal,self-crossing,-0.05,-0.02,at (-0.05 -1/40)
+      unnamed,3,fatal,no ring encloses any ground,,,
+
+      """
+  })
+}
+
+test "with no faults, an earlier table is replaced by just the heading" with scenarios {
+  with_input(sound_yard, () => {
+    write_file("faults", "left from an earlier run\n")
+    stdout = """
+      yard (line 1): sound, area 6
+        ring 1: shell, area 6
+      1 shape: 1 sound, 0 repairable, 0 rejected
+
+      """
+    expect run_command("in --faults faults") == CommandResult { stdout }
+    expect read_file("faults") == fault_heading
+  })
+}
+
+test "a harmless fault is in the table, whether or not it's repaired" with scenarios {
+  with_input(yard_and_barn, () => {
+    stdout = "{yard_and_barn_entries}2 shapes: 1 sound, 1 repairable, 0 rejected\n"
+    expect run_command("in --faults alone") == CommandResult { exit_code: 1, stdout }
+    expect read_file("alone") == fault_heading + barn_row
+
+    expect run_command("in --repaired fixed --areas areas --faults faults")
+      == CommandResult { stdout }
+    expect read_file("faults") == fault_heading + barn_row
+    expect read_file("fixed") == yard_and_barn.replace("9 0, ", "")
+    expect read_file("areas") == "shape,line,area,twice_area\nyard,1,6,12\nbarn,3,8,16\n"
+  })
+}
+
+test "a table of faults that can't be written ends with 3, before the report" with scenarios {
+  with_input(yard_and_barn, () => {
+    run = run_command("in --faults missing/faults.csv")
+    expect run.exit_code == 3 and run.stdout == "" and run.stderr.contains("missing/faults.csv")
+  })
+}
+
+test "input that can't be read writes no table of faults" with scenarios {
+  command = each("in --faults faults", "in --geojson --faults faults", "x --faults faults")
+  with_input("{spiky}oops", () => {
+    expect run_command(command).exit_code == 2
+    expect read_file("faults") is none
+  })
+}
+
+test "the table of faults is never written over the input or another output" with scenarios {
+  with_input(spiky, () => {
+    expect run_command("in --repaired fixed --faults ./in")
+      == CommandResult { exit_code: 2, stderr: "polycheck: --faults names the input file\n" }
+    expect read_file("in") == spiky and read_file("fixed") is none
+
+    for option in ["repaired", "areas"] {
+      expect run_command("in --{option} {option} --faults ./{option}") == CommandResult {
+        exit_code: 2,
+        stderr: "polycheck: --faults and --{option} name the same file\n",
+      }
+    }
+
+    expect read_file("repaired") == "shape a\nring 0 0, 4 0, 0 4, 0 0\n"
+    expect read_file("areas") == "shape,line,area,twice_area\na,1,8,16\n"
+  })
+}
+
+test "whatever fails, the table of faults is the old one or the new one" with scenarios {
+  with_input(sound_yard, () => {
+    write_file("faults", "earlier\n")
+    check_all_or_nothing("in --faults faults", reads: ["in", "faults"])
+  })
+}

@@ -1,10 +1,11 @@
-// The words of the fault report, and the table of areas.
+// The words of the fault report, and the tables of areas and faults.
 import csv
 import printf
 import ./area { area_text }
-import ./faults { Edge, Fault }
+import ./faults { Edge, Fault, Location }
 import ./grid { Grid }
 import ./inspect { Inspection, RepairedRing, Verdict }
+import ./markers { marker }
 import ./segments { Segment }
 import ./shapes { Shape, Unit }
 
@@ -19,8 +20,7 @@ pub fn shape_report(shape: Shape, inspection: Inspection, grid: Grid) -> Text {
   }
 
   for fault in inspection.faults {
-    severity = if fault.kind.is_harmless { "harmless" } else { "fatal" }
-    text += "  {severity}: {fault_text(fault, grid)}\n"
+    text += "  {severity(fault)}: {fault_text(fault, grid)}\n"
     for edge in fault.edges { text += "    {edge_text(shape, edge, grid)}\n" }
   }
 
@@ -57,6 +57,30 @@ pub fn area_table(shapes: [Shape], inspections: [Inspection], unit: Unit) -> Tex
   writer.take_text()
 }
 
+// Returns CSV with a row for each fault in the report.
+pub fn fault_table(shapes: [Shape], inspections: [Inspection], unit: Unit, grid: Grid) -> Text {
+  require inspections.size == shapes.size
+
+  var writer = csv.Writer.for_programs(',', :lf)
+  writer.write_row(["shape", unit.name, "severity", "fault", "x", "y", "spot"])
+  for index, shape in shapes {
+    for fault in inspections[index].faults { writer.write_row(fault_row(shape, fault, grid)) }
+  }
+
+  writer.take_text()
+}
+
+fn fault_row(shape: Shape, fault: Fault, grid: Grid) -> List<Text> {
+  (x, y) = if marker(fault.location) is some(point) {
+    (grid.decimal_text(point.x), grid.decimal_text(point.y))
+  } else {
+    ("", "")
+  }
+
+  spot = spot_text(fault.location, grid) else ""
+  [shape.name, "{shape.origin.number}", severity(fault), fault.kind.title, x, y, spot]
+}
+
 pub fn ring_text(ring: RepairedRing) -> Text {
   placement = ring.placement else return "collapsed"
   inside = if placement.parent is some(parent) { " in ring {parent + 1}" } else { "" }
@@ -64,14 +88,21 @@ pub fn ring_text(ring: RepairedRing) -> Text {
 }
 
 pub fn fault_text(fault: Fault, grid: Grid = Grid {}) -> Text {
-  location = match fault.location {
-    :point(point) => " at ({grid.point_text(point)})"
-    :crossing(spot) => " at ({grid.crossing_text(spot)})"
-    :stretch(stretch) => " from {segment_text(stretch, grid)}"
-    :whole_shape => ""
-  }
+  spot = spot_text(fault.location, grid) else return fault.kind.title
+  "{fault.kind.title} {spot}"
+}
 
-  "{fault.kind.title}{location}"
+fn severity(fault: Fault) -> Str {
+  if fault.kind.is_harmless { "harmless" } else { "fatal" }
+}
+
+fn spot_text(location: Location, grid: Grid) -> Text? {
+  match location {
+    :point(point) => "at ({grid.point_text(point)})"
+    :crossing(spot) => "at ({grid.crossing_text(spot)})"
+    :stretch(stretch) => "from {segment_text(stretch, grid)}"
+    :whole_shape => none
+  }
 }
 
 fn edge_text(shape: Shape, edge: Edge, grid: Grid) -> Text {
