@@ -729,3 +729,22 @@ test "whatever fails, the table of faults is the old one or the new one" with sc
     check_all_or_nothing("in --faults faults", reads: ["in", "faults"])
   })
 }
+
+test "the table of faults says when a shape has more tangles, and only then" with scenarios {
+  with_input("{star}\nshape empty\n", () => {
+    start = fault_heading + """
+      star,1,harmless,spike,14,6,at (14 6)
+      star,1,fatal,self-crossing,3,4,at (152/49 180/49)
+      star,1,fatal,self-crossing,4,6,at (19/5 6)
+      star,1,fatal,self-crossing,5,2,at (5 9/4)
+      star,1,fatal,self-crossing,6,6,at (31/5 6)
+
+      """
+    ending = "empty,5,fatal,no ring encloses any ground,,,\n"
+    expect run_command("in --faults cut --max-tangles 4").exit_code == 1
+    expect read_file("cut")
+      == "{start}star,1,,more tangles not listed (see --max-tangles),,,\n{ending}"
+    expect run_command("in --faults full --max-tangles 5").exit_code == 1
+    expect read_file("full") == "{start}star,1,fatal,self-crossing,7,4,at (338/49 180/49)\n{ending}"
+  })
+}

@@ -9,6 +9,8 @@ import ./markers { marker }
 import ./segments { Segment }
 import ./shapes { Shape, Unit }
 
+const more_tangles = "more tangles not listed (see --max-tangles)"
+
 pub fn shape_report(shape: Shape, inspection: Inspection, grid: Grid) -> Text {
   name = printf.replace_control_chars(shape.name)
   var text = "{name} ({shape.origin}): {inspection.verdict().name}"
@@ -24,7 +26,7 @@ pub fn shape_report(shape: Shape, inspection: Inspection, grid: Grid) -> Text {
     for edge in fault.edges { text += "    {edge_text(shape, edge, grid)}\n" }
   }
 
-  if inspection.has_more_tangles { text += "  more tangles not listed (see --max-tangles)\n" }
+  if inspection.has_more_tangles { text += "  {more_tangles}\n" }
   text
 }
 
@@ -57,14 +59,18 @@ pub fn area_table(shapes: [Shape], inspections: [Inspection], unit: Unit) -> Tex
   writer.take_text()
 }
 
-// Returns CSV with a row for each fault in the report.
+// Returns CSV with a row for each fault in the report, and one that ends a list that was cut short.
 pub fn fault_table(shapes: [Shape], inspections: [Inspection], unit: Unit, grid: Grid) -> Text {
   require inspections.size == shapes.size
 
   var writer = csv.Writer.for_programs(',', :lf)
   writer.write_row(["shape", unit.name, "severity", "fault", "x", "y", "spot"])
   for index, shape in shapes {
-    for fault in inspections[index].faults { writer.write_row(fault_row(shape, fault, grid)) }
+    inspection = inspections[index]
+    for fault in inspection.faults { writer.write_row(fault_row(shape, fault, grid)) }
+    if inspection.has_more_tangles {
+      writer.write_row([shape.name, "{shape.origin.number}", "", more_tangles, "", "", ""])
+    }
   }
 
   writer.take_text()
