@@ -2,6 +2,7 @@
 import json
 import random
 import server/scenarios { CommandResult, check_all_or_nothing, read_file, run_command, write_file }
+import ./fault_table_model { table_from_report }
 import ./helpers { collection, feature, high_limit, multi_polygon, polygon }
 import ./mixed_features { MixedFeatures, mixed_features }
 import ./mixed_files { MixedFile, mixed_file }
@@ -284,10 +285,11 @@ test "the table is never written over the copy" with scenarios {
 fn expect_whole_run(file: MixedFile) {
   write_file("in", file.text)
   exit_code: u8 = if file.verdicts.has("rejected") { 1 } else { 0 }
-  expect run_command("in --repaired once --areas areas --max-tangles {high_limit}")
+  expect run_command("in --repaired once --areas areas --faults faults --max-tangles {high_limit}")
     == CommandResult { exit_code, stdout: file.report() }
   expect read_file("once") == file.repaired
   expect read_file("areas") == file.areas
+  expect read_file("faults") == table_from_report(file.report(), "line", 0)
   expect read_file("in") == file.text
 
   is_all_sound = file.verdicts.all(verdict => verdict == "sound")
@@ -301,7 +303,7 @@ fn expect_whole_run(file: MixedFile) {
   expect read_file("twice") == file.repaired
 }
 
-test "a file of sound, repairable and rejected shapes gets its exact report, copy and table"
+test "a file of sound, repairable and rejected shapes gets its exact report, copy and tables"
     with scenarios {
   with_input("", () => {
     var rng = random.new(4), neighbors = Set<Text>()
@@ -357,10 +359,11 @@ test "a limit leaves out only the later tangles, says so, and changes nothing el
     full_entries = entries(full.stdout)
     expect (full_entries.map(entry => entry.count(item => is_tangle(item))).max() else 0) > 100
     for limit in [1, 2, 3, 4, 5, 6, 8, 11, 15, 20, 30, 50, 100] {
-      command = "in --repaired out --areas out.csv --max-tangles {limit}"
+      command = "in --repaired out --areas out.csv --faults faults --max-tangles {limit}"
       run = run_command(command)
       expect run.exit_code == 1 and run.stdout.contains(more_tangles)
       expect read_file("out") == read_file("full") and read_file("out.csv") == read_file("full.csv")
+      expect read_file("faults") == table_from_report(run.stdout, "line", 0)
       expect run_command(command) == run
 
       limited = entries(run.stdout)
@@ -563,8 +566,11 @@ fn expect_geojson_run(file: MixedFeatures) -> Text {
   write_file("lines", file.as_lines)
   options = "--geojson --decimals {file.decimals}"
   expected = run_command("lines --repaired fixed_lines --max-tangles {high_limit}")
-  expect run_command("in {options} --repaired once --areas areas --max-tangles {high_limit}")
-    == CommandResult { ..expected, stdout: file.report(expected.stdout) }
+  stdout = file.report(expected.stdout)
+  outputs = "--repaired once --areas areas --faults faults"
+  expect run_command("in {options} {outputs} --max-tangles {high_limit}")
+    == CommandResult { ..expected, stdout }
+  expect read_file("faults") == table_from_report(stdout, "feature", file.decimals)
   expect read_file("once") == file.json.repaired and read_file("in") == file.json.text
   expect json.find_error(file.json.repaired, false) is none
 
