@@ -21,10 +21,11 @@ expect_last_line() {
 # Takes the exit code, the summary and the table's last row. The copy has to be sound, and settled.
 expect_repair() {
   code=0
-  check in --repaired once --areas areas || code=$?
+  check in --repaired once --areas areas --faults faults || code=$?
   [ "$code" = "$1" ] || { echo "expected exit code $1, but got $code"; exit 1; }
   expect_last_line report "$2"
   expect_last_line areas "$3"
+  [ "$(grep -cE ',(harmless|fatal),' faults)" = "$(grep -cE '^  (harmless|fatal):' report)" ]
   check once --repaired twice --areas areas_again
   cmp once twice
   cmp areas areas_again

@@ -47,6 +47,7 @@ awk 'BEGIN {
   for (i = 0; i < 500000; i += 2) printf "hole %d 0, %d 1, %d 0, %d 0\n", i, i + 1, i + 2, i
 }' > in
 code=0
-"$PROGRAM" in > report || code=$?
+"$PROGRAM" in --faults faults > report || code=$?
 [ "$code" = 1 ]
 [ "$(grep -c 'holes cut the shape apart' report)" = 250001 ]
+[ "$(grep -c '^chain,1,fatal,holes cut the shape apart,\([0-9]*\),0,at (\1 0)$' faults)" = 250001 ]

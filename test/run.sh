@@ -27,6 +27,7 @@ ln -s in soft
 ln in hard
 expect_exit 2 "$PROGRAM" in --repaired soft
 expect_exit 2 "$PROGRAM" in --areas hard
+expect_exit 2 "$PROGRAM" in --faults soft
 expect_text in 'ring 0 0, 5 0, 0 5, 0 0'
 
 cat in | expect_exit 0 "$PROGRAM" /dev/stdin --areas areas.csv
