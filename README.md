@@ -36,6 +36,7 @@ Any option may be left out.
 - `--repaired` writes the same lines, with the faulty rings rewritten. Rejected shapes and collapsed
   rings are turned into comments.
 - `--areas` writes the columns `shape,line,area,twice_area` for each shape that wasn't rejected.
+- `--faults` writes the faults as a table that a map can plot (see below).
 - `--max-tangles N` lists up to N of each shape's tangles (see below), in place of 100. N is a whole
   number from 1 up that fits in 64 bits with a sign.
 - `--geojson` reads and writes GeoJSON in place of lines, and `--decimals N` lets its corners have
@@ -72,7 +73,7 @@ null, points or lines is skipped, and the summary then ends like `; 2 skipped`.
 
 Rings are numbered through the whole shape. Each polygon's first ring is labeled a shell, and the
 others holes. The report says `(feature 3)` and `ring 4 (polygon 2)` where it would give a line, and
-the table's `line` column is `feature`.
+each table's `line` column is `feature`.
 
 `--decimals N` puts corners on a grid of N decimal places, from 0, the default, to 18. Numbers are
 read exactly, and each x and y must be a whole number of grid steps that fits in 64 bits with a sign.
@@ -122,6 +123,25 @@ A million corners take about 2 seconds and 300 to 550 MB, however tangled they a
 that touch at one point take under a second. With a high limit, a million crossings take about
 7 seconds and 600 MB to list.
 
+## The table of faults
+`polycheck fields.txt --faults faults.csv` writes a row for each fault in the report, in the same
+order, and replaces any file of that name:
+
+    shape,line,severity,fault,x,y,spot
+    barn,4,harmless,spike,9,0,at (9 0)
+    bow tie,6,fatal,self-crossing,3,3,at (5/2 5/2)
+
+`severity`, `fault` and `spot` are the report's words, so the spot is exact. `x` and `y` place a
+marker there, or at the first of its two ends. Each is taken to the nearest grid step, with a tie
+going to the greater number, and is a plain decimal in the file's units. A fault with no spot leaves
+the last three columns empty.
+
+If a shape has more tangles than are listed, its last row says so, with no severity or marker:
+
+    star,1,,more tangles not listed (see --max-tangles),,,
+
+A million crossings take about 4 seconds longer with the table.
+
 ## What's proved
 These hold for every input on which the code returns. Apart from those under Files, they're about a
 shape after it has been read, and about its faults, rings and areas before they're written out.
@@ -164,7 +184,9 @@ An area is that of the shape's ground only if no such fault was missed.
 - A fault at a point is on every edge that it names, except the edge of the surrounding ring that a
   wrong label names. A crossing away from any corner is the one spot that its two edges share, and
   an overlap's stretch is exactly what its two edges share.
-
+- Every fault that has a spot gets a marker. It's exactly the fault's point, or the first of its two
+  ends. For a crossing away from any corner, it's within half a grid step in x and in y, a tie goes
+  to the greater number, and neither x nor y is beyond the ends of an edge that crosses there.
 **Files**
 - Nothing is saved unless the system has first said that its path isn't the input's file, and the
   program writes files in no other way.
@@ -188,17 +210,20 @@ before writing anything.
   and each ring's role and area. 1,200 more are turned and stretched to the ends of the range, and
   the sweep is compared with a search that tries every pair.
 - That the tangles listed are the first, that a list is complete or says that it isn't, and that the
-  limit changes no verdict, area, copy, table or exit code. 300 random shapes are run with 13 limits
-  and compared with their full reports. Eight kinds of badly tangled shape, each of about 100,000
-  corners, are timed.
-- Reading the file, and writing the report, the table and the copy. So it's tested that the written
+  limit changes no verdict, area, copy, table of areas or exit code. 300 random shapes are run with
+  13 limits and compared with their full reports. Eight kinds of badly tangled shape, each of about
+  100,000 corners, are timed.
+- Reading the file, and writing the report, the tables and the copy. So it's tested that the written
   copy has the same ground, that no shape goes missing from it, and that repairing a whole repaired
   file changes nothing. 150 random files that mix sound, repairable and rejected shapes are run, and
   their reports, copies, tables and exit codes have to match exactly.
-- Reading GeoJSON, and writing its report, table and copy. So it's tested that the copy is valid
+- Reading GeoJSON, and writing its report, tables and copy. So it's tested that the copy is valid
   JSON, keeps every other byte, holds only sound shapes and isn't changed by a second repair, and
   that the report rounds no corner. 200 random files, with mixed spacing, spelling and order, have to
   get their exact copies, and the reports that their rings get in the line format. 1,000 random
   shapes, some with holes in the wrong polygon, are compared with the model. 30,000 damaged texts
   have to be accepted just when Stet's JSON library accepts them.
+- That the table of faults has every fault in the report, in order, with its exact spot and its
+  marker, and says when there are more tangles. For those 350 random files, and at each of the 13
+  limits, it has to match a table that's worked out separately from the report's words.
 - That a link to the input counts as the input, and that a crash leaves the old copy or the new one.
