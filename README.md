@@ -143,56 +143,62 @@ If a shape has more tangles than are listed, its last row says so, with no sever
 A million crossings take about 4 seconds longer with the table.
 
 ## What's proved
-These hold for every input on which the code returns. Apart from those under Files, they're about a
-shape after it has been read, and about its faults, rings and areas before they're written out.
+These hold for every input, unless the program stops with a panic. Apart from those under Files,
+they're about a shape after it has been read, and about its faults, rings and areas before they're
+written out. The report's words, the tables, the copy and the exit code are only tested.
 
-That a shape with a crossing, an overlap or a cut is always rejected isn't proved, but only tested.
-An area is that of the shape's ground only if no such fault was missed.
+Two searches are only tested as well: finding every crossing, overlap and cut, and finding which
+ring is around which. So it isn't proved that an accepted shape is free of those faults, or that its
+shells, holes and area are the true ones. The rules below go by what those searches found.
 
 **Repairs**
-- Each repaired ring is closed, and goes around every spot as often as the original did, apart from
-  its direction. So the repaired shape encloses the same ground, which is the spots that are inside
-  an odd number of its rings.
-- A repaired ring has no spike or repeated corner, and runs the right way for its role. A ring
-  that's already like that is kept as it is. So a second repair changes no ring, if it accepts the
-  shape and finds the same roles.
+- A repair never changes a shape's ground, which is the spots that are inside an odd number of its
+  rings. Each repaired ring is closed, and goes around every spot as often as the original did,
+  apart from its direction.
+- A repair never moves a corner or makes a new one. If a ring lists a corner twice, which listing is
+  kept, and so which height, is only tested.
+- A repaired ring has no spike or repeated corner, and runs the right way for a shell or a hole. A
+  ring that's already like that is kept as it is. So a second repair changes no ring, if it accepts
+  the shape and finds the same shells and holes.
 - An accepted shape has no faults exactly when none of its rings was changed or has collapsed.
-- Each corner of a repaired ring is one of that ring's own, unmoved, and the repair says rightly
-  which. It ends with the very one that it starts with.
 
 **Areas**
-- Twice a shape's area is exactly the shoelace sum of its repaired rings, with no rounding. Each
-  shell's area is added, and each hole's is taken away.
-- In an accepted shape, a ring is a hole exactly when the ring that was found around it is a shell,
-  and every label matches its ring's role. Finding the ring around it is only tested.
-- In an accepted GeoJSON shape, the ring that was found around a hole is its own polygon's shell,
-  and hasn't collapsed.
+- A shape's area is that of its repaired shells, less that of its holes. Each is worked out by the
+  shoelace formula with no rounding, so twice the area is a whole number.
+- In an accepted shape, a ring is a hole exactly when the ring around it is a shell. Each ring
+  that's labeled a shell or a hole is one, unless it has collapsed.
+- In an accepted GeoJSON shape, the ring around a hole is its own polygon's shell, and hasn't
+  collapsed.
 
 **Rejections**
-- A shape is rejected exactly when a fatal fault was found, and always if a ring is open, as one
-  with a single listed corner is.
-- A shape isn't rejected if none of its rings is open or has a label, and if, once their spikes and
-  repeated corners are out, at least one is left and none meets itself or another. That the right
-  shapes are accepted when rings touch or have labels is only tested.
+- A shape is rejected exactly when a fatal fault was found. It always is if a ring is open, or lists
+  only one corner.
+- A shape is accepted if its rings are closed and have no labels, at least one hasn't collapsed, and
+  none meets itself or another once its spikes and repeated corners are out. That a good shape is
+  accepted when its rings touch or have labels is only tested. **That includes all of GeoJSON,**
+  where every ring has a label.
 - No more tangles are listed than the limit. A shape is said to have more only if it's rejected and
   just that many are listed. That it really has more, and is said to whenever it does, is only
   tested.
 
 **Spots**
-- Every fault but an empty shape names an edge, and a named edge's ends are the corners with those
-  numbers in the file.
-- A fault at a point is on every edge that it names, except the edge of the surrounding ring that a
-  wrong label names. A crossing away from any corner is the one spot that its two edges share, and
-  an overlap's stretch is exactly what its two edges share.
-- Every fault that has a spot gets a marker. It's exactly the fault's point, or the first of its two
-  ends. For a crossing away from any corner, it's within half a grid step in x and in y, a tie goes
-  to the greater number, and neither x nor y is beyond the ends of an edge that crosses there.
+- Every fault but "no ring encloses any ground" names an edge. A named edge's ends are the corners
+  with those numbers in the file.
+- A fault at a point is on every edge that it names, except that a stray hole or a shell inside a
+  shell also names an edge of the ring around it. A crossing away from any corner is the one spot
+  that its two edges share, and an overlap's stretch is exactly what its two edges share.
+- Every fault that has a spot gets a marker, at that spot or at the first of its two ends. Only a
+  crossing away from any corner is rounded. Its marker is within half a grid step in x and in y,
+  with a tie going to the greater number, and neither x nor y is beyond the ends of an edge that
+  crosses there.
+
 **Files**
-- Nothing is saved unless the system has first said that its path isn't the input's file, and the
-  program writes files in no other way.
-- If a GeoJSON number is accepted as an x or a y, it's exactly that many grid steps, as Stet's JSON
-  library defines its value. Finding the number in the file, and that every number on the grid and
-  in range is accepted, are only tested.
+- The copy and the tables are saved only after the system has said that their paths don't lead to
+  the input, and the program saves no other file. That doesn't cover the report, which goes wherever
+  the shell sends it.
+- A GeoJSON x or y is never rounded: if it's accepted, it has exactly the value that Stet's JSON
+  library defines for it. Finding the number in the file, and that every number on the grid and in
+  range is accepted, are only tested.
 
 ## What's checked as it runs
 The search for where edges meet, called the sweep, isn't proved. The proofs above rely on it for
