@@ -754,3 +754,46 @@ test "the table of faults says when a shape has more tangles, and only then" wit
     expect read_file("full") == "{start}star,1,fatal,self-crossing,7,4,at (338/49 180/49)\n{ending}"
   })
 }
+
+test "a ring whose shape is still marked rejected ends with 2, and nothing is written"
+    with scenarios {
+  (input, line) = each(
+    (
+      "shape a\nring 0 0, 20 0, 20 20, 0 20, 0 0\n# rejected: shape b\nring 1 1, 5 1, 1 5, 1 1\n",
+      4,
+    ),
+    (
+      "  shape a\n    shell 0 0, 20 0, 20 20, 0 20, 0 0\n# rejected:   shape b\n"
+        + "# rejected:     shell 0 0, 9 0, 0 9\n\n    hole 1 1, 1 5, 5 1, 1 1\n",
+      6,
+    ),
+  )
+  with_input(input, () => {
+    stderr = "polycheck: line {line}: this ring's shape is still marked rejected\n"
+    expect run_command("in --repaired fixed --areas areas --faults faults")
+      == CommandResult { exit_code: 2, stderr }
+    expect read_file("fixed") is none and read_file("areas") is none and read_file("faults") is none
+  })
+}
+
+test "marked rings and other comments don't end a shape" with scenarios {
+  input = """
+    # rejected: shape a
+    # rejected: ring 0 0, 4 0, 4 3
+    shape b
+    shell 0 0, 20 0, 20 20, 0 20, 0 0
+    # rejected: hole 30 30, 30 35, 35 30, 30 30
+    # shape of the pond, surveyed again
+    hole 1 1, 1 5, 5 1, 1 1
+    """
+  with_input(input, () => {
+    stdout = """
+      b (line 3): sound, area 392
+        ring 1: shell, area 400
+        ring 2: hole in ring 1, area 8
+      1 shape: 1 sound, 0 repairable, 0 rejected
+
+      """
+    expect run_command("in") == CommandResult { stdout }
+  })
+}
