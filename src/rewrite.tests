@@ -1,5 +1,7 @@
+import random { Rng }
 import ./helpers { high_limit }
 import ./inspect { inspect }
+import ./mixed_files { MixedFile, mixed_file }
 import ./shapes { parse }
 
 fn repair(text: Str) -> Text {
@@ -38,4 +40,42 @@ test "faulty rings are rewritten, and what's left out stays as a comment" {
     """
   expect repair(text) == expected
   expect repair(expected) == expected
+}
+
+// Returns the lines of a file's copy, with some put back as they were, and all indented anew.
+fn half_mended(edit rng: Rng, file: MixedFile) -> List<Text> {
+  (original, copied) = (lines_of(file.text), lines_of(file.repaired))
+  blanks = ["", " ", "\t  "]
+  List.filled_by(original.size, at => {
+    line = if rng.below(2) == 0 { original[at] } else { copied[at] }
+    blanks[rng.below(3)] + line.replace("rejected: ", "rejected:{blanks[rng.below(3)]}")
+  })
+}
+
+// The line of each ring's shape, and its own.
+fn owners(shapes: [Shape]) -> List<(Size, Size)> {
+  shapes.flat_map(shape => shape.rings.map(ring => (shape.origin.number, ring.origin.number)))
+}
+
+test "whichever lines are brought back in a copy, a ring is in its own shape or is refused" {
+  var rng = random.new(11), read_count = 0, refused_count = 0
+  for _ in 0..50 {
+    file = mixed_file(edit rng)
+    for _ in 0..20 {
+      lines = half_mended(edit rng, file)
+      text = lines.join("")
+      is_comment = lines.map(line => line.trim().starts_with("#"))
+      rings = owners(parse(file.text)).filter(((_, ring)) => not is_comment[ring - 1])
+      if rings.first_where(((shape, _)) => is_comment[shape - 1]) is some((_, line)) {
+        outcome = ("read as {owners(parse(text))}") catch e { "{e}" }
+        expect outcome == "line {line}: this ring's shape is still marked rejected"
+        refused_count += 1
+      } else {
+        expect owners(parse(text)) == rings
+        read_count += 1
+      }
+    }
+  }
+
+  expect read_count > 100 and refused_count > 100
 }
