@@ -24,6 +24,7 @@
     counted in grid steps, unless a hole lies in another polygon's shell.
 13. Every fault in the report is in the table of faults, with its exact spot.
 14. A marker is within half a grid step of the point that it marks, in x and in y.
+15. A ring under a shape that's marked rejected never becomes part of another shape.
 
 ## Other rules
 - Only repeated corners, spikes, collapsed rings and rings that run the wrong way are harmless. An
@@ -39,6 +40,8 @@
   with `=` as a formula.
 - A line that can't be read, such as one with a fractional corner, stops the run before anything is
   written.
+- A marked `shape` line is `# rejected:`, spelled just so, and then the word `shape`, with any blanks
+  before either.
 - Names needn't differ. The line's or feature's number tells shapes apart, and is the same in the
   repaired copy.
 - The report shows a name's control characters as U+FFFD. The tables and the copy keep them.

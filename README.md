@@ -54,6 +54,10 @@ It's UTF-8 text. `shape NAME` begins a shape, and each `ring` line below it list
 ending with the first again. Corners are whole numbers of up to 64 bits, and y grows upward. Blank
 lines and lines that begin with `#` are skipped. A line may end in LF, CR LF or CR.
 
+To bring a rejected shape back in the copy, take `# rejected:` off its `shape` line as well as its
+rings. If the nearest `shape` line above a ring still has that mark, however it's indented, the run
+ends with 2 and writes nothing.
+
 A file that's cut short between lines can't be told from a whole one. The rings after the cut are
 lost with no warning, so an area may be wrong. A cut within a ring's line is noticed, unless what's
 left of the ring happens to be closed.
@@ -223,6 +227,8 @@ before writing anything.
   copy has the same ground, that no shape goes missing from it, and that repairing a whole repaired
   file changes nothing. 150 random files that mix sound, repairable and rejected shapes are run, and
   their reports, copies, tables and exit codes have to match exactly.
+- That a ring under a shape that's marked rejected never joins another shape. 1,000 copies get some
+  of their lines back, and each ring has to be in the shape that it came from, or be refused.
 - Reading GeoJSON, and writing its report, tables and copy. So it's tested that the copy is valid
   JSON, keeps every other byte, holds only sound shapes and isn't changed by a second repair, and
   that the report rounds no corner. 200 random files, with mixed spacing, spelling and order, have to

@@ -1,7 +1,7 @@
 // Makes the repaired copy of a file. It has the same lines, and only those of faulty shapes differ.
 import ./geometry { Point }
 import ./inspect { Inspection }
-import ./shapes { Ring, Shape, byte_order_mark, lines_of }
+import ./shapes { Ring, Shape, byte_order_mark, lines_of, rejected_mark }
 
 // `shapes` are the ones in `text`, and each has its inspection.
 pub fn repaired_copy(text: Str, shapes: [Shape], inspections: [Inspection]) -> Text {
@@ -10,8 +10,8 @@ pub fn repaired_copy(text: Str, shapes: [Shape], inspections: [Inspection]) -> T
   var lines: List<Text> = lines_of(text).map(line => Text(line))
   for index, shape in shapes {
     repaired = inspections[index].repaired else {
-      lines[shape.origin.number - 1].insert(0, "# rejected: ")
-      for ring in shape.rings { lines[ring.origin.number - 1].insert(0, "# rejected: ") }
+      lines[shape.origin.number - 1].insert(0, "{rejected_mark} ")
+      for ring in shape.rings { lines[ring.origin.number - 1].insert(0, "{rejected_mark} ") }
       continue
     }
 

@@ -22,7 +22,12 @@ pub data Shape { name: Text, origin: Origin, rings: List<Ring> }
 
 pub data SyntaxError { line: Size, problem: Problem }
 
-pub type Problem = unknown_keyword | missing_name | ring_before_shape | bad_corner(number: Int)
+pub type Problem =
+  | unknown_keyword
+  | missing_name
+  | ring_before_shape
+  | shape_still_rejected
+  | bad_corner(number: Int)
 
 pub SyntaxError is Shown {
   fn text(self) -> Text {
@@ -30,6 +35,7 @@ pub SyntaxError is Shown {
       :unknown_keyword => "expected shape, ring, shell, hole or a # comment"
       :missing_name => "a shape needs a name"
       :ring_before_shape => "a ring needs a shape line above it"
+      :shape_still_rejected => "this ring's shape is still marked rejected"
       :bad_corner(number) => "corner {number} isn't two whole numbers that fit in 64 bits"
     }
 
@@ -40,6 +46,9 @@ pub SyntaxError is Shown {
 const blanks = ascii_set(" \t")
 const line_breaks = ascii_set("\r\n")
 pub const byte_order_mark = "\u{feff}"
+
+// The repaired copy has this before each line of a rejected shape.
+pub const rejected_mark = "# rejected:"
 
 // Returns the lines that origins and errors count. Each keeps its ending, which is LF, CR LF or CR.
 pub fn lines_of(text: Str) -> List<Str> {
@@ -55,29 +64,38 @@ pub fn lines_of(text: Str) -> List<Str> {
 }
 
 pub fn parse(text: Str) -> List<Shape> {
-  var shapes = List<Shape>()
+  var shapes = List<Shape>(), is_under_rejected_shape = false
   for index, written in lines_of(text) {
     line = index + 1
     content = written.trim()
+    if content.strip_prefix(rejected_mark) is some(marked)
+        and first_word(marked.trim()) == "shape" {
+      is_under_rejected_shape = true
+    }
+
     if content.is_empty() or content.starts_with("#") { continue }
 
     origin = Origin { unit: :line, number: line }
-    keyword = content[..content.find_in(blanks) else content.size]
+    keyword = first_word(content)
     rest = content[keyword.size..].trim()
     if keyword == "shape" {
       if rest.is_empty() { fail SyntaxError { line, problem: :missing_name } }
       shapes.push(Shape { name: rest, origin, rings: [] })
+      is_under_rejected_shape = false
       continue
     }
 
     label = Role.from_name(keyword)
     if label is none and keyword != "ring" { fail SyntaxError { line, problem: :unknown_keyword } }
+    if is_under_rejected_shape { fail SyntaxError { line, problem: :shape_still_rejected } }
     edit shape = shapes.last() else fail SyntaxError { line, problem: :ring_before_shape }
     shape.rings.push(Ring { origin, label, points: parse_points(rest, line) })
   }
 
   shapes
 }
+
+fn first_word(text: Str) -> Str { text[..text.find_in(blanks) else text.size] }
 
 fn parse_points(text: Str, line: Size) -> List<Point> {
   var points = List<Point>()

@@ -24,6 +24,11 @@ expect parse("\nshape ") fails SyntaxError { line: 2, problem: :missing_name }
 expect parse("ring 0 0") fails SyntaxError { line: 1, problem: :ring_before_shape }
 expect parse("shape a\nrings 0 0") fails SyntaxError { line: 2, problem: :unknown_keyword }
 
+test "a comment that only looks like a rejected shape's line is skipped" {
+  comment = each("# rejected:", "# rejected: shapes b and c", "# not rejected: shape b")
+  expect parse("shape a\n{comment}\nring 0 0")[0].rings.size == 1
+}
+
 test "a corner that isn't two whole numbers is refused, and never rounded" {
   corner = each("", "1", "1 2 3", "1.5 2", "1 2e3", "x y", "9223372036854775808 0")
   expect parse("shape a\nring 0 0, {corner}") fails SyntaxError { line: 2, problem: :bad_corner(2) }
