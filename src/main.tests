@@ -797,3 +797,28 @@ test "marked rings and other comments don't end a shape" with scenarios {
     expect run_command("in") == CommandResult { stdout }
   })
 }
+
+test "a trip back along a ring's own edge takes no corner or height with it" with scenarios {
+  given = polygon("[[[0,0,1],[4,0,50],[9,0,2],[1,0,3],[9,0,4],[0,5,5],[0,0,1]]]")
+  wanted = polygon("[[[0,0,1],[4,0,50],[9,0,2],[0,5,5],[0,0,1]]]")
+  with_input(collection([named("slope", given)]), () => {
+    stdout = """
+      slope (feature 1): repairable, area 22.5
+        ring 1: shell, area 22.5
+        harmless: spike at (9 0)
+          ring 1 (polygon 1), corners 2-3: (4 0) to (9 0)
+          ring 1 (polygon 1), corners 3-4: (9 0) to (1 0)
+        harmless: spike at (1 0)
+          ring 1 (polygon 1), corners 3-4: (9 0) to (1 0)
+          ring 1 (polygon 1), corners 4-5: (1 0) to (9 0)
+      1 shape: 0 sound, 1 repairable, 0 rejected
+
+      """
+    expect run_command("in --geojson --repaired fixed") == CommandResult { stdout }
+    expect read_file("fixed") == collection([named("slope", wanted)])
+
+    write_file("lines", "shape a\nring 0 0, 2 0, 4 0, 6 0, 9 0, 1 0, 9 0, 0 5, 0 0\n")
+    expect run_command("lines --repaired fixed").exit_code == 0
+    expect read_file("fixed") == "shape a\nring 0 0, 2 0, 4 0, 6 0, 9 0, 0 5, 0 0\n"
+  })
+}
