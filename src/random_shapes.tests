@@ -2,7 +2,7 @@
 // and share corners.
 import random { Rng }
 import ./geometry { Point }
-import ./helpers { Polygon, points }
+import ./helpers { Polygon, points, shape_of }
 import ./model { judge }
 import ./shapes { parse }
 
@@ -110,6 +110,21 @@ pub fn nested_shape(edit rng: Rng) -> Text {
   }
 
   text
+}
+
+// Returns a ring that's sound by itself. It may have corners within its straight edges, and may
+// start at one of those.
+pub fn sound_ring(edit rng: Rng, size: Int) -> List<Point> {
+  loop {
+    turns = random_corners(edit rng, size)
+    stops = model.walk(turns + turns[..1]).map(step => step.from)
+    corners = stops.filter(stop => turns.has(stop) or rng.below(2) == 0)
+    if corners.is_empty() { continue }
+
+    start = rng.below(corners.size)
+    ring = corners[start..] + corners[..start + 1]
+    if judge(shape_of([[ring]])) is :accepted(true, _) { return ring }
+  }
 }
 
 // Sorts a random shape's rings into polygons. Most holes go to the shell that they lie in.

@@ -6,7 +6,9 @@ import ./geometry { Point }
 import ./helpers { high_limit, shape_of }
 import ./inspect { Inspection, inspect }
 import ./model { Judgment, Step, encloses, finding, judge, step_name, walk }
-import ./random_shapes { crowded_shape, faulty_shape, nested_shape, random_polygons, random_shape }
+import ./random_shapes {
+  crowded_shape, faulty_shape, nested_shape, random_polygons, random_shape, sound_ring,
+}
 import ./report { fault_text, ring_text }
 import ./rewrite { repaired_copy }
 import ./segments { Crossing, Segment }
@@ -204,6 +206,40 @@ test "polygons get the model's faults, with any holes that are in the wrong shel
   }
 
   expect wrong_owner_count >= 10
+}
+
+// `numbers` are those of the corners that should be kept, up to the closing one.
+fn expect_repaired_to(written: [Point], ring: [Point], numbers: [Int]) {
+  repaired = inspect(shape_of([[written]]), high_limit).repaired else panic("it's harmless")
+  kept = repaired.rings[0]
+  expect (written, kept.points) == (written, ring)
+  expect (written, kept.numbers.map(number => Int(number))) == (written, numbers + numbers[..1])
+}
+
+// Tries a trip to the spot from each of the ring's corners.
+fn expect_only_trip_goes(ring: [Point], spot: Point) {
+  for from in 0..ring.size {
+    // A trip to the next corner is that corner's first listing.
+    last_unmoved = if ring.get(from + 1) == spot { from + 1 } else { from }
+    numbers = List.filled_by(ring.size - 1, at => if at <= last_unmoved { at + 1 } else { at + 3 })
+    expect_repaired_to(ring[..from + 1] + [spot] + ring[from..], ring, numbers)
+  }
+
+  // The ring may start at the tip. If that's the next corner or the one before, it's one of the
+  // trips above, in a ring that starts there.
+  if spot != ring[1] and spot != ring[ring.size - 2] {
+    expect_repaired_to([spot] + ring + [spot], ring, List.filled_by(ring.size - 1, at => at + 2))
+  }
+}
+
+test "a ring that's sound but for one trip is repaired to exactly the ring without it" {
+  var rng = random.new(12)
+  for _ in 0..100 {
+    ring = sound_ring(edit rng, 6)
+    for x in -1..=7 {
+      for y in -1..=7 { expect_only_trip_goes(ring, Point { x, y }) }
+    }
+  }
 }
 
 // Stretching and turning changes the order of the sweep, and takes the corners to the range's ends.
