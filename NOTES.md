@@ -25,6 +25,8 @@
 13. Every fault in the report is in the table of faults, with its exact spot.
 14. A marker is within half a grid step of the point that it marks, in x and in y.
 15. A ring under a shape that's marked rejected never becomes part of another shape.
+16. A ring that's sound but for one trip to a spot and straight back is repaired to exactly the ring
+    without that trip.
 
 ## Other rules
 - Only repeated corners, spikes, collapsed rings and rings that run the wrong way are harmless. An
@@ -49,6 +51,7 @@
 - Spikes are cut off before edges are compared, so a spike that crosses something is still harmless.
 - An edge is named by its corners' numbers in the file. They aren't neighbors if a spike or a
   repeated corner lay between them.
+- In `a, b, a, b`, either corner could be the tip of the trip, so the first listing of each stays.
 - A spike is reported once, at its tip. A collapsed ring's spikes and repeats aren't reported.
 - A fault in a whole ring's role or direction is reported at its leftmost corner, the lowest if
   there are several. A wrong label also names the leftmost edge of the ring around it, if there is
@@ -81,7 +84,7 @@
 - A polygon that has no rings to begin with takes a number, isn't a fault, and stays in the copy.
 - A polygon's shell is its first ring. So a hole isn't stray just for lying in another polygon's
   stray hole. One whose own shell has collapsed is always stray, unless it has collapsed too.
-- Where a rewritten ring lists one corner twice in a row, or comes back to it from a spike, the
+- Where a rewritten ring lists one corner twice in a row, or comes back to it from a trip, the
   first listing is kept, with its height. A ring that's only turned around starts where it did.
 - A rewritten ring keeps the spacing between as many positions as it still has. What's removed takes
   one comma with it, and the spacing around that.

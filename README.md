@@ -118,6 +118,13 @@ These end the run with 2 before anything is written, and the message names the f
 
 Different rings may otherwise touch at points.
 
+When a ring goes from a corner to one spot and straight back, only that trip goes, even along the
+ring's own edge, and the corner's first listing stays. All such trips go first, with any that this
+uncovers. Any other doubling back has one rule: going around from the ring's start, each corner where
+it turns straight back is dropped, until there's none. So `0 0, 4 0, 7 0, 1 0, 9 0` becomes
+`0 0, 1 0, 9 0`. The report has a spike wherever the written ring turns straight back, even at a
+corner that stays.
+
 Self-crossings, rings that cross, rings that touch themselves and overlaps are called tangles. A
 ring of 3,000 corners in the wrong order can have a million, so only a shape's first 100 are listed,
 from left to right. If it has more, its entry ends with `more tangles not listed (see
@@ -219,6 +226,8 @@ before writing anything.
   with a separate, plain model: the whole list of faults, each with its spot and its edges there,
   and each ring's role and area. 1,200 more are turned and stretched to the ends of the range, and
   the sweep is compared with a search that tries every pair.
+- That one trip is all that's taken from a ring that's otherwise sound, and which listings stay. 100
+  random rings each get a trip from every corner to every spot of a grid.
 - That the tangles listed are the first, that a list is complete or says that it isn't, and that the
   limit changes no verdict, area, copy, table of areas or exit code. 300 random shapes are run with
   13 limits and compared with their full reports. Eight kinds of badly tangled shape, each of about

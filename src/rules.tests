@@ -228,7 +228,9 @@ fn expect_only_trip_goes(ring: [Point], spot: Point) {
   // The ring may start at the tip. If that's the next corner or the one before, it's one of the
   // trips above, in a ring that starts there.
   if spot != ring[1] and spot != ring[ring.size - 2] {
-    expect_repaired_to([spot] + ring + [spot], ring, List.filled_by(ring.size - 1, at => at + 2))
+    var numbers = List.filled_by(ring.size - 1, at => at + 2)
+    if spot == ring[0] { numbers[0] = 1 }  // That's just a repeated corner.
+    expect_repaired_to([spot] + ring + [spot], ring, numbers)
   }
 }
 

@@ -78,6 +78,13 @@ pub spec fn Outline.is_numbered_as_in(self, ring: [Point]) -> Bool {
   every at, corner in @points { has_corner(ring, @numbers[at], corner) }
 }
 
+// Each corner is one of the other's, and has the same number.
+spec fn Outline.is_picked_from(self, other: Outline) -> Bool {
+  every at, corner in @points {
+    any from, point in other.points { point == corner and other.numbers[from] == @numbers[at] }
+  }
+}
+
 // A ring that has no area shrinks to a single corner.
 pub fn tidy(points: [Point]) -> Outline {
   require points.size > 0 and points[0] == points[points.size - 1]
@@ -88,15 +95,74 @@ pub fn tidy(points: [Point]) -> Outline {
   claim never panics
   claim every spot: Spot { winding(result.points, spot) == winding(points, spot) }
 
-  var kept = Outline { points: [points[0]], numbers: [1] }
+  // Trips go first. One that runs along the ring's own edge makes a good corner look like the tip
+  // of a spike.
+  without_spikes(without_trips(points))
+}
+
+// Takes out the repeated corners, and each trip from a corner to one spot and straight back.
+fn without_trips(points: [Point]) -> Outline {
+  proved require is_closed(points)
+  claim is_closed(result.points) and result.is_numbered_as_in(points)
+  claim if is_tidy(points) { result.points == points }
+  claim every spot: Spot { winding(result.points, spot) == winding(points, spot) }
+
+  // In "a, b, a, b", either corner could be the tip. Working backward keeps the first listing of
+  // both.
+  var kept = Outline { points: [], numbers: [] }
+  kept.points.reserve(points.size)
+  kept.numbers.reserve(points.size)
+  for at, corner in reverse points { kept.go_back_to(corner, at + 1) }
+
+  // The ring may start at the tip of a trip.
+  var start: Size = 0, end = kept.points.size
+  while end - start >= 3 and kept.points[start + 1] == kept.points[end - 2] {
+    start += 1
+    end -= 1
+  }
+
+  Outline {
+    points: kept.points[start..end].reversed(),
+    numbers: kept.numbers[start..end].reversed(),
+  }
+}
+
+// Adds a corner to a path that's listed backward. If the corner is repeated, or a trip leaves from
+// it, this listing replaces the later one.
+fn Outline.go_back_to(edit self, corner: Point, number: Size) {
+  size = @points.size
+  rest = if size >= 1 and @points[size - 1] == corner {
+    size - 1
+  } else if size >= 2 and @points[size - 2] == corner {
+    size - 2
+  } else {
+    size
+  }
+
+  @points.truncate(rest)
+  @numbers.truncate(rest)
+  @points.push(corner)
+  @numbers.push(number)
+}
+
+// Going around from the ring's start, drops each corner where it turns straight back.
+fn without_spikes(ring: Outline) -> Outline {
+  proved require is_closed(ring.points)
+  claim is_closed(result.points) and is_tidy(result.points)
+  claim if is_tidy(ring.points) { result.points == ring.points }
+  claim result.is_picked_from(ring)
+  claim every spot: Spot { winding(result.points, spot) == winding(ring.points, spot) }
+
+  Outline { points, numbers } = ring
+  var kept = Outline { points: [points[0]], numbers: [numbers[0]] }
   for at in 1..points.size {
     invariant kept.points.size > 0 and kept.points[0] == points[0]
     invariant kept.points[kept.points.size - 1] == points[at - 1]
-    invariant kept.is_numbered_as_in(points) and kept.points.size <= at
+    invariant kept.is_picked_from(ring) and kept.points.size <= at
     invariant if is_tidy(points) { kept.points == points[..at] }
     invariant every spot: Spot { winding(kept.points, spot) == winding(points[..at], spot) }
 
-    kept.extend(0, points[at], at + 1)
+    kept.extend(0, points[at], numbers[at])
   }
 
   // The ring may start at the tip of a spike. If so, start it one corner later, which puts the tip
@@ -104,7 +170,7 @@ pub fn tidy(points: [Point]) -> Outline {
   var start: Size = 0
   while kept.starts_at_spike(start) {
     decreases kept.points.size - start
-    invariant keeps_going(kept.points, start) and kept.is_numbered_as_in(points)
+    invariant keeps_going(kept.points, start) and kept.is_picked_from(ring)
 
     invariant start < kept.points.size and is_closed(kept.points[start..])
 

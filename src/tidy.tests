@@ -10,6 +10,10 @@ table Case        | ring: Str                                     | tidied: Str 
   bent_spike      | "0 0, 4 0, 6 0, 6 6, 6 3, 6 0, 4 0, 0 4, 0 0" | "0 0, 4 0, 0 4, 0 0"
   tip_first       | "9 0, 4 0, 0 4, 0 0, 9 0"                     | "4 0, 0 4, 0 0, 4 0"
   bent_tip_first  | "6 6, 6 1, 4 0, 0 4, 0 0, 4 0, 6 1, 6 6"      | "4 0, 0 4, 0 0, 4 0"
+  two_trips       | "0 0, 4 0, 9 0, 1 0, 9 0, 2 0, 9 0, 0 4, 0 0" | "0 0, 4 0, 9 0, 0 4, 0 0"
+  trip_on_trip    | "0 0, 4 0, 9 0, 2 0, 1 0, 2 0, 9 0, 0 4, 0 0" | "0 0, 4 0, 9 0, 0 4, 0 0"
+  repeated_tip    | "0 0, 4 0, 9 0, 1 0, 1 0, 9 0, 0 4, 0 0"      | "0 0, 4 0, 9 0, 0 4, 0 0"
+  zigzag          | "0 0, 4 0, 7 0, 1 0, 9 0, 0 4, 0 0"           | "0 0, 1 0, 9 0, 0 4, 0 0"
   flat            | "0 0, 2 2, 5 5, 0 0"                          | "0 0"
   one_corner      | "3 3"                                         | "3 3"
 }
