@@ -199,3 +199,34 @@ test "a repaired ring says which corners it kept, and ends with its first" {
   // The spike's tip is at a later corner, and isn't mistaken for it.
   expect kept_corners("0 0, 4 4, 0 0, 4 0, 4 4, 0 4, 0 0") == [1, 4, 5, 6, 1]
 }
+
+const yard = "shell 0 0, 5 0, 0 5, 0 0"
+const outer_hole = "10 10, 10 30, 30 10, 10 10"
+const inner_hole = "12 12, 12 15, 15 12, 12 12"
+
+test "in a stray hole, an island and its pond are good, and a second hole is stray" {
+  expect findings([yard, "hole {outer_hole}", "shell 12 12, 15 12, 12 15, 12 12"])
+    == "rejected; stray hole at (10 10) 2:3-4"
+  expect findings(["hole {outer_hole}", "ring 11 11, 20 11, 11 20, 11 11", "hole {inner_hole}"])
+    == "rejected; stray hole at (10 10) 1:3-4"
+  expect findings([yard, "hole {outer_hole}", "hole {inner_hole}"])
+    == "rejected; stray hole at (10 10) 2:3-4; stray hole at (12 12) 3:3-4 2:3-4"
+}
+
+test "a polygon that lies in another keeps its own hole" {
+  expect polygon_findings([field, "1 1, 9 1, 9 9, 1 9, 1 1; {lake}"])
+    == "rejected; shell inside a shell at (1 1) 2:1-2 1:1-2"
+}
+
+test "directions and cuts aren't reported while a label is wrong" {
+  expect findings(["shell 0 0, 0 5, 5 0, 0 0", "hole {outer_hole}"])
+    == "rejected; stray hole at (10 10) 2:3-4"
+  expect findings(["shell 0 0, 4 0, 4 4, 0 4, 0 0", "shell 0 2, 2 1, 4 2, 2 3, 0 2"])
+    == "rejected; shell inside a shell at (0 2) 2:1-2 1:1-2"
+}
+
+test "a hole whose shell has collapsed is stray, even in another hole" {
+  expect polygon_findings(["0 0, 0 0; {outer_hole}; {inner_hole}"])
+    == "rejected; collapsed ring at (0 0) 1:1-2; stray hole at (10 10) 2:3-4"
+      + "; stray hole at (12 12) 3:3-4 2:3-4"
+}
