@@ -57,10 +57,14 @@ pub fn findings(shape: Shape) -> List<Text> {
 
   walks = shape.rings.map(ring => bare_walk(ring.points))
   found.append(step_findings(walks) + pass_findings(walks))
-  if judge(shape) is :open | :tangled { return found.sorted() }
+  judgment = judge(shape)
+  if judgment is :open | :tangled { return found.sorted() }
+
+  for index in 0..shape.rings.size { found.append(label_findings(shape, walks, index)) }
+  if judgment is :mislabeled { return found.sorted() }
 
   if walks.all(steps => steps.is_empty()) { found.push(finding("no ring encloses any ground", [])) }
-  for index in 0..shape.rings.size { found.append(role_findings(shape, walks, index)) }
+  for index in 0..shape.rings.size { found.append(direction_findings(walks, index)) }
   (found + pinch_findings(walks)).sorted()
 }
 
@@ -262,21 +266,35 @@ fn has_wrong_owner(shape: Shape, walks: [List<Step>], ring: Int) -> Bool {
   own_shell != ring and own_shell != parent and polygons.find(polygons[parent]) == parent
 }
 
-fn role_findings(shape: Shape, walks: [List<Step>], ring: Int) -> List<Text> {
+// The nearest label on the way out decides, and each ring before it turns the answer around.
+fn counts_as_shell(shape: Shape, walks: [List<Step>], ring: Int?) -> Bool {
+  index = ring else return false
+  if shape.rings[index].label is some(label) { return label is :shell }
+  not counts_as_shell(shape, walks, parent_of(walks, index))
+}
+
+fn label_findings(shape: Shape, walks: [List<Step>], ring: Int) -> List<Text> {
   steps = walks[ring]
   if steps.is_empty() { return [] }
 
-  var named: List<Text> = [step_name(ring, first_step(steps))]
-  if shape.rings[ring].label is some(stated)
-      and ((stated is :hole) != is_hole(walks, ring) or has_wrong_owner(shape, walks, ring)) {
-    if parent_of(walks, ring) is some(parent) {
-      named.push(step_name(parent, first_step(walks[parent])))
-    }
-
-    title = if stated is :hole { "stray hole" } else { "shell inside a shell" }
-    return [finding("{title} at ({leftmost_corner(steps)})", named)]
+  around = parent_of(walks, ring)
+  is_in_shell = counts_as_shell(shape, walks, around)
+  title = match shape.rings[ring].label {
+    some(:hole) if not is_in_shell or has_wrong_owner(shape, walks, ring) => "stray hole"
+    some(:shell) if is_in_shell => "shell inside a shell"
+    else => return []
   }
 
+  var named: List<Text> = [step_name(ring, first_step(steps))]
+  if around is some(parent) { named.push(step_name(parent, first_step(walks[parent]))) }
+  [finding("{title} at ({leftmost_corner(steps)})", named)]
+}
+
+fn direction_findings(walks: [List<Step>], ring: Int) -> List<Text> {
+  steps = walks[ring]
+  if steps.is_empty() { return [] }
+
+  named = [step_name(ring, first_step(steps))]
   if is_counterclockwise(steps) != is_hole(walks, ring) { return [] }
   [finding("wrong direction at ({leftmost_corner(steps)})", named)]
 }

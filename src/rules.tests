@@ -3,7 +3,7 @@ import big { Integer }
 import random
 import ./faults { Edge, Fault, Kind, Location }
 import ./geometry { Point }
-import ./helpers { high_limit, shape_of }
+import ./helpers { Polygon, high_limit, shape_of }
 import ./inspect { Inspection, inspect }
 import ./model { Judgment, Step, encloses, finding, judge, step_name, walk }
 import ./random_shapes {
@@ -12,7 +12,7 @@ import ./random_shapes {
 import ./report { fault_text, ring_text }
 import ./rewrite { repaired_copy }
 import ./segments { Crossing, Segment }
-import ./shapes { Shape, parse }
+import ./shapes { Role, Shape, parse }
 
 fn judgment_of(inspection: Inspection) -> Judgment {
   if inspection.repaired is some(repaired) {
@@ -206,6 +206,29 @@ test "polygons get the model's faults, with any holes that are in the wrong shel
   }
 
   expect wrong_owner_count >= 10
+}
+
+test "nested rings get the model's faults, however they're labeled or sorted into polygons" {
+  var rng = random.new(13), several_count = 0
+  for _ in 0..150 {
+    var labeled = copy parse(nested_shape(edit rng))[0]
+    for _ in 0..3 {
+      var polygons: List<Polygon> = [[], [], []]
+      for edit ring in labeled.rings {
+        ring.label = Role.from_name(["ring", "shell", "hole"][rng.below(3)])
+        polygons[rng.below(3)].push(ring.points)
+      }
+
+      for shape in [labeled, shape_of(polygons)] {
+        inspection = inspect(shape, high_limit)
+        expect (shape, judgment_of(inspection)) == (shape, judge(shape))
+        expect_same_faults("{shape}", shape, inspection)
+        if inspection.faults.count(fault => not fault.kind.is_harmless) > 1 { several_count += 1 }
+      }
+    }
+  }
+
+  expect several_count >= 100
 }
 
 // `numbers` are those of the corners that should be kept, up to the closing one.
