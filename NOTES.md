@@ -32,8 +32,8 @@
 - Only repeated corners, spikes, collapsed rings and rings that run the wrong way are harmless. An
   open ring may have been cut short, and at a pinch or a self-touch it would be a guess whether one
   piece or two was meant.
-- Nesting alone decides a ring's role, and its direction never does. A label that the nesting
-  contradicts rejects the shape, so only a labeled hole can be stray.
+- A ring's direction never decides its role, and only a ring with a label can be stray or a shell
+  inside a shell.
 - Rejected shapes stay in the repaired copy, as comments or in `rejected_geometry`, so a program that
   reads it meets only sound shapes.
 - A corner is any two whole numbers of grid steps that fit in 64 bits with a sign. Areas and crossing
@@ -60,8 +60,8 @@
   that begin at one spot, any of those may be listed, but they're the same on every run.
 - Tangles that aren't listed cost no time or memory.
 - Two passes through a point that share a stretch from there are reported only as an overlap.
-- Roles, directions and cuts aren't checked while a shape has an open ring or a tangle. Mending
-  those may bring more faults to light.
+- Labels, directions and cuts aren't checked while a shape has an open ring or a tangle. Nor are
+  directions and cuts while it has a stray hole or a shell inside a shell.
 - An open ring is reported only as open. Its spikes and crossings show once it's been closed.
 - A ring of one listed corner is an `open ring at` that corner, and names corners 1-1. One that
   lists a single spot twice or more is collapsed.
@@ -82,8 +82,7 @@
 - The coordinates of points and lines aren't checked. They only have to be valid JSON.
 - A `bbox` is kept as it was, so after a repair it may be larger than the shape.
 - A polygon that has no rings to begin with takes a number, isn't a fault, and stays in the copy.
-- A polygon's shell is its first ring. So a hole isn't stray just for lying in another polygon's
-  stray hole. One whose own shell has collapsed is always stray, unless it has collapsed too.
+- A hole whose own shell has collapsed is always stray, unless it has collapsed too.
 - Where a rewritten ring lists one corner twice in a row, or comes back to it from a trip, the
   first listing is kept, with its height. A ring that's only turned around starts where it did.
 - A rewritten ring keeps the spacing between as many positions as it still has. What's removed takes

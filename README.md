@@ -66,6 +66,10 @@ A ring inside an odd number of others is a hole, and any other is a shell, so a 
 several shells, and islands in its holes. If your source says which a ring is, write `shell` or
 `hole` in place of `ring`, and that's checked.
 
+Each label is judged by the ring directly around it, which counts as what its own label says. Without
+a label, a ring counts as a hole if the ring directly around it counts as a shell, and otherwise as a
+shell.
+
 ## GeoJSON
 With `--geojson`, the file is a FeatureCollection, and so is the repaired copy:
 
@@ -111,8 +115,8 @@ These end the run with 2 before anything is written, and the message names the f
 | self-crossing, rings cross | Edges cross, or pass through each other at a corner | Rejected |
 | ring touches itself | It meets itself at a point, without crossing | Rejected |
 | edges overlap | Two edges share a stretch | Rejected |
-| stray hole | A `hole` is outside every shell, or directly inside another hole or, in GeoJSON, another polygon's shell | Rejected |
-| shell inside a shell | A `shell` lies where only a hole can | Rejected |
+| stray hole | A `hole` isn't directly in a shell, or in GeoJSON, in its own polygon's | Rejected |
+| shell inside a shell | A `shell` is directly in a shell | Rejected |
 | holes cut the shape apart | Rings that touch fence some of a shell's ground off | Rejected |
 | no ring encloses any ground | The shape has no rings, or only collapsed ones | Rejected |
 
@@ -222,7 +226,7 @@ before writing anything.
 
 ## What's only tested
 - That every fault is found, and is of the right kind, that a pinch really cuts the shape, and which
-  ring is around which. 7,600 random shapes on a small grid, many with several faults, are compared
+  ring is around which. 8,500 random shapes on a small grid, many with several faults, are compared
   with a separate, plain model: the whole list of faults, each with its spot and its edges there,
   and each ring's role and area. 1,200 more are turned and stretched to the ends of the range, and
   the sweep is compared with a search that tries every pair.

@@ -9,7 +9,7 @@ import ./ground { Spot, same_ground, winding }
 import ./nesting { Nesting, Placement, is_as_labeled, roles_alternate, runs_right_way }
 import ./pinches { Touch, pinch_faults }
 import ./rings { check_ring, comes_back, is_whole }
-import ./shapes { Shape }
+import ./shapes { Role, Shape }
 import ./sweep { sweep }
 import ./tidy { Outline, is_closed, is_tidy, reversing_keeps_tidy, tidy }
 
@@ -208,7 +208,7 @@ fn check_layout(
 
   claim every fault in faults { fault.is_in(shape) }
   claim if needs_guesswork(old faults) { needs_guesswork(faults) }
-  claim result.nesting.placements.size == outlines.size
+  claim result.nesting.labels == shape.rings.map(ring => ring.label)
   claim if rings_are_apart(outlines) and not needs_guesswork(old faults) {
     needs_guesswork(faults)
       == ((every outline in outlines { outline.is_collapsed() })
@@ -226,7 +226,7 @@ fn check_layout(
   edges = all_edges(outlines)
   prove every edge in edges { edge.is_in(shape) }
   Survey { contacts, has_more_tangles, nesting, touches } =
-    take survey(edges, outlines.size, max_tangles)
+    take survey(edges, shape.rings.map(ring => ring.label), max_tangles)
   faults.append(contacts)
 
   // While a ring is open or edges cross, there's no telling what's inside what.
@@ -238,19 +238,26 @@ fn check_layout(
 
   for index in 0..shape.rings.size {
     invariant needs_guesswork(faults)
-      or every at in 0..index { nesting.is_as_stated(at, shape.rings) }
-    invariant needs_guesswork(faults)
-      or faults.is_empty()
-        == ((old faults).is_empty() and every at in 0..index {
-          runs_right_way(nesting.placements[at], twice_areas[at].value())
-        })
-
+      or (faults == old faults and every at in 0..index { nesting.is_as_stated(at, shape.rings) })
     invariant every fault in faults { fault.is_in(shape) }
     invariant tangle_count(faults) == 0
 
-    if nesting.role_fault(index, shape.rings, twice_areas[index]) is some(fault) {
-      faults.push(fault)
-    }
+    if nesting.label_fault(index, shape.rings) is some(fault) { faults.push(fault) }
+  }
+
+  // While a label is wrong, there's no telling which way a ring should run, or what's ground.
+  if needs_guesswork(faults) { return Layout { nesting, has_more_tangles } }
+
+  for index in 0..shape.rings.size {
+    invariant faults.is_empty()
+      == ((old faults).is_empty() and every at in 0..index {
+        runs_right_way(nesting.placements[at], twice_areas[at].value())
+      })
+
+    invariant every fault in faults { fault.is_in(shape) }
+    invariant tangle_count(faults) == 0 and not needs_guesswork(faults)
+
+    if nesting.direction_fault(index, twice_areas[index]) is some(fault) { faults.push(fault) }
   }
 
   faults.append(pinch_faults(touches, nesting))
@@ -286,15 +293,15 @@ data Survey {
 }
 
 // The sweep ends as soon as it has found more than `max_tangles` contacts.
-fn survey(edges: [Edge], ring_count: Size, max_tangles: TangleLimit) -> Survey {
+fn survey(edges: [Edge], labels: [Role?], max_tangles: TangleLimit) -> Survey {
   proved require are_chained(edges)
-  claim result.nesting.placements.size == ring_count and result.nesting.is_among(edges)
+  claim result.nesting.labels == labels and result.nesting.is_among(edges)
   claim are_contacts(result.contacts, edges) and result.contacts.size <= max_tangles
   claim if result.has_more_tangles { result.contacts.size == max_tangles }
   claim if edges_are_apart(edges) { result.contacts.is_empty() and result.touches.is_empty() }
   claim every touch in result.touches { touch.is_among(edges) }
 
-  var contacts = List<Fault>(), nesting = Nesting.new(ring_count), touches = List<Touch>()
+  var contacts = List<Fault>(), nesting = Nesting.new(labels), touches = List<Touch>()
   sweep(edges.map(edge => edge.segment), stop => {
     invariant if edges_are_apart(edges) { contacts.is_empty() and touches.is_empty() }
     invariant are_contacts(contacts, edges) and nesting.is_among(edges)
@@ -326,6 +333,7 @@ fn survey(edges: [Edge], ring_count: Size, max_tangles: TangleLimit) -> Survey {
 
 fn repair(outlines: [Outline], twice_areas: [Integer], nesting: Nesting) -> RepairedShape {
   proved require twice_areas.size == outlines.size and nesting.placements.size == outlines.size
+  proved require roles_alternate(nesting.placements)
   proved require every index, outline in outlines {
     is_closed(outline.points)
       and is_tidy(outline.points)

@@ -183,7 +183,7 @@ test "a hole whose shell has collapsed isn't given to another" {
 
 test "another polygon's stray hole isn't a shell" {
   expect polygon_findings(["{far_field}; {field}", "40 0, 50 0, 40 9, 40 0; {lake}"])
-    == "rejected; stray hole at (0 0) 2:1-2"
+    == "rejected; stray hole at (0 0) 2:1-2; stray hole at (2 2) 4:4-5 2:1-2"
 }
 
 fn kept_corners(ring: Str) -> List<Size> {

@@ -454,9 +454,6 @@ test "a hole has to lie in its own polygon's shell" with scenarios {
           ring 3 (polygon 2), corners 4-5: (8 2) to (2 2)
           ring 1 (polygon 1), corners 1-2: (0 0) to (10 0)
       hole first (feature 3): rejected
-        fatal: shell inside a shell at (2 2)
-          ring 1 (polygon 1), corners 4-5: (8 2) to (2 2)
-          ring 2 (polygon 1), corners 1-2: (0 0) to (10 0)
         fatal: stray hole at (0 0)
           ring 2 (polygon 1), corners 1-2: (0 0) to (10 0)
       unnamed (feature 4): rejected

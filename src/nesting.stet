@@ -1,19 +1,36 @@
-// Works out which rings are shells and which are holes, from what lies just below each ring when
-// the sweep first meets it. The answers only mean something if no edges cross or overlap.
+// Works out which ring is around which, from what lies just below each ring when the sweep first
+// meets it, and so which are shells and holes. The answers only mean something if no edges cross or
+// overlap.
 import big { Integer }
 import ./faults { Edge, Fault, Kind }
 import ./shapes { Ring, Role }
 import ./sweep { Stop }
 
 pub data Placement {
-  parent: Size?,  // the innermost ring around this one
-  role: Role,
+  parent: Size?,     // the innermost ring around this one
+  role: Role,        // what it counts as
   first_edge: Edge,  // the lower of the two at its leftmost corner
 }
 
 // Each ring has a placement once the sweep has met it, so a ring with no edges has none.
-pub type Nesting { pub readonly placements: List<Placement?> }
-  claim roles_alternate(@placements)
+pub type Nesting { pub readonly labels: List<Role?>, pub readonly placements: List<Placement?> }
+  // A ring counts as what its label says, or else as what belongs where it lies.
+  claim @labels.size == @placements.size and every ring, found in @placements {
+    if found is some(placement) {
+      is_placed(placement.parent, @placements)
+        and placement.role == (@labels[ring] else role_inside(placement.parent, @placements))
+    }
+  }
+
+spec fn is_placed(parent: Size?, placements: [Placement?]) -> Bool {
+  ring = parent else return true
+  ring < placements.size and placements[ring] is not none
+}
+
+// What belongs directly in a shell is a hole, and what belongs anywhere else is a shell.
+fn role_inside(parent: Size?, placements: [Placement?]) -> Role {
+  if parent is some(ring) and placements[ring]?.role == :shell { :hole } else { :shell }
+}
 
 // A ring is a hole if the ring around it is a shell, and otherwise it's a shell.
 pub spec fn roles_alternate(placements: [Placement?]) -> Bool {
@@ -36,8 +53,8 @@ pub spec fn Nesting.is_among(self, edges: [Edge]) -> Bool {
   }
 }
 
-pub fn Nesting.new(ring_count: Size) -> Nesting {
-  Nesting { placements: List.filled_by(ring_count, _ => none) }
+pub fn Nesting.new(labels: [Role?]) -> Nesting {
+  Nesting { labels, placements: List.filled_by(labels.size, _ => none) }
 }
 
 pub fn Nesting.visit(edit self, edges: [Edge], stop: Stop) {
@@ -49,17 +66,12 @@ pub fn Nesting.visit(edit self, edges: [Edge], stop: Stop) {
 
     below: Size? = if at > 0 { stop.leaving[at - 1] } else { stop.below }
     parent = if below is some(other) { @ring_above(edges[other]) } else { none }
-    role: Role = if parent is some(ring) and @placement(ring).role is :shell {
-      :hole
-    } else {
-      :shell
-    }
-
+    role = @labels[edge.ring] else role_inside(parent, @placements)
     @placements[edge.ring] = Placement { parent, role, first_edge: edge }
   }
 }
 
-// Returns the ring if it's a shell, or else the shell that it's a hole in.
+// Returns the ring if it's a shell, or else the shell that it's a hole in. No hole may be stray.
 pub fn Nesting.shell_of(self, ring: Size) -> Size {
   placement = @placement(ring)
   if placement.role is :shell { return ring }
@@ -94,8 +106,8 @@ pub spec fn is_as_labeled(placement: Placement?, label: Role?) -> Bool {
 }
 
 // The ring is one of a polygon's holes, but lies directly in the shell of another polygon.
-pub fn is_in_other_shell(placement: Placement?, ring: Ring, rings: [Ring]) -> Bool {
-  parent = placement?.parent else return false
+fn is_in_other_shell(placement: Placement, ring: Ring, rings: [Ring]) -> Bool {
+  parent = placement.parent else return false
   ring.origin.unit is :polygon
     and ring.label == :hole
     and rings[parent].label == :shell
@@ -104,39 +116,50 @@ pub fn is_in_other_shell(placement: Placement?, ring: Ring, rings: [Ring]) -> Bo
 
 // The ring lies where its label and its polygon say that it should.
 pub spec fn Nesting.is_as_stated(self, ring: Size, rings: [Ring]) -> Bool {
-  is_as_labeled(@placements[ring], rings[ring].label)
-    and not is_in_other_shell(@placements[ring], rings[ring], rings)
+  placement = @placements[ring] else return true
+  placement.role == role_inside(placement.parent, @placements)
+    and not is_in_other_shell(placement, rings[ring], rings)
 }
 
 pub fn Placement.is_backward(self, twice_area: Integer) -> Bool {
   twice_area.sign() == if @role is :shell { -1 } else { 1 }
 }
 
-// Compares a ring's place with its label and its polygon, and if those agree, with its direction.
-pub fn Nesting.role_fault(self, ring: Size, rings: [Ring], twice_area: Integer) -> Fault? {
-  proved require rings.size == @placements.size
-  claim (result is none)
-    == (@is_as_stated(ring, rings) and runs_right_way(@placements[ring], twice_area.value()))
-  claim if result is some(fault) {
-    fault.kind.is_harmless == @is_as_stated(ring, rings) and not fault.kind.is_tangle()
+// The fault is at its spot, and names only rings' first edges.
+pub spec fn Nesting.has_edges_of(self, fault: Fault) -> Bool {
+  fault.is_at_its_spot() and every edge in fault.edges {
+    any found in @placements { found?.first_edge == edge }
   }
+}
 
+// Compares a ring's label and its polygon with the ring directly around it.
+pub fn Nesting.label_fault(self, ring: Size, rings: [Ring]) -> Fault? {
+  proved require rings.size == @placements.size
+  claim (result is none) == @is_as_stated(ring, rings)
   claim if result is some(fault) {
-    fault.is_at_its_spot() and every edge in fault.edges {
-      any found in @placements { found?.first_edge == edge }
-    }
+    fault.kind is :stray_hole | :nested_shell and @has_edges_of(fault)
   }
 
   placement = try @placements[ring]
-  corner = placement.first_edge.segment.forward().from
-  var edges: List<Edge> = [placement.first_edge]
-  if rings[ring].label is some(stated)
-      and (stated != placement.role or is_in_other_shell(placement, rings[ring], rings)) {
-    if placement.parent is some(parent) { edges.push(@placement(parent).first_edge) }
-    kind: Kind = if stated is :hole { :stray_hole } else { :nested_shell }
-    return Fault { kind, location: :point(corner), edges }
+  if placement.role == role_inside(placement.parent, @placements)
+      and not is_in_other_shell(placement, rings[ring], rings) {
+    return none
   }
 
-  if not placement.is_backward(twice_area) { return none }
-  Fault { kind: :wrong_direction, location: :point(corner), edges }
+  var fault = placement.fault(if placement.role is :hole { :stray_hole } else { :nested_shell })
+  if placement.parent is some(parent) { fault.edges.push(@placement(parent).first_edge) }
+  fault
+}
+
+pub fn Nesting.direction_fault(self, ring: Size, twice_area: Integer) -> Fault? {
+  claim (result is none) == runs_right_way(@placements[ring], twice_area.value())
+  claim if result is some(fault) { fault.kind is :wrong_direction and @has_edges_of(fault) }
+
+  placement = try @placements[ring]
+  if placement.is_backward(twice_area) { placement.fault(:wrong_direction) } else { none }
+}
+
+// A fault in a whole ring is at its leftmost corner.
+fn Placement.fault(self, kind: Kind) -> Fault {
+  Fault { kind, location: :point(@first_edge.segment.forward().from), edges: [@first_edge] }
 }
