@@ -118,6 +118,7 @@ test "a ring that lists one spot twice is collapsed, and harmless" with scenario
 }
 
 const more_tangles = "  more tangles not listed (see --max-tangles)\n"
+const other_faults = "  other faults may show once these are mended\n"
 
 test "only the first 100 tangles are listed" with scenarios {
   zigzag = List.filled_by(102, at => "{2 * at} {at % 2 * 2 - 1}")
@@ -948,5 +949,36 @@ test "a feature with a wrong label says that other faults may show" with scenari
 
       """
     expect run_command("in --geojson") == CommandResult { exit_code: 1, stdout }
+  })
+}
+
+// A fault of each kind that can be added to a shape, far from the rings that are drawn.
+table Planted | ring: Str                           | fault: Str {
+  repeat      | "ring 50 0, 50 0, 54 0, 50 4, 50 0" | "repeated corner at (50 0)"
+  spike       | "ring 50 0, 59 0, 54 0, 50 4, 50 0" | "spike at (59 0)"
+  collapsed   | "ring 50 0, 50 0"                   | "collapsed ring at (50 0)"
+  backward    | "ring 50 0, 50 4, 54 0, 50 0"       | "wrong direction at (50 0)"
+  open        | "ring 50 0"                         | "open ring at (50 0)"
+  tangle      | "ring 50 0, 54 4, 54 0, 50 4, 50 0" | "self-crossing at (52 2)"
+  stray       | "hole 50 0, 50 4, 54 0, 50 0"       | "stray hole at (50 0)"
+  nested      | "shell 61 1, 62 1, 61 2, 61 1"      | "shell inside a shell at (61 1)"
+  cut         | "hole 60 2, 62 2, 62 0, 60 2"       | "holes cut the shape apart at (60 2)"
+}
+
+test "whatever else is wrong with a shape, its entry has a planted fault or says that it may not"
+    with scenarios {
+  planted = each(Planted.all)
+  var rng = random.new(14), text = ""
+  for round in 0..100 {
+    text += faulty_shape(edit rng, round % 2 == 0)
+    text += "shell 60 0, 69 0, 60 9, 60 0\n{planted.ring}\n"
+  }
+
+  with_input(text, () => {
+    for entry in entries(run_command("in --max-tangles 3").stdout)[..100] {
+      expect entry.any(item => item.contains(planted.fault))
+        or entry.last() == more_tangles.trim()
+        or entry.last() == other_faults.trim()
+    }
   })
 }

@@ -111,6 +111,9 @@ fn MixedFile.add_shape(edit self, edit rng: Rng, drawn: Shape) {
   }
 
   @shape_reports += fault_lines(drawn, ring_lines)
+  if judge(drawn) is :open | :tangled | :mislabeled {
+    @shape_reports += "  other faults may show once these are mended\n"
+  }
 }
 
 // A ring's repaired corners are those that it gets when its shape is alone, which rules.tests
