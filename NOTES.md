@@ -1,10 +1,7 @@
 # Notes
 
 ## Open questions about the spec
-1. Is an extra row the right way for the table of faults to say that a shape has more tangles? The
-   ticket only gives rows to faults, but rule 9 says that a list that's cut short has to say so. So
-   that shape's rows end with one whose `fault` is `more tangles not listed (see --max-tangles)`. It
-   has no severity, marker or spot.
+None.
 
 ## Rules that must always hold
 1. A repair never changes which ground a shape encloses.
@@ -60,9 +57,6 @@
   that begin at one spot, any of those may be listed, but they're the same on every run.
 - Tangles that aren't listed cost no time or memory.
 - Two passes through a point that share a stretch from there are reported only as an overlap.
-- Labels, directions and cuts aren't checked while a shape has an open ring or a tangle. Nor are
-  directions and cuts while it has a stray hole or a shell inside a shell.
-- An open ring is reported only as open. Its spikes and crossings show once it's been closed.
 - A ring of one listed corner is an `open ring at` that corner, and names corners 1-1. One that
   lists a single spot twice or more is collapsed.
 - A collapsed ring is dropped whatever its label, and wherever it lies.

@@ -30,6 +30,7 @@ Then `polycheck fields.txt --repaired fixed.txt --areas areas.csv` prints:
       fatal: self-crossing at (5/2 5/2)
         ring 1 (line 7), corners 1-2: (0 0) to (5 5)
         ring 1 (line 7), corners 3-4: (5 0) to (0 5)
+      other faults may show once these are mended
     3 shapes: 1 sound, 1 repairable, 1 rejected
 
 Any option may be left out.
@@ -132,7 +133,12 @@ corner that stays.
 Self-crossings, rings that cross, rings that touch themselves and overlaps are called tangles. A
 ring of 3,000 corners in the wrong order can have a million, so only a shape's first 100 are listed,
 from left to right. If it has more, its entry ends with `more tangles not listed (see
---max-tangles)`. Other faults are all listed, and don't count toward the limit.
+--max-tangles)`. Other faults don't count toward the limit.
+
+Some faults hide others. An open ring is only reported as open. Labels, directions and cuts aren't
+checked while a shape has an open ring or a tangle, and nor are directions and cuts while it has a
+stray hole or a shell inside a shell. Such a shape's entry ends with `other faults may show once these
+are mended`, unless it already says that there are more tangles.
 
 A million corners take about 2 seconds and 300 to 550 MB, however tangled they are. 100,000 rings
 that touch at one point take under a second. With a high limit, a million crossings take about
@@ -145,13 +151,15 @@ order, and replaces any file of that name:
     shape,line,severity,fault,x,y,spot
     barn,4,harmless,spike,9,0,at (9 0)
     bow tie,6,fatal,self-crossing,3,3,at (5/2 5/2)
+    bow tie,6,,other faults may show once these are mended,,,
 
 `severity`, `fault` and `spot` are the report's words, so the spot is exact. `x` and `y` place a
 marker there, or at the first of its two ends. Each is taken to the nearest grid step, with a tie
 going to the greater number, and is a plain decimal in the file's units. A fault with no spot leaves
 the last three columns empty.
 
-If a shape has more tangles than are listed, its last row says so, with no severity or marker:
+If a shape's entry says that other faults may show, or that it has more tangles, so does its last row,
+with no severity or marker:
 
     star,1,,more tangles not listed (see --max-tangles),,,
 
@@ -236,6 +244,8 @@ before writing anything.
   limit changes no verdict, area, copy, table of areas or exit code. 300 random shapes are run with
   13 limits and compared with their full reports. Eight kinds of badly tangled shape, each of about
   100,000 corners, are timed.
+- That an entry says when its faults may hide others. Nine kinds of fault are each planted in 100
+  random shapes, whose entries have to name the fault or say that they're incomplete.
 - Reading the file, and writing the report, the tables and the copy. So it's tested that the written
   copy has the same ground, that no shape goes missing from it, and that repairing a whole repaired
   file changes nothing. 150 random files that mix sound, repairable and rejected shapes are run, and
@@ -249,6 +259,6 @@ before writing anything.
   shapes, some with holes in the wrong polygon, are compared with the model. 30,000 damaged texts
   have to be accepted just when Stet's JSON library accepts them.
 - That the table of faults has every fault in the report, in order, with its exact spot and its
-  marker, and says when there are more tangles. For those 350 random files, and at each of the 13
+  marker, and says when a list may be incomplete. For those 350 random files, and at each of the 13
   limits, it has to match a table that's worked out separately from the report's words.
 - That a link to the input counts as the input, and that a crash leaves the old copy or the new one.

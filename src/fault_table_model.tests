@@ -6,7 +6,7 @@ pub fn table_from_report(report: Str, unit: Str, decimals: Int) -> Text {
   for line in report.lines() {
     if line.starts_with("  harmless: ") or line.starts_with("  fatal: ") {
       rows += "{shape},{fault_cells(line.trim().replace(": ", ","), decimals)}\n"
-    } else if line.starts_with("  more tangles") {
+    } else if line.starts_with("  more tangles") or line.starts_with("  other faults") {
       rows += "{shape},,{line.trim()},,,\n"
     } else if not line.starts_with(" ") and line.cut_text(" ({unit} ") is (name, some(rest)) {
       shape = "{name_cell(name)},{rest.cut(')').0}"

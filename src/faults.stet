@@ -20,8 +20,13 @@ pub table Kind    | title: Str                    | is_harmless: Bool {
 }
 
 // The faults where edges meet. Only so many of a shape's are listed.
-pub spec fn Kind.is_tangle(self) -> Bool {
+pub fn Kind.is_tangle(self) -> Bool {
   self is :self_crossing | :rings_cross | :self_touch | :overlap
+}
+
+// While a shape has such a fault, some of its checks are left out.
+pub fn Kind.may_hide_others(self) -> Bool {
+  @is_tangle() or self is :open_ring | :stray_hole | :nested_shell
 }
 
 // `ring` is an index in the shape's rings. The corners are numbered as in the file, from 1. They're

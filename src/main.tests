@@ -22,6 +22,7 @@ test "reports each shape, and ends with 1 if any has a fault" with scenarios {
         fatal: open ring from (0 4) to (0 0)
           ring 1 (line 4), corners 1-2: (0 0) to (4 0)
           ring 1 (line 4), corners 2-3: (4 0) to (0 4)
+        other faults may show once these are mended
       2 shapes: 1 sound, 0 repairable, 1 rejected
 
       """
@@ -93,6 +94,7 @@ test "a hole that's cut off after its first corner rejects its shape" with scena
       park (line 3): rejected
         fatal: open ring at (20 2)
           ring 2 (line 5), corners 1-1: (20 2) to (20 2)
+        other faults may show once these are mended
       2 shapes: 1 sound, 0 repairable, 1 rejected
 
       """
@@ -180,7 +182,7 @@ test "a spike doesn't count toward the limit, and a list that just fits is compl
     expect run_command("in --max-tangles 2")
       == CommandResult { exit_code: 1, stdout: first_two + more_tangles + ending }
     expect run_command("in --max-tangles 5")
-      == CommandResult { exit_code: 1, stdout: first_two + rest + ending }
+      == CommandResult { exit_code: 1, stdout: first_two + rest + other_faults + ending }
   })
 }
 
@@ -207,6 +209,7 @@ test "each shape's tangles are counted separately, and cuts aren't tangles" with
         fatal: self-crossing at (5/2 5/2)
           ring 1 (line 6), corners 1-2: (0 0) to (5 5)
           ring 1 (line 6), corners 3-4: (5 0) to (0 5)
+        other faults may show once these are mended
       split (line 7): rejected
         fatal: holes cut the shape apart at (0 2)
           ring 1 (line 8), corners 4-5: (0 4) to (0 0)
@@ -340,7 +343,9 @@ fn expect_limited(entry: [Text], full: [Text], limit: Size) {
   }
 
   listed = entry.filter(item => is_tangle(item))
-  expect entry == full.filter(item => not is_tangle(item)) + listed + [more_tangles.trim()]
+  expect full.last() == other_faults.trim()
+  others = full[..full.size - 1].filter(item => not is_tangle(item))
+  expect entry == others + listed + [more_tangles.trim()]
   expect listed == tangles.filter(tangle => listed.has(tangle))
   expect listed.map(tangle => first_spot(tangle))
     == tangles[..limit].map(tangle => first_spot(tangle))
@@ -408,6 +413,7 @@ test "GeoJSON is reported in its own units, and its copy has only sound shapes" 
         fatal: self-crossing at (0.05 1/40)
           ring 1 (polygon 1), corners 1-2: (0 0) to (0.1 0.05)
           ring 1 (polygon 1), corners 3-4: (0.1 0) to (0 0.05)
+        other faults may show once these are mended
       3 shapes: 1 sound, 1 repairable, 1 rejected; 1 skipped
 
       """
@@ -454,9 +460,11 @@ test "a hole has to lie in its own polygon's shell" with scenarios {
         fatal: stray hole at (2 2)
           ring 3 (polygon 2), corners 4-5: (8 2) to (2 2)
           ring 1 (polygon 1), corners 1-2: (0 0) to (10 0)
+        other faults may show once these are mended
       hole first (feature 3): rejected
         fatal: stray hole at (0 0)
           ring 2 (polygon 1), corners 1-2: (0 0) to (10 0)
+        other faults may show once these are mended
       unnamed (feature 4): rejected
         fatal: no ring encloses any ground
       4 shapes: 1 sound, 0 repairable, 3 rejected
@@ -512,6 +520,7 @@ test "corners that a float would round are told apart" with scenarios {
         fatal: open ring from (100.000000000000001 0) to (100 0)
           ring 1 (polygon 1), corners 1-2: (100 0) to (101 0)
           ring 1 (polygon 1), corners 3-4: (101 1) to (100.000000000000001 0)
+        other faults may show once these are mended
       2 shapes: 1 sound, 0 repairable, 1 rejected
 
       """
@@ -620,10 +629,12 @@ test "the table of faults has a marker and the exact spot for each" with scenari
         fatal: self-crossing at (5/2 5/2)
           ring 1 (line 6), corners 1-2: (0 0) to (5 5)
           ring 1 (line 6), corners 3-4: (5 0) to (0 5)
+        other faults may show once these are mended
       gap, north (line 7): rejected
         fatal: open ring from (0 3) to (0 0)
           ring 1 (line 8), corners 1-2: (0 0) to (4 0)
           ring 1 (line 8), corners 3-4: (4 3) to (0 3)
+        other faults may show once these are mended
       4 shapes: 1 sound, 1 repairable, 2 rejected
 
       """
@@ -632,7 +643,9 @@ test "the table of faults has a marker and the exact spot for each" with scenari
       shape,line,severity,fault,x,y,spot
       barn,3,harmless,spike,9,0,at (9 0)
       bow tie,5,fatal,self-crossing,3,3,at (5/2 5/2)
+      bow tie,5,,other faults may show once these are mended,,,
       "gap, north",7,fatal,open ring,0,3,from (0 3) to (0 0)
+      "gap, north",7,,other faults may show once these are mended,,,
 
       """
   })
@@ -650,6 +663,7 @@ test "a feature's marker is in the file's units, and a fault with no spot has no
         fatal: self-crossing at (-0.05 -1/40)
           ring 1 (polygon 1), corners 1-2: (0 0) to (-0.1 -0.05)
           ring 1 (polygon 1), corners 3-4: (-0.1 0) to (0 -0.05)
+        other faults may show once these are mended
       unnamed (feature 3): rejected
         fatal: no ring encloses any ground
       2 shapes: 0 sound, 0 repairable, 2 rejected; 1 skipped
@@ -660,6 +674,7 @@ test "a feature's marker is in the file's units, and a fault with no spot has no
     expect read_file("faults") == """
       shape,feature,severity,fault,x,y,spot
       bow tie,2,fatal,self-crossing,-0.05,-0.02,at (-0.05 -1/40)
+      bow tie,2,,other faults may show once these are mended,,,
       unnamed,3,fatal,no ring encloses any ground,,,
 
       """
@@ -749,7 +764,9 @@ test "the table of faults says when a shape has more tangles, and only then" wit
     expect read_file("cut")
       == "{start}star,1,,more tangles not listed (see --max-tangles),,,\n{ending}"
     expect run_command("in --faults full --max-tangles 5").exit_code == 1
-    expect read_file("full") == "{start}star,1,fatal,self-crossing,7,4,at (338/49 180/49)\n{ending}"
+    expect read_file("full")
+      == "{start}star,1,fatal,self-crossing,7,4,at (338/49 180/49)\n"
+        + "star,1,,other faults may show once these are mended,,,\n{ending}"
   })
 }
 

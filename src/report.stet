@@ -9,8 +9,6 @@ import ./markers { marker }
 import ./segments { Segment }
 import ./shapes { Shape, Unit }
 
-const more_tangles = "more tangles not listed (see --max-tangles)"
-
 pub fn shape_report(shape: Shape, inspection: Inspection, grid: Grid) -> Text {
   name = printf.replace_control_chars(shape.name)
   var text = "{name} ({shape.origin}): {inspection.verdict().name}"
@@ -26,7 +24,7 @@ pub fn shape_report(shape: Shape, inspection: Inspection, grid: Grid) -> Text {
     for edge in fault.edges { text += "    {edge_text(shape, edge, grid)}\n" }
   }
 
-  if inspection.has_more_tangles { text += "  {more_tangles}\n" }
+  if caveat(inspection) is some(words) { text += "  {words}\n" }
   text
 }
 
@@ -59,7 +57,7 @@ pub fn area_table(shapes: [Shape], inspections: [Inspection], unit: Unit) -> Tex
   writer.take_text()
 }
 
-// Returns CSV with a row for each fault in the report, and one that ends a list that was cut short.
+// Returns CSV with a row for each fault in the report, and for each caveat.
 pub fn fault_table(shapes: [Shape], inspections: [Inspection], unit: Unit, grid: Grid) -> Text {
   require inspections.size == shapes.size
 
@@ -68,12 +66,19 @@ pub fn fault_table(shapes: [Shape], inspections: [Inspection], unit: Unit, grid:
   for index, shape in shapes {
     inspection = inspections[index]
     for fault in inspection.faults { writer.write_row(fault_row(shape, fault, grid)) }
-    if inspection.has_more_tangles {
-      writer.write_row([shape.name, "{shape.origin.number}", "", more_tangles, "", "", ""])
+    if caveat(inspection) is some(words) {
+      writer.write_row([shape.name, "{shape.origin.number}", "", words, "", "", ""])
     }
   }
 
   writer.take_text()
+}
+
+// The words that end a list of faults that may not be complete.
+fn caveat(inspection: Inspection) -> Str? {
+  if inspection.has_more_tangles { return "more tangles not listed (see --max-tangles)" }
+  if not inspection.faults.any(fault => fault.kind.may_hide_others()) { return none }
+  "other faults may show once these are mended"
 }
 
 fn fault_row(shape: Shape, fault: Fault, grid: Grid) -> List<Text> {
