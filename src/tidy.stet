@@ -103,7 +103,8 @@ pub fn tidy(points: [Point]) -> Outline {
 // Takes out the repeated corners, and each trip from a corner to one spot and straight back.
 fn without_trips(points: [Point]) -> Outline {
   proved require is_closed(points)
-  claim is_closed(result.points) and result.is_numbered_as_in(points)
+  claim is_closed(result.points) and result.points.size <= points.size
+  claim result.is_numbered_as_in(points)
   claim if is_tidy(points) { result.points == points }
   claim every spot: Spot { winding(result.points, spot) == winding(points, spot) }
 
@@ -112,13 +113,52 @@ fn without_trips(points: [Point]) -> Outline {
   var kept = Outline { points: [], numbers: [] }
   kept.points.reserve(points.size)
   kept.numbers.reserve(points.size)
-  for at, corner in reverse points { kept.go_back_to(corner, at + 1) }
+  spec backward = points.reversed()
+  for at, corner in reverse points {
+    invariant kept.points.size <= points.size - at and kept.is_numbered_as_in(points)
+    invariant if at < points.size {
+      kept.points.first() == points[0] and kept.points.last() == points[at]
+    }
+
+    invariant if is_tidy(points) { kept.points == backward[..points.size - at] }
+    invariant every spot: Spot {
+      winding(kept.points, spot) == winding(backward[..points.size - at], spot)
+    }
+
+    kept.go_back_to(corner, at + 1)
+  }
 
   // The ring may start at the tip of a trip.
   var start: Size = 0, end = kept.points.size
   while end - start >= 3 and kept.points[start + 1] == kept.points[end - 2] {
+    decreases end
+    invariant start < end <= kept.points.size and kept.points[start] == kept.points[end - 1]
+    invariant if is_tidy(points) { start == 0 and end == points.size }
+    invariant every spot: Spot {
+      winding(kept.points[start..end], spot) == winding(backward, spot)
+    }
+
+    prove every spot: Spot {
+      winding(kept.points[start + 1..end - 1], spot) == winding(kept.points[start..end], spot)
+    } by {
+      ground.without_first(kept.points[start..end - 1], spot)
+      ground.detour_on_line(
+        kept.points[start + 1],
+        kept.points[start],
+        kept.points[start + 1],
+        spot,
+      )
+    }
+
     start += 1
     end -= 1
+  }
+
+  prove every spot: Spot {
+    winding(kept.points[start..end].reversed(), spot) == winding(points, spot)
+  } by {
+    ground.ring_reversed(points, spot)
+    ground.ring_reversed(kept.points[start..end], spot)
   }
 
   Outline {
@@ -130,6 +170,10 @@ fn without_trips(points: [Point]) -> Outline {
 // Adds a corner to a path that's listed backward. If the corner is repeated, or a trip leaves from
 // it, this listing replaces the later one.
 fn Outline.go_back_to(edit self, corner: Point, number: Size) {
+  claim every spot: Spot {
+    winding(@points, spot) == winding(old @points + [corner], spot)
+  }
+
   size = @points.size
   rest = if size >= 1 and @points[size - 1] == corner {
     size - 1
