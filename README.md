@@ -180,6 +180,9 @@ shells, holes and area are the true ones. The rules below go by what those searc
   apart from its direction.
 - A repair never moves a corner or makes a new one. If a ring lists a corner twice, which listing is
   kept, and so which height, is only tested.
+- If a ring would need no repair but for one trip from a corner to a spot and straight back, its
+  repair is exactly the ring without that trip. Where the ring starts at the trip's tip, that's only
+  tested.
 - A repaired ring has no spike or repeated corner, and runs the right way for a shell or a hole. A
   ring that's already like that is kept as it is. So a second repair changes no ring, if it accepts
   the shape and finds the same shells and holes.
@@ -238,8 +241,8 @@ before writing anything.
   with a separate, plain model: the whole list of faults, each with its spot and its edges there,
   and each ring's role and area. 1,200 more are turned and stretched to the ends of the range, and
   the sweep is compared with a search that tries every pair.
-- That one trip is all that's taken from a ring that's otherwise sound, and which listings stay. 100
-  random rings each get a trip from every corner to every spot of a grid.
+- Which listings stay when a trip is taken out, and that only the trip goes when the ring starts at
+  its tip. 100 random rings each get a trip from every corner to every spot of a grid.
 - That the tangles listed are the first, that a list is complete or says that it isn't, and that the
   limit changes no verdict, area, copy, table of areas or exit code. 300 random shapes are run with
   13 limits and compared with their full reports. Eight kinds of badly tangled shape, each of about

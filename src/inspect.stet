@@ -11,7 +11,9 @@ import ./pinches { Touch, pinch_faults }
 import ./rings { check_ring, comes_back, is_whole }
 import ./shapes { Role, Shape }
 import ./sweep { sweep }
-import ./tidy { Outline, is_closed, is_tidy, reversing_keeps_tidy, tidy }
+import ./tidy {
+  Outline, is_closed, is_only_trip, is_tidy, reversing_keeps_tidy, tidy, without_trip,
+}
 
 pub type Verdict = sound | repairable | rejected
 
@@ -133,6 +135,18 @@ pub fn inspect(shape: Shape, max_tangles: TangleLimit) -> Inspection {
       ring.could_keep(ring.points)
         and (ring.points == shape.rings[index].points) == ring.could_keep(shape.rings[index].points)
         and is_as_labeled(ring.placement, shape.rings[index].label)
+    }
+  }
+
+  // A ring that would need no repair without one trip loses just that trip.
+  claim if result.repaired is some(repaired) {
+    every index, ring in repaired.rings {
+      written = shape.rings[index].points
+      every tip in 0..written.size {
+        if is_only_trip(written, tip) and ring.could_keep(without_trip(written, tip)) {
+          ring.points == without_trip(written, tip)
+        }
+      }
     }
   }
 

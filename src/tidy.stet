@@ -4,6 +4,8 @@ import ./geometry { Point, side, turn }
 import ./ground { Spot, ray_crossing, winding }
 import ./segments { Segment }
 
+part proofs/tidy
+
 // The corners of a ring that are left, each with its number in the file, counted from 1.
 pub data Outline { points: List<Point>, numbers: List<Size> } where numbers.size == points.size
 
@@ -65,12 +67,33 @@ pub spec fn is_tidy(points: [Point]) -> Bool {
     and (points.size < 3 or not is_spike(points[points.size - 2], points[0], points[1]))
 }
 
+// The ring goes from a corner to the one at `tip` and straight back, and is tidy but for that.
+pub spec fn is_only_trip(points: [Point], tip: Int) -> Bool {
+  1 <= tip < points.size - 1
+    and points[tip - 1] == points[tip + 1]
+    and is_tidy(without_trip(points, tip))
+}
+
+pub spec fn without_trip(points: [Point], tip: Int) -> [Point] {
+  require 1 <= tip < points.size - 1
+
+  points[..tip] + points[tip + 2..]
+}
+
+// If the ring is tidy but for one trip, this is the ring without it.
+pub spec fn Outline.loses_only_the_trip_of(self, ring: [Point]) -> Bool {
+  every tip in 0..ring.size {
+    if is_only_trip(ring, tip) { @points == without_trip(ring, tip) }
+  }
+}
+
 // This is the closed ring without its repeated corners and spikes, if it has any.
 pub spec fn Outline.is_tidied(self, ring: [Point]) -> Bool {
   is_closed(ring)
     and is_closed(@points)
     and is_tidy(@points)
     and (not is_tidy(ring) or @points == ring)
+    and @loses_only_the_trip_of(ring)
     and every spot: Spot { winding(@points, spot) == winding(ring, spot) }
 }
 
@@ -90,6 +113,7 @@ pub fn tidy(points: [Point]) -> Outline {
   require points.size > 0 and points[0] == points[points.size - 1]
   claim is_closed(result.points) and is_tidy(result.points)
   claim if is_tidy(points) { result.points == points }
+  claim result.loses_only_the_trip_of(points)
   claim result.is_numbered_as_in(points)
   claim terminates
   claim never panics
@@ -106,6 +130,7 @@ fn without_trips(points: [Point]) -> Outline {
   claim is_closed(result.points) and result.points.size <= points.size
   claim result.is_numbered_as_in(points)
   claim if is_tidy(points) { result.points == points }
+  claim result.loses_only_the_trip_of(points)
   claim every spot: Spot { winding(result.points, spot) == winding(points, spot) }
 
   // In "a, b, a, b", either corner could be the tip. Working backward keeps the first listing of
@@ -121,8 +146,22 @@ fn without_trips(points: [Point]) -> Outline {
     }
 
     invariant if is_tidy(points) { kept.points == backward[..points.size - at] }
+    invariant every tip in 0..points.size {
+      if is_only_trip(points, tip) { kept.points == left_from(points, tip, at).reversed() }
+    }
+
     invariant every spot: Spot {
       winding(kept.points, spot) == winding(backward[..points.size - at], spot)
+    }
+
+    prove every tip in 0..points.size {
+      if is_only_trip(points, tip)
+          and kept.points.size >= 2
+          and kept.points[kept.points.size - 2] == corner {
+        left_from(points, tip, at) == left_from(points, tip, at + 1)[1..]
+      }
+    } by {
+      only_the_trip_returns(points, tip, at)
     }
 
     kept.go_back_to(corner, at + 1)
@@ -133,7 +172,7 @@ fn without_trips(points: [Point]) -> Outline {
   while end - start >= 3 and kept.points[start + 1] == kept.points[end - 2] {
     decreases end
     invariant start < end <= kept.points.size and kept.points[start] == kept.points[end - 1]
-    invariant if is_tidy(points) { start == 0 and end == points.size }
+    invariant if is_tidy(kept.points.reversed()) { start == 0 and end == kept.points.size }
     invariant every spot: Spot {
       winding(kept.points[start..end], spot) == winding(backward, spot)
     }
