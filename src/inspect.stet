@@ -367,6 +367,7 @@ fn repair(outlines: [Outline], twice_areas: [Integer], nesting: Nesting) -> Repa
 
   var rings = List<RepairedRing>(), total = Integer.from_int(0)
   for index, outline in outlines {
+    // The total is the signed area of the rings so far.
     invariant rings.size == index and total.value() == rings.sum(ring => shoelace(ring.points))
     invariant every at, ring in rings {
       ring.has_exact_area()

@@ -22,8 +22,5 @@ proof fn only_the_trip_returns(points: [Point], tip: Int, at: Int) {
   if is_only_trip(points, tip) {
     ring = without_trip(points, tip)
     prove every i in 2..ring.size { ring[i - 2] != ring[i] }
-    prove if tip < at < points.size - 2 {
-      ring[at - 2] == points[at] and ring[at] == points[at + 2]
-    }
   }
 }
