@@ -125,10 +125,10 @@ Different rings may otherwise touch at points.
 
 When a ring goes from a corner to one spot and straight back, only that trip goes, even along the
 ring's own edge, and the corner's first listing stays. All such trips go first, with any that this
-uncovers. Any other doubling back has one rule: going around from the ring's start, each corner where
-it turns straight back is dropped, until there's none. So `0 0, 4 0, 7 0, 1 0, 9 0` becomes
-`0 0, 1 0, 9 0`. The report has a spike wherever the written ring turns straight back, even at a
-corner that stays.
+uncovers. Any other doubling back has one rule: going around from the ring's start, each corner
+where it turns straight back is dropped, until there's none. So `0 0, 4 0, 7 0, 1 0, 9 0` becomes `0
+0, 1 0, 9 0`. The report has a spike wherever the written ring turns straight back, even at a corner
+that stays.
 
 Self-crossings, rings that cross, rings that touch themselves and overlaps are called tangles. A
 ring of 3,000 corners in the wrong order can have a million, so only a shape's first 100 are listed,
@@ -137,8 +137,8 @@ from left to right. If it has more, its entry ends with `more tangles not listed
 
 Some faults hide others. An open ring is only reported as open. Labels, directions and cuts aren't
 checked while a shape has an open ring or a tangle, and nor are directions and cuts while it has a
-stray hole or a shell inside a shell. Such a shape's entry ends with `other faults may show once these
-are mended`, unless it already says that there are more tangles.
+stray hole or a shell inside a shell. Such a shape's entry ends with `other faults may show once
+these are mended`, unless it already says that there are more tangles.
 
 A million corners take about 2 seconds and 300 to 550 MB, however tangled they are. 100,000 rings
 that touch at one point take under a second. With a high limit, a million crossings take about
@@ -158,8 +158,8 @@ marker there, or at the first of its two ends. Each is taken to the nearest grid
 going to the greater number, and is a plain decimal in the file's units. A fault with no spot leaves
 the last three columns empty.
 
-If a shape's entry says that other faults may show, or that it has more tangles, so does its last row,
-with no severity or marker:
+If a shape's entry says that other faults may show, or that it has more tangles, so does its last
+row, with no severity or marker:
 
     star,1,,more tangles not listed (see --max-tangles),,,
 
@@ -241,6 +241,8 @@ before writing anything.
   with a separate, plain model: the whole list of faults, each with its spot and its edges there,
   and each ring's role and area. 1,200 more are turned and stretched to the ends of the range, and
   the sweep is compared with a search that tries every pair.
+- Which labels are blamed in a rejected shape. 900 of those random shapes are nested rings with any
+  labels, or in any polygons.
 - Which listings stay when a trip is taken out, and that only the trip goes when the ring starts at
   its tip. 100 random rings each get a trip from every corner to every spot of a grid.
 - That the tangles listed are the first, that a list is complete or says that it isn't, and that the
