@@ -4,62 +4,60 @@
 None.
 
 ## Rules that must always hold
-1. A repair never changes which ground a shape encloses.
-2. A shape that would need guesswork is rejected, with the offending edges named.
-3. Every area is exact, and twice it is a whole number.
-4. Repairing a repaired file changes nothing.
-5. A fault is reported at its exact spot, and a sound shape is never said to have one.
-6. The file that I gave is never written over, and no shape goes missing from the copy.
-7. A shape with a ring of one listed corner is never given an area.
-8. The limit on tangles never changes a verdict, an area, the copy, the table of areas or the exit
-   code, and a rejected shape's offending edges are still named.
-9. A list of faults is either complete or says that it isn't.
-10. A GeoJSON copy is valid JSON with every feature in its place and its properties untouched. Every
-    shape left in it is sound.
-11. No corner is ever rounded, in the checks, the report or the copy.
-12. A feature gets the verdict, faults and area that its labeled rings get in the line format,
-    counted in grid steps, unless a hole lies in another polygon's shell.
-13. Every fault in the report is in the table of faults, with its exact spot.
-14. A marker is within half a grid step of the point that it marks, in x and in y.
-15. A ring under a shape that's marked rejected never becomes part of another shape.
-16. A ring that's sound but for one trip to a spot and straight back is repaired to exactly the ring
-    without that trip.
+1. A repair never changes which ground a shape encloses. A ring that's sound but for one trip to a
+   spot and straight back is repaired to exactly the ring without that trip.
+2. A shape that would need guesswork, such as one with a ring of one listed corner, is rejected. It
+   gets no area, and its offending edges are named, whatever the limit on tangles.
+3. Every area is exact, and twice it is a whole number. No corner is ever rounded, in the checks, the
+   report or the copy.
+4. Every shape left in a repaired file is sound, and repairing that file changes nothing.
+5. A fault is given at its exact spot, in both the report and the table of faults, and a sound shape
+   is never said to have one. A marker is within half a grid step of its point, in x and in y.
+6. A list of faults is either complete or says that it isn't. The limit on tangles never changes a
+   verdict, an area, the copy, the table of areas or the exit code.
+7. The input file is never written over.
+8. No shape goes missing from the copy, and a ring under a shape that's marked rejected never becomes
+   part of another shape. A GeoJSON copy is valid JSON, with every feature in its place and its
+   properties untouched.
+9. A feature gets the verdict, faults and area that its labeled rings get in the line format, counted
+   in grid steps, unless a hole lies in another polygon's shell.
 
 ## Other rules
-- Only repeated corners, spikes, collapsed rings and rings that run the wrong way are harmless. An
-  open ring may have been cut short, and at a pinch or a self-touch it would be a guess whether one
-  piece or two was meant.
-- A ring's direction never decides its role, and only a ring with a label can be stray or a shell
-  inside a shell.
-- Rejected shapes stay in the repaired copy, as comments or in `rejected_geometry`, so a program that
-  reads it meets only sound shapes.
-- A corner is any two whole numbers of grid steps that fit in 64 bits with a sign. Areas and crossing
-  points have no limit.
-- The tables are for programs, so they keep names exactly. A spreadsheet may run a name that begins
-  with `=` as a formula.
-- A line that can't be read, such as one with a fractional corner, stops the run before anything is
-  written.
-- A marked `shape` line is `# rejected:`, spelled just so, and then the word `shape`, with any blanks
-  before either.
-- Names needn't differ. The line's or feature's number tells shapes apart, and is the same in the
-  repaired copy.
-- The report shows a name's control characters as U+FFFD. The tables and the copy keep them.
+
+### Faults and repairs
+- A ring's direction never decides its role.
 - A corner in the middle of a straight edge isn't a fault, and is kept.
 - Spikes are cut off before edges are compared, so a spike that crosses something is still harmless.
+- Where a ring lists a corner twice in a row, or comes back to it from a trip, the first listing is
+  kept, with any height. In `a, b, a, b`, either could be the tip, so the first listing of each stays.
+- A ring that's only turned around starts where it did.
+- A ring that lists a single spot twice or more is collapsed. A collapsed ring is dropped whatever its
+  label and wherever it lies, and its spikes and repeats aren't reported.
+
+### The report
+- Names needn't differ. The line's or feature's number tells shapes apart, and is the same in the
+  repaired copy.
+- The report shows a name's control characters as U+FFFD. The tables and the copy keep names exactly.
+  A spreadsheet may run a name that begins with `=` as a formula.
 - An edge is named by its corners' numbers in the file. They aren't neighbors if a spike or a
   repeated corner lay between them.
-- In `a, b, a, b`, either corner could be the tip of the trip, so the first listing of each stays.
-- A spike is reported once, at its tip. A collapsed ring's spikes and repeats aren't reported.
+- A ring of one listed corner is an `open ring at` that corner, and names corners 1-1.
+- A spike is reported once, at its tip.
 - A fault in a whole ring's role or direction is reported at its leftmost corner, the lowest if
   there are several. A wrong label also names the leftmost edge of the ring around it, if there is
   one. A cut is reported at each of its pinch points.
 - An overlap takes its place among the tangles by its left end. Where the limit falls among several
-  that begin at one spot, any of those may be listed, but they're the same on every run.
-- Tangles that aren't listed cost no time or memory.
+  that begin at one spot, any of those may be listed, but they're the same on every run. Tangles that
+  aren't listed cost no time or memory.
 - Two passes through a point that share a stretch from there are reported only as an overlap.
-- A ring of one listed corner is an `open ring at` that corner, and names corners 1-1. One that
-  lists a single spot twice or more is collapsed.
-- A collapsed ring is dropped whatever its label, and wherever it lies.
+- Areas and crossing points have no limit on their size.
+
+### Files and options
+- A line that can't be read, such as one with a fractional corner, stops the run before anything is
+  written.
+- A marked `shape` line is `# rejected:`, spelled just so, and then the word `shape`, with any blanks
+  before either.
+- A file in either format is UTF-8. A byte-order mark at its start is allowed, and is kept in the copy.
 - If an option is given twice, only the last counts.
 - An output that names the input, or another output, ends the run with 2. The copy is written first,
   then the areas, then the faults. If two name one new file, the earlier has been written by then.
@@ -77,10 +75,7 @@ None.
 - A `bbox` is kept as it was, so after a repair it may be larger than the shape.
 - A polygon that has no rings to begin with takes a number, isn't a fault, and stays in the copy.
 - A hole whose own shell has collapsed is always stray, unless it has collapsed too.
-- Where a rewritten ring lists one corner twice in a row, or comes back to it from a trip, the
-  first listing is kept, with its height. A ring that's only turned around starts where it did.
 - A rewritten ring keeps the spacing between as many positions as it still has. What's removed takes
   one comma with it, and the spacing around that.
 - A new `rejected_geometry` comes straight after `geometry`. A feature that isn't rejected keeps any
   that it has.
-- The file is UTF-8. A byte-order mark at its start is allowed, and is kept in the copy.
