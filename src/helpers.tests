@@ -1,10 +1,21 @@
+// Helpers that several test files share.
 import ./geometry { Point }
+import ./inspect { inspect }
+import ./rewrite { repaired_copy }
+import ./segments { Segment }
 import ./shapes { Origin, Ring, Shape }
 
 // Reads corners that are written as in a file.
 pub fn points(text: Str) -> List<Point> { shapes.parse("shape a\nring {text}")[0].rings[0].points }
 
 pub fn point(text: Str) -> Point { points(text)[0] }
+
+pub fn segment(text: Str) -> Segment { Segment { from: points(text)[0], to: points(text)[1] } }
+
+// Writes corners as in a file.
+pub fn corners_text(corners: [Point], separator: Str = ", ") -> Text {
+  corners.map(corner => "{corner.x} {corner.y}").join(separator)
+}
 
 // A polygon's rings, with its shell first.
 pub type Polygon = List<List<Point>>
@@ -21,8 +32,20 @@ pub fn shape_of(polygons: [Polygon]) -> Shape {
   Shape { name: "a", origin: Origin { unit: :feature, number: 1 }, rings }
 }
 
+// The same labeled rings as the line format has them, where they belong to no polygon.
+pub fn without_polygons(take shape: Shape) -> Shape {
+  for edit ring in shape.rings { ring.origin.unit = :line }
+  shape
+}
+
 // No shape has this many tangles, so all of them are listed.
 pub const high_limit = Int.max_value()
+
+// Returns the repaired copy of a file in the line format.
+pub fn repair_lines(text: Str) -> Text {
+  parsed = shapes.parse(text)
+  repaired_copy(text, parsed, parsed.map(shape => inspect(shape, high_limit)))
+}
 
 // A FeatureCollection with a line for each feature.
 pub fn collection(features: [Str]) -> Text {
@@ -32,6 +55,10 @@ pub fn collection(features: [Str]) -> Text {
 // A feature that has these other members before its geometry.
 pub fn feature(members: Str, geometry: Str) -> Text {
   `{"type": "Feature", ` + members + `, "geometry": ` + geometry + "}"
+}
+
+pub fn named(name: Str, geometry: Str) -> Text {
+  feature(`"properties": {"name": "` + name + `"}`, geometry)
 }
 
 pub fn polygon(coordinates: Str) -> Text {

@@ -3,7 +3,7 @@ import json
 import random
 import server/scenarios { CommandResult, check_all_or_nothing, read_file, run_command, write_file }
 import ./fault_table_model { table_from_report }
-import ./helpers { collection, feature, high_limit, multi_polygon, polygon }
+import ./helpers { collection, feature, high_limit, multi_polygon, named, polygon }
 import ./mixed_features { MixedFeatures, mixed_features }
 import ./mixed_files { MixedFile, mixed_file }
 import ./random_shapes { crowded_shape, faulty_shape, random_shape }
@@ -377,10 +377,6 @@ test "a limit leaves out only the later tangles, says so, and changes nothing el
       for at, entry in limited { expect_limited(entry, full_entries[at], limit) }
     }
   })
-}
-
-fn named(name: Str, geometry: Str) -> Text {
-  feature(`"properties": {"name": "` + name + `"}`, geometry)
 }
 
 test "GeoJSON is reported in its own units, and its copy has only sound shapes" with scenarios {

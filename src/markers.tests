@@ -1,7 +1,6 @@
-import ./helpers { point, points }
-import ./segments { Segment, crossing }
+import ./helpers { point, segment }
+import ./segments { crossing }
 
-fn segment(text: Str) -> Segment { Segment { from: points(text)[0], to: points(text)[1] } }
 fn marker_of(a: Str, b: Str) -> Point? { marker(:crossing(crossing(segment(a), segment(b)))) }
 
 expect marker(:point(point("9 -1"))) == point("9 -1")

@@ -2,7 +2,7 @@
 // writes the same shapes in the line format, whose report says what the file's should be.
 import random { Rng }
 import ./geometry { Point }
-import ./helpers { Polygon, high_limit, shape_of }
+import ./helpers { Polygon, corners_text, high_limit, shape_of, without_polygons }
 import ./inspect { RepairedRing, inspect }
 import ./model
 import ./random_shapes { random_polygons }
@@ -104,9 +104,8 @@ fn MixedFeatures.geometry(self, edit rng: Rng, polygons: [Polygon]) -> Piece {
 fn comparable_polygons(edit rng: Rng) -> List<Polygon> {
   loop {
     polygons = random_polygons(edit rng)
-    var as_lines = shape_of(polygons)
-    for edit ring in as_lines.rings { ring.origin.unit = :line }
-    if model.findings(as_lines) == model.findings(shape_of(polygons)) { return polygons }
+    shape = shape_of(polygons)
+    if model.findings(without_polygons(shape)) == model.findings(shape) { return polygons }
   }
 }
 
@@ -128,7 +127,7 @@ fn MixedFeatures.add_feature(edit self, edit rng: Rng, number: Int) -> Piece {
   @as_lines += "shape a\n"
   @origins.push("feature {number}")
   for ring in shape.rings {
-    @as_lines += "{ring.label?.name else "ring"} {ring.points.map(each => "{each}").join(", ")}\n"
+    @as_lines += "{ring.label?.name else "ring"} {corners_text(ring.points)}\n"
     @origins.push("polygon {ring.origin.number}")
   }
 

@@ -1,8 +1,7 @@
 // Draws a file of many shapes, and works out all that a run should print and write. It keeps its
 // own count of the lines, and takes verdicts, roles and areas from the model.
 import random { Rng }
-import ./geometry { Point }
-import ./helpers { high_limit }
+import ./helpers { corners_text, high_limit }
 import ./inspect { inspect }
 import ./model { half, judge }
 import ./random_shapes { faulty_shape, random_shape }
@@ -130,14 +129,10 @@ fn MixedFile.add_ring(edit self, edit rng: Rng, drawn: Shape, index: Size) -> Si
   } else if corners == ring.points {
     line
   } else {
-    "{start}{corners_text(corners, ", ")}{ending}"
+    "{start}{corners_text(corners)}{ending}"
   }
 
   @add_line(line, in_copy)
-}
-
-fn corners_text(corners: [Point], separator: Str) -> Text {
-  corners.map(corner => "{corner.x} {corner.y}").join(separator)
 }
 
 const harmless_titles = ["repeated corner", "spike", "collapsed ring", "wrong direction"]

@@ -2,7 +2,7 @@
 // and share corners.
 import random { Rng }
 import ./geometry { Point }
-import ./helpers { Polygon, points, shape_of }
+import ./helpers { Polygon, corners_text, points, shape_of }
 import ./model { judge }
 import ./shapes { parse }
 
@@ -39,7 +39,7 @@ fn ring_line(edit rng: Rng, size: Int, take corners: List<Point>) -> Text {
     else => "ring"
   }
 
-  "{keyword} {(corners[start..] + corners[..end]).map(corner => "{corner}").join(", ")}\n"
+  "{keyword} {corners_text(corners[start..] + corners[..end])}\n"
 }
 
 // Most shapes begin with a ring around the whole grid, so that they have holes.

@@ -1,18 +1,12 @@
 import random { Rng }
-import ./helpers { high_limit }
-import ./inspect { inspect }
+import ./helpers { repair_lines }
 import ./mixed_files { MixedFile, mixed_file }
 import ./shapes { parse }
-
-fn repair(text: Str) -> Text {
-  shapes = parse(text)
-  repaired_copy(text, shapes, shapes.map(shape => inspect(shape, high_limit)))
-}
 
 test "a sound file is copied byte for byte" {
   text =
     each("", "\u{feff}# map\r\n\r\nshape a\r\n\tring +0  0,4 0 , 0 4,0 0\r\n", "# no line break")
-  expect repair(text) == text
+  expect repair_lines(text) == text
 }
 
 test "faulty rings are rewritten, and what's left out stays as a comment" {
@@ -38,8 +32,8 @@ test "faulty rings are rewritten, and what's left out stays as a comment" {
     shape c
     ring 4 0, 0 4, 0 0, 4 0
     """
-  expect repair(text) == expected
-  expect repair(expected) == expected
+  expect repair_lines(text) == expected
+  expect repair_lines(expected) == expected
 }
 
 // Returns the lines of a file's copy, with some put back as they were, and all indented anew.

@@ -3,14 +3,13 @@ import big { Integer }
 import random
 import ./faults { Edge, Fault, Kind, Location }
 import ./geometry { Point }
-import ./helpers { Polygon, high_limit, shape_of }
+import ./helpers { Polygon, high_limit, repair_lines, shape_of, without_polygons }
 import ./inspect { Inspection, inspect }
 import ./model { Judgment, Step, encloses, finding, judge, step_name, walk }
 import ./random_shapes {
   crowded_shape, faulty_shape, nested_shape, random_polygons, random_shape, sound_ring,
 }
 import ./report { fault_text, ring_text }
-import ./rewrite { repaired_copy }
 import ./segments { Crossing, Segment }
 import ./shapes { Role, Shape, parse }
 
@@ -112,10 +111,10 @@ fn expect_same_rings(text: Str, shape: Shape, inspection: Inspection) {
     == (text, model.ring_descriptions(shape))
 }
 
-fn expect_safe_repair(text: Str, shape: Shape, inspection: Inspection) {
-  repaired = repaired_copy(text, [shape], [inspection])
+fn expect_safe_repair(text: Str, shape: Shape) {
+  repaired = repair_lines(text)
   again = parse(repaired)
-  expect repaired_copy(repaired, again, again.map(each => inspect(each, high_limit))) == repaired
+  expect repair_lines(repaired) == repaired
 
   :accepted(_, twice_area) = judge(shape) else {
     expect repaired == text.lines().map(line => "# rejected: {line}\n").join("")
@@ -139,7 +138,7 @@ test "random shapes are judged as the model judges them, and are repaired safely
     expect (text, judgment_of(inspection)) == (text, judge(shape))
     expect_same_faults(text, shape, inspection)
     expect_same_rings(text, shape, inspection)
-    expect_safe_repair(text, shape, inspection)
+    expect_safe_repair(text, shape)
     kinds.extend(inspection.faults.map(fault => fault.kind))
   }
 
@@ -180,7 +179,7 @@ test "rings that are nested deeply get the model's roles and areas" {
     expect (text, judgment_of(inspection)) == (text, judge(shape))
     expect_same_faults(text, shape, inspection)
     expect_same_rings(text, shape, inspection)
-    expect_safe_repair(text, shape, inspection)
+    expect_safe_repair(text, shape)
     rings = model.ring_descriptions(shape)
     if rings.count(ring => ring.starts_with("hole")) > 1
         and rings.any(ring => ring.starts_with("shell in")) {
@@ -199,10 +198,7 @@ test "polygons get the model's faults, with any holes that are in the wrong shel
     expect (shape, judgment_of(inspection)) == (shape, judge(shape))
     expect_same_faults("{shape}", shape, inspection)
     expect_same_rings("{shape}", shape, inspection)
-
-    var as_lines = copy shape
-    for edit ring in as_lines.rings { ring.origin.unit = :line }
-    if judge(as_lines) != judge(shape) { wrong_owner_count += 1 }
+    if judge(without_polygons(shape)) != judge(shape) { wrong_owner_count += 1 }
   }
 
   expect wrong_owner_count >= 10
@@ -344,9 +340,6 @@ test "a damaged file is refused, or else its repair settles" (position: u16, new
   index = Int(position) % bytes.size
   if new_byte is some(byte) { bytes[index] = byte } else { bytes.truncate(index) }
   text = bytes.utf8() else return
-  shapes = parse(text) catch _ { return }
-
-  repaired = repaired_copy(text, shapes, shapes.map(shape => inspect(shape, high_limit)))
-  again = parse(repaired)
-  expect repaired_copy(repaired, again, again.map(shape => inspect(shape, high_limit))) == repaired
+  repaired = repair_lines(text) catch _ { return }
+  expect repair_lines(repaired) == repaired
 }

@@ -1,7 +1,6 @@
 import ./grid { Grid }
-import ./helpers { point, points }
+import ./helpers { point, segment }
 
-fn segment(text: Str) -> Segment { Segment { from: points(text)[0], to: points(text)[1] } }
 fn meeting_of(a: Str, b: Str) -> Meeting { meeting(segment(a), segment(b)) }
 fn crossing_of(a: Str, b: Str) -> Text { Grid {}.crossing_text(crossing(segment(a), segment(b))) }
 

@@ -1,6 +1,6 @@
 import random
 import ./grid { Grid }
-import ./helpers { point }
+import ./helpers { segment }
 
 fn place_text(place: Place) -> Text {
   match place {
@@ -56,10 +56,7 @@ test "the sweep stops once at every end and crossing, with all the segments that
 }
 
 test "the sweep ends when it's told to, at a corner or at a crossing" {
-  segments = [("0 0", "4 4"), ("0 4", "4 0")].map(((from, to)) => {
-    Segment { from: point(from), to: point(to) }
-  })
-
+  segments = [segment("0 0, 4 4"), segment("0 4, 4 0")]
   count = each(1..=5)
   var places = List<Text>()
   sweep(segments, stop => {
