@@ -3,6 +3,9 @@
 // A triangle with a spike.
 pub const spiky = "shape a\nring 0 0, 9 0, 4 0, 0 4, 0 0\n"
 
+pub const sound_yard = "shape yard\n  ring 0 0, 4 0, 0 3, 0 0\n"
+pub const yard_and_barn = "{sound_yard}shape barn\n  ring 0 0, 9 0, 4 0, 0 4, 0 0\n"
+
 // A star with a spike and five crossings, and then a sound shape.
 pub const star = """
   shape star
