@@ -1,7 +1,8 @@
-// These tests run the real main on a simulated machine.
-import server/scenarios { CommandResult, check_all_or_nothing, read_file, run_command, write_file }
-import ./end_to_end/samples { sound_yard, spiky, star, yard_and_barn }
-import ./helpers { collection, feature, high_limit, multi_polygon, named, polygon }
+// The exit codes and the options. These tests, and those in end_to_end/, run the real main on a
+// simulated machine.
+import server/scenarios { CommandResult, read_file, run_command, write_file }
+import ./end_to_end/samples { spiky, star }
+import ./helpers { collection, feature, named, polygon }
 
 // Runs a test's commands on a machine where the file "in" holds this text.
 pub fn with_input(text: Str, scene: fn()) {
@@ -25,19 +26,6 @@ test "reports each shape, and ends with 1 if any has a fault" with scenarios {
   })
 }
 
-test "input that can't be read ends with 2" with scenarios {
-  with_input("shape a\nring 0 0, 1.5 0\n", () => {
-    expect run_command("in") == CommandResult {
-      exit_code: 2,
-      stderr: "polycheck: line 2: corner 2 isn't two whole numbers that fit in 64 bits\n",
-    }
-
-    expect run_command("x")
-      == CommandResult { exit_code: 2, stderr: "polycheck: \"x\": no such file or folder\n" }
-    expect run_command("").exit_code == 2
-  })
-}
-
 test "harmless faults end with 1, unless they're repaired" with scenarios {
   with_input(spiky, () => {
     expect run_command("in").exit_code == 1
@@ -54,66 +42,16 @@ test "a rejected shape ends with 1, and the copy is still written" with scenario
   })
 }
 
-test "a bad limit ends with 2, names the option and writes nothing" with scenarios {
-  limit = each("0", "-1", "1.5", "1e3", "0x10", "1,000", "1_000", "all", "9223372036854775808", "")
-  with_input(star, () => {
-    run = run_command("in --repaired out --areas out.csv --max-tangles {limit}")
-    expect run.exit_code == 2 and run.stdout == "" and run.stderr.contains("--max-tangles")
-    expect read_file("out") is none and read_file("out.csv") is none
-  })
-}
-
-test "the input is never written over" with scenarios {
-  with_input(spiky, () => {
-    expect run_command("in --repaired ./in")
-      == CommandResult { exit_code: 2, stderr: "polycheck: --repaired names the input file\n" }
-    expect run_command("in --repaired out --areas in")
-      == CommandResult { exit_code: 2, stderr: "polycheck: --areas names the input file\n" }
-    expect read_file("in") == spiky
-    expect read_file("out") is none
-  })
-}
-
-test "bad input leaves an earlier copy alone" with scenarios {
-  with_input("oops", () => {
-    write_file("out", "earlier")
-    expect run_command("in --repaired out").exit_code == 2
-    expect read_file("out") == "earlier"
-  })
-}
-
-test "a copy that can't be written ends with 3" with scenarios {
-  with_input(spiky, () => {
-    expect run_command("in --repaired nowhere/out").exit_code == 3
-  })
-}
-
-test "whatever fails, the copy is the old one or the new one" with scenarios {
-  with_input(spiky, () => {
-    write_file("out", "shape earlier\n")
-    check_all_or_nothing("in --repaired out", reads: ["in", "out"])
-  })
-}
-
-test "the table is never written over the copy" with scenarios {
-  with_input(spiky, () => {
-    expect run_command("in --repaired out --areas ./out") == CommandResult {
+test "input that can't be read ends with 2" with scenarios {
+  with_input("shape a\nring 0 0, 1.5 0\n", () => {
+    expect run_command("in") == CommandResult {
       exit_code: 2,
-      stderr: "polycheck: --areas and --repaired name the same file\n",
+      stderr: "polycheck: line 2: corner 2 isn't two whole numbers that fit in 64 bits\n",
     }
 
-    expect read_file("out") == "shape a\nring 0 0, 4 0, 0 4, 0 0\n"
-  })
-}
-
-test "a corner that's off the grid ends with 2, and nothing is written" with scenarios {
-  yard = named("yard", polygon("[[[0, 0], [0.4, 0], [0, 0.3], [0, 0]]]"))
-  fine = named("fine", polygon("[[[0, 0], [0.4, 0], [0, 0.305], [0, 0]]]"))
-  with_input(collection([yard, fine]), () => {
-    reason = "ring 1, corner 3 is off the grid or out of its range (see --decimals)"
-    expect run_command("in --geojson --decimals 2 --repaired fixed --areas areas")
-      == CommandResult { exit_code: 2, stderr: "polycheck: feature 2: {reason}\n" }
-    expect read_file("fixed") is none and read_file("areas") is none
+    expect run_command("x")
+      == CommandResult { exit_code: 2, stderr: "polycheck: \"x\": no such file or folder\n" }
+    expect run_command("").exit_code == 2
   })
 }
 
@@ -126,6 +64,15 @@ test "a GeometryCollection ends with 2" with scenarios {
       exit_code: 2,
       stderr: "polycheck: feature 2: can't check a geometry of type \"GeometryCollection\"\n",
     }
+  })
+}
+
+test "a bad limit ends with 2, names the option and writes nothing" with scenarios {
+  limit = each("0", "-1", "1.5", "1e3", "0x10", "1,000", "1_000", "all", "9223372036854775808", "")
+  with_input(star, () => {
+    run = run_command("in --repaired out --areas out.csv --max-tangles {limit}")
+    expect run.exit_code == 2 and run.stdout == "" and run.stderr.contains("--max-tangles")
+    expect read_file("out") is none and read_file("out.csv") is none
   })
 }
 
@@ -142,45 +89,5 @@ test "--decimals is from 0 to 18, and only 0 without --geojson" with scenarios {
       run = run_command(command)
       expect run.exit_code == 2 and run.stdout == "" and run.stderr.contains("--decimals")
     }
-  })
-}
-
-test "a table of faults that can't be written ends with 3, before the report" with scenarios {
-  with_input(yard_and_barn, () => {
-    run = run_command("in --faults missing/faults.csv")
-    expect run.exit_code == 3 and run.stdout == "" and run.stderr.contains("missing/faults.csv")
-  })
-}
-
-test "input that can't be read writes no table of faults" with scenarios {
-  command = each("in --faults faults", "in --geojson --faults faults", "x --faults faults")
-  with_input("{spiky}oops", () => {
-    expect run_command(command).exit_code == 2
-    expect read_file("faults") is none
-  })
-}
-
-test "the table of faults is never written over the input or another output" with scenarios {
-  with_input(spiky, () => {
-    expect run_command("in --repaired fixed --faults ./in")
-      == CommandResult { exit_code: 2, stderr: "polycheck: --faults names the input file\n" }
-    expect read_file("in") == spiky and read_file("fixed") is none
-
-    for option in ["repaired", "areas"] {
-      expect run_command("in --{option} {option} --faults ./{option}") == CommandResult {
-        exit_code: 2,
-        stderr: "polycheck: --faults and --{option} name the same file\n",
-      }
-    }
-
-    expect read_file("repaired") == "shape a\nring 0 0, 4 0, 0 4, 0 0\n"
-    expect read_file("areas") == "shape,line,area,twice_area\na,1,8,16\n"
-  })
-}
-
-test "whatever fails, the table of faults is the old one or the new one" with scenarios {
-  with_input(sound_yard, () => {
-    write_file("faults", "earlier\n")
-    check_all_or_nothing("in --faults faults", reads: ["in", "faults"])
   })
 }
