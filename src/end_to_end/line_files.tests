@@ -31,7 +31,7 @@ fn expect_whole_run(file: MixedFile) {
 }
 
 test "a file with no shapes has no faults" with scenarios {
-  with_input("", () => {
+  with_input(each("", "# nothing was exported\n\n"), () => {
     expect run_command("in")
       == CommandResult { stdout: "0 shapes: 0 sound, 0 repairable, 0 rejected\n" }
   })
@@ -51,6 +51,109 @@ test "a comment ends at a CR, and hides no shapes" with scenarios {
     expect run.exit_code == 1
     expect read_file("out")
       == "# export\r# rejected: shape bow tie\r# rejected: ring 0 0, 5 5, 5 0, 0 5, 0 0\r"
+  })
+}
+
+test "the copy keeps a byte-order mark, an indent and each line's ending" with scenarios {
+  start = "\u{feff}# export\rshape barn\r\n\tshell"
+  with_input("{start} 0 0, 0 4, 4 0, 0 0\rshape gap\nring 0 0, 4 0, 0 3\r", () => {
+    stdout = """
+      barn (line 2): repairable, area 8
+        ring 1: shell, area 8
+        harmless: wrong direction at (0 0)
+          ring 1 (line 3), corners 3-4: (4 0) to (0 0)
+      gap (line 4): rejected
+        fatal: open ring from (0 3) to (0 0)
+          ring 1 (line 5), corners 1-2: (0 0) to (4 0)
+          ring 1 (line 5), corners 2-3: (4 0) to (0 3)
+        other faults may show once these are mended
+      2 shapes: 0 sound, 1 repairable, 1 rejected
+
+      """
+    expect run_command("in --repaired fixed") == CommandResult { exit_code: 1, stdout }
+    expect read_file("fixed")
+      == "{start} 0 0, 4 0, 0 4, 0 0\r# rejected: shape gap\n# rejected: ring 0 0, 4 0, 0 3\r"
+
+    again = """
+      barn (line 2): sound, area 8
+        ring 1: shell, area 8
+      1 shape: 1 sound, 0 repairable, 0 rejected
+
+      """
+    expect run_command("fixed") == CommandResult { stdout: again }
+  })
+}
+
+test "a repeated corner is harmless, and a ring that touches itself is fatal" with scenarios {
+  input = """
+    shape doubled
+    ring 0 0, 6 0, 6 0, 0 3, 0 0
+    shape notch
+    ring 0 0, 8 0, 8 6, 4 0, 0 6, 0 0
+
+    """
+  with_input(input, () => {
+    stdout = """
+      doubled (line 1): repairable, area 9
+        ring 1: shell, area 9
+        harmless: repeated corner at (6 0)
+          ring 1 (line 2), corners 2-3: (6 0) to (6 0)
+      notch (line 3): rejected
+        fatal: ring touches itself at (4 0)
+          ring 1 (line 4), corners 1-2: (0 0) to (8 0)
+          ring 1 (line 4), corners 3-4: (8 6) to (4 0)
+          ring 1 (line 4), corners 4-5: (4 0) to (0 6)
+        other faults may show once these are mended
+      2 shapes: 0 sound, 1 repairable, 1 rejected
+
+      """
+    expect run_command("in") == CommandResult { exit_code: 1, stdout }
+  })
+}
+
+test "a hole or another shell may touch a shell at a point" with scenarios {
+  input = """
+    shape leaning
+    ring 0 0, 10 0, 10 10, 0 10, 0 0
+    ring 0 5, 5 8, 5 3, 0 5
+    ring 10 10, 13 10, 10 12, 10 10
+
+    """
+  with_input(input, () => {
+    stdout = """
+      leaning (line 1): sound, area 90.5
+        ring 1: shell, area 100
+        ring 2: hole in ring 1, area 12.5
+        ring 3: shell, area 3
+      1 shape: 1 sound, 0 repairable, 0 rejected
+
+      """
+    expect run_command("in") == CommandResult { stdout }
+  })
+}
+
+test "areas and crossings are exact at the ends of the range" with scenarios {
+  (low, high) = (Int.min_value(), Int.max_value())
+  input = """
+    shape all
+    ring {low} {low}, {high} {low}, {high} {high}, {low} {high}, {low} {low}
+    shape crossed
+    ring {low} {low}, {high} {high}, {high} {low}, {low} {high}, {low} {low}
+
+    """
+  with_input(input, () => {
+    stdout = """
+      all (line 1): sound, area 340282366920938463426481119284349108225
+        ring 1: shell, area 340282366920938463426481119284349108225
+      crossed (line 3): rejected
+        fatal: self-crossing at (-1/2 -1/2)
+          ring 1 (line 4), corners 1-2: ({low} {low}) to ({high} {high})
+          ring 1 (line 4), corners 3-4: ({high} {low}) to ({low} {high})
+        other faults may show once these are mended
+      2 shapes: 1 sound, 0 repairable, 1 rejected
+
+      """
+    expect run_command("in") == CommandResult { exit_code: 1, stdout }
   })
 }
 

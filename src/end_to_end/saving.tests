@@ -60,6 +60,14 @@ test "input that can't be read writes no table of faults" with scenarios {
   })
 }
 
+test "a fractional corner ends with 2, and not even the shapes above it are copied" with scenarios {
+  with_input("{sound_yard}shape fine\nring 0 0, 4.5 0, 0 3, 0 0\n", () => {
+    stderr = "polycheck: line 4: corner 2 isn't two whole numbers that fit in 64 bits\n"
+    expect run_command("in --repaired fixed") == CommandResult { exit_code: 2, stderr }
+    expect read_file("fixed") is none
+  })
+}
+
 test "a corner that's off the grid ends with 2, and nothing is written" with scenarios {
   yard = named("yard", polygon("[[[0, 0], [0.4, 0], [0, 0.3], [0, 0]]]"))
   fine = named("fine", polygon("[[[0, 0], [0.4, 0], [0, 0.305], [0, 0]]]"))
