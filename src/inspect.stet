@@ -2,7 +2,7 @@
 import big { Integer }
 import ./apart { edges_are_apart, rings_are_apart }
 import ./area { shoelace, twice_signed_area }
-import ./contacts { are_chained, are_contacts, contact_faults, is_lone_corner }
+import ./tangles { are_chained, are_tangles_among, tangles_at, is_lone_corner }
 import ./faults { Edge, Fault, has_corner, needs_guesswork, tangle_count }
 import ./geometry { Point }
 import ./ground { Spot, same_ground, winding }
@@ -239,9 +239,9 @@ fn check_layout(
 
   edges = all_edges(outlines)
   prove every edge in edges { edge.is_in(shape) }
-  Survey { contacts, has_more_tangles, nesting, touches } =
+  Survey { tangles, has_more_tangles, nesting, touches } =
     take survey(edges, shape.rings.map(ring => ring.label), max_tangles)
-  faults.append(contacts)
+  faults.append(tangles)
 
   // While a ring is open or edges cross, there's no telling what's inside what.
   if needs_guesswork(faults) { return Layout { nesting, has_more_tangles } }
@@ -299,33 +299,28 @@ fn all_edges(outlines: [Outline]) -> List<Edge> {
 }
 
 // What one sweep across a shape's edges finds.
-data Survey {
-  contacts: List<Fault>,
-  has_more_tangles: Bool,
-  nesting: Nesting,
-  touches: List<Touch>,
-}
+data Survey { tangles: List<Fault>, has_more_tangles: Bool, nesting: Nesting, touches: List<Touch> }
 
-// The sweep ends as soon as it has found more than `max_tangles` contacts.
+// The sweep ends as soon as it has found more than `max_tangles` tangles.
 fn survey(edges: [Edge], labels: [Role?], max_tangles: TangleLimit) -> Survey {
   proved require are_chained(edges)
   claim result.nesting.labels == labels and result.nesting.is_among(edges)
-  claim are_contacts(result.contacts, edges) and result.contacts.size <= max_tangles
-  claim if result.has_more_tangles { result.contacts.size == max_tangles }
-  claim if edges_are_apart(edges) { result.contacts.is_empty() and result.touches.is_empty() }
+  claim are_tangles_among(result.tangles, edges) and result.tangles.size <= max_tangles
+  claim if result.has_more_tangles { result.tangles.size == max_tangles }
+  claim if edges_are_apart(edges) { result.tangles.is_empty() and result.touches.is_empty() }
   claim every touch in result.touches { touch.is_among(edges) }
 
-  var contacts = List<Fault>(), nesting = Nesting.new(labels), touches = List<Touch>()
+  var tangles = List<Fault>(), nesting = Nesting.new(labels), touches = List<Touch>()
   sweep(edges.map(edge => edge.segment), stop => {
-    invariant if edges_are_apart(edges) { contacts.is_empty() and touches.is_empty() }
-    invariant are_contacts(contacts, edges) and nesting.is_among(edges)
+    invariant if edges_are_apart(edges) { tangles.is_empty() and touches.is_empty() }
+    invariant are_tangles_among(tangles, edges) and nesting.is_among(edges)
     invariant every touch in touches { touch.is_among(edges) }
 
-    contacts.append(contact_faults(edges, stop, max_tangles - contacts.size))
+    tangles.append(tangles_at(edges, stop, max_tangles - tangles.size))
     nesting.visit(edges, stop)
 
     // Touches are only needed for finding cuts, which aren't checked in a tangled shape.
-    if contacts.is_empty() and stop.place is :corner(point) and not is_lone_corner(stop) {
+    if tangles.is_empty() and stop.place is :corner(point) and not is_lone_corner(stop) {
       (first, last) = (stop.through[0], stop.through[stop.through.size - 1])
       if edges[first].ring != edges[last].ring {
         proof apart.at_shared_point(edges, first, last, point)
@@ -337,12 +332,12 @@ fn survey(edges: [Edge], labels: [Role?], max_tangles: TangleLimit) -> Survey {
       }
     }
 
-    contacts.size <= max_tangles
+    tangles.size <= max_tangles
   })
 
-  has_more_tangles = contacts.size > max_tangles
-  if has_more_tangles { contacts.truncate(max_tangles) }
-  Survey { contacts, has_more_tangles, nesting, touches }
+  has_more_tangles = tangles.size > max_tangles
+  if has_more_tangles { tangles.truncate(max_tangles) }
+  Survey { tangles, has_more_tangles, nesting, touches }
 }
 
 fn repair(outlines: [Outline], twice_areas: [Integer], nesting: Nesting) -> RepairedShape {

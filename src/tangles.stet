@@ -1,5 +1,6 @@
-// The faults where edges meet. Two rings may touch at a point, but edges may not cross or overlap,
-// and a ring may not touch itself. The edges are those of tidied rings, one ring after another.
+// Finds the tangles, which are the faults where edges meet. Two rings may touch at a point, but
+// edges may not cross or overlap, and a ring may not touch itself. The edges are those of tidied
+// rings, one ring after another.
 //
 // The faults at one spot can grow as the square of its edges. So each search here is told how many
 // there's `room` for, and ends as soon as it has found more than that. The only pairs that it tries
@@ -35,15 +36,15 @@ pub spec fn are_chained(edges: [Edge]) -> Bool {
   }
 }
 
-pub spec fn are_contacts(faults: [Fault], edges: [Edge]) -> Bool {
+pub spec fn are_tangles_among(faults: [Fault], edges: [Edge]) -> Bool {
   every fault in faults { fault.kind.is_tangle() and fault.is_among(edges) }
 }
 
-pub fn contact_faults(edges: [Edge], stop: Stop, room: Int) -> List<Fault> {
+pub fn tangles_at(edges: [Edge], stop: Stop, room: Int) -> List<Fault> {
   proved require are_chained(edges)
   require is_lone_corner(stop) or is_on_its_edges(edges, stop)
   claim if edges_are_apart(edges) { result.is_empty() }
-  claim are_contacts(result, edges)
+  claim are_tangles_among(result, edges)
 
   if is_lone_corner(stop) { return [] }
 
@@ -65,7 +66,7 @@ fn crossings(edges: [Edge], through: [Size], spot: Crossing, room: Int) -> List<
   proved require spot.divisor.value() > 0
   proved require every id in through { id < edges.size and spot.is_on_line_of(edges[id].segment) }
   claim if edges_are_apart(edges) { result.is_empty() }
-  claim are_contacts(result, edges)
+  claim are_tangles_among(result, edges)
 
   var faults = List<Fault>()
   for at, first in through {
@@ -86,7 +87,7 @@ fn crossings(edges: [Edge], through: [Size], spot: Crossing, room: Int) -> List<
 // Returns the overlaps that begin at the point. Edges that leave in one direction are neighbors.
 fn overlaps(edges: [Edge], leaving: [Size], point: Point, room: Int) -> List<Fault> {
   claim if edges_are_apart(edges) { result.is_empty() }
-  claim are_contacts(result, edges)
+  claim are_tangles_among(result, edges)
 
   // Of two edges whose overlap begins here, at least one starts here.
   starting = leaving.filter(id => edges[id].segment.forward().from == point)
@@ -124,7 +125,7 @@ spec fn Pass.is_through(self, edges: [Edge], point: Point) -> Bool {
 fn corner_faults(edges: [Edge], through: [Size], point: Point, room: Int) -> List<Fault> {
   proved require are_chained(edges) and are_through(edges, through, point)
   claim if edges_are_apart(edges) { result.is_empty() }
-  claim are_contacts(result, edges)
+  claim are_tangles_among(result, edges)
 
   var faults = List<Fault>()
   passes = passes_through(edges, through, point)
