@@ -1,12 +1,13 @@
 // Helpers that several test files share.
 import ./geometry { Point }
 import ./inspect { inspect }
-import ./rewrite { repaired_copy }
+import ./line_format { parse }
+import ./line_format_copy { repaired_copy }
 import ./segments { Segment }
 import ./shapes { Origin, Ring, Shape }
 
 // Reads corners that are written as in a file.
-pub fn points(text: Str) -> List<Point> { shapes.parse("shape a\nring {text}")[0].rings[0].points }
+pub fn points(text: Str) -> List<Point> { parse("shape a\nring {text}")[0].rings[0].points }
 
 pub fn point(text: Str) -> Point { points(text)[0] }
 
@@ -43,7 +44,7 @@ pub const high_limit = Int.max_value()
 
 // Returns the repaired copy of a file in the line format.
 pub fn repair_lines(text: Str) -> Text {
-  parsed = shapes.parse(text)
+  parsed = parse(text)
   repaired_copy(text, parsed, parsed.map(shape => inspect(shape, high_limit)))
 }
 

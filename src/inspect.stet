@@ -2,7 +2,6 @@
 import big { Integer }
 import ./apart { edges_are_apart, rings_are_apart }
 import ./area { shoelace, twice_signed_area }
-import ./tangles { are_chained, are_tangles_among, tangles_at, is_lone_corner }
 import ./faults { Edge, Fault, has_corner, needs_guesswork, tangle_count }
 import ./geometry { Point }
 import ./ground { Spot, same_ground, winding }
@@ -11,6 +10,7 @@ import ./pinches { Touch, pinch_faults }
 import ./rings { check_ring, comes_back, is_whole }
 import ./shapes { Role, Shape }
 import ./sweep { sweep }
+import ./tangles { are_chained, are_tangles_among, is_lone_corner, tangles_at }
 import ./tidy {
   Outline, is_closed, is_only_trip, is_tidy, reversing_keeps_tidy, tidy, without_trip,
 }

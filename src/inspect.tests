@@ -1,11 +1,11 @@
 import ./area
 import ./helpers { high_limit, points, shape_of }
+import ./line_format { parse }
 import ./report
-import ./shapes
 
 // Inspects a shape with these lines, and returns its verdict and faults, each fault followed by its
 // edges in the form ring:corner-corner.
-fn findings(rings: [Str]) -> Text { findings_in(shapes.parse("shape a\n{rings.join("\n")}")[0]) }
+fn findings(rings: [Str]) -> Text { findings_in(parse("shape a\n{rings.join("\n")}")[0]) }
 
 // The same, for polygons whose rings are separated by semicolons.
 fn polygon_findings(polygons: [Str]) -> Text {
@@ -97,7 +97,7 @@ test "an open ring doesn't hide the faults of the others, whose corners keep the
 
 // Returns a shape's area, and what each ring turned out to be.
 fn roles(rings: [Str]) -> Text {
-  shape = shapes.parse("shape a\n{rings.join("\n")}")[0]
+  shape = parse("shape a\n{rings.join("\n")}")[0]
   repaired = inspect(shape, high_limit).repaired else return "rejected"
   "{area.area_text(repaired.twice_area)}: {repaired.rings.map(ring => report.ring_text(ring)).join("; ")}"
 }

@@ -6,8 +6,9 @@ import ./geojson { Collection }
 import ./geojson_copy
 import ./grid { Decimals, Grid }
 import ./inspect { Inspection, TangleLimit, inspect }
+import ./line_format
+import ./line_format_copy
 import ./report
-import ./rewrite
 import ./shapes { Shape, Unit }
 
 claim never uses files except [io.read, io.read_text, io.is_same_file, io.save_or_print]
@@ -48,7 +49,7 @@ fn read_input(options: Options, grid: Grid) -> Input {
   }
 
   text = io.read_text(options.file.path())
-  parsed = shapes.parse(text)
+  parsed = line_format.parse(text)
   :lines(text, parsed)
 }
 
@@ -70,7 +71,7 @@ fn Input.skipped_count(self) -> Size {
 
 fn Input.repaired_copy(self, inspections: [Inspection]) -> List<u8> {
   match self {
-    :lines(text, parsed) => rewrite.repaired_copy(text, parsed, inspections).into_bytes()
+    :lines(text, parsed) => line_format_copy.repaired_copy(text, parsed, inspections).into_bytes()
     :geojson(text, collection) => geojson_copy.repaired_copy(text, collection, inspections)
   }
 }

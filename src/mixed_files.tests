@@ -3,10 +3,11 @@
 import random { Rng }
 import ./helpers { corners_text, high_limit }
 import ./inspect { inspect }
+import ./line_format { parse }
 import ./model { half, judge }
 import ./random_shapes { faulty_shape, random_shape }
 import ./report { fault_text }
-import ./shapes { Ring, Shape, parse }
+import ./shapes { Shape }
 
 pub data MixedFile {
   text: Text = "",

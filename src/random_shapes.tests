@@ -3,8 +3,8 @@
 import random { Rng }
 import ./geometry { Point }
 import ./helpers { Polygon, corners_text, points, shape_of }
+import ./line_format { parse }
 import ./model { judge }
-import ./shapes { parse }
 
 fn random_point(edit rng: Rng, size: Int) -> Point {
   Point { x: rng.below(size + 1), y: rng.below(size + 1) }

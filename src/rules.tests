@@ -5,13 +5,14 @@ import ./faults { Edge, Fault, Kind, Location }
 import ./geometry { Point }
 import ./helpers { Polygon, high_limit, repair_lines, shape_of, without_polygons }
 import ./inspect { Inspection, inspect }
+import ./line_format { parse }
 import ./model { Judgment, Step, encloses, finding, judge, step_name, walk }
 import ./random_shapes {
   crowded_shape, faulty_shape, nested_shape, random_polygons, random_shape, sound_ring,
 }
 import ./report { fault_text, ring_text }
 import ./segments { Crossing, Segment }
-import ./shapes { Role, Shape, parse }
+import ./shapes { Role, Shape }
 
 fn judgment_of(inspection: Inspection) -> Judgment {
   if inspection.repaired is some(repaired) {

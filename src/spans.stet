@@ -1,7 +1,7 @@
 // Finds where each value is in a JSON text, so that a copy can keep all the other bytes. The json
 // library doesn't say that. There's no limit on depth, and a name may be repeated.
 import json
-import ./shapes { byte_order_mark }
+import ./encoding
 
 // The bytes `from..end` of a text.
 pub data Span { from: Size, end: Size }
@@ -19,7 +19,7 @@ pub data Broken { at: Size, path: List<Step> }
 
 pub fn parse(text: [u8]) -> Value {
   var cursor = Cursor { text, at: 0 }
-  _ = cursor.eat(byte_order_mark)
+  _ = cursor.eat(encoding.byte_order_mark)
   span = cursor.value()
   cursor.skip_blanks()
   if cursor.at < text.size { fail cursor.broken() }

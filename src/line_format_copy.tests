@@ -1,7 +1,7 @@
 import random { Rng }
 import ./helpers { repair_lines }
+import ./line_format { parse }
 import ./mixed_files { MixedFile, mixed_file }
-import ./shapes { parse }
 
 test "a sound file is copied byte for byte" {
   text =
@@ -38,7 +38,7 @@ test "faulty rings are rewritten, and what's left out stays as a comment" {
 
 // Returns the lines of a file's copy, with some put back as they were, and all indented anew.
 fn half_mended(edit rng: Rng, file: MixedFile) -> List<Text> {
-  (original, copied) = (lines_of(file.text), lines_of(file.repaired))
+  (original, copied) = (line_format.lines_of(file.text), line_format.lines_of(file.repaired))
   blanks = ["", " ", "\t  "]
   List.filled_by(original.size, at => {
     line = if rng.below(2) == 0 { original[at] } else { copied[at] }

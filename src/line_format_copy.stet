@@ -1,7 +1,10 @@
-// Makes the repaired copy of a file. It has the same lines, and only those of faulty shapes differ.
+// Makes the repaired copy of a file in the line format. It has the same lines, and only those of
+// faulty shapes differ.
+import ./encoding { byte_order_mark }
 import ./geometry { Point }
 import ./inspect { Inspection }
-import ./shapes { Ring, Shape, byte_order_mark, lines_of, rejected_mark }
+import ./line_format { lines_of, rejected_mark }
+import ./shapes { Ring, Shape }
 
 // `shapes` are the ones in `text`, and each has its inspection.
 pub fn repaired_copy(text: Str, shapes: [Shape], inspections: [Inspection]) -> Text {
