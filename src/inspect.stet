@@ -1,16 +1,15 @@
 // Finds a shape's faults, and repairs it if they're all harmless.
 import big { Integer }
-import ./apart { edges_are_apart, rings_are_apart }
+import ./apart { rings_are_apart }
 import ./area { shoelace, twice_signed_area }
-import ./faults { Edge, Fault, has_corner, needs_guesswork, tangle_count }
+import ./faults { Fault, has_corner, needs_guesswork, tangle_count }
 import ./geometry { Point }
 import ./ground { Spot, same_ground, winding }
 import ./nesting { Nesting, Placement, is_as_labeled, roles_alternate, runs_right_way }
-import ./pinches { Touch, pinch_faults }
+import ./pinches { pinch_faults }
 import ./rings { check_ring, comes_back, is_whole }
-import ./shapes { Role, Shape }
-import ./sweep { sweep }
-import ./tangles { are_chained, are_tangles_among, is_lone_corner, tangles_at }
+import ./shapes { Shape }
+import ./survey { Survey, all_edges, survey }
 import ./tidy {
   Outline, is_closed, is_only_trip, is_tidy, reversing_keeps_tidy, tidy, without_trip,
 }
@@ -276,68 +275,6 @@ fn check_layout(
 
   faults.append(pinch_faults(touches, nesting))
   Layout { nesting, has_more_tangles }
-}
-
-fn all_edges(outlines: [Outline]) -> List<Edge> {
-  claim are_chained(result)
-  claim result.is_empty() == every outline in outlines { outline.is_collapsed() }
-  claim if rings_are_apart(outlines) { edges_are_apart(result) }
-  claim every edge in result {
-    edge.ring < outlines.size and outlines[edge.ring].has_edge(edge)
-  }
-
-  var edges = List<Edge>()
-  for index, outline in outlines {
-    invariant are_chained(edges)
-    invariant if rings_are_apart(outlines) { edges_are_apart(edges) }
-    invariant every edge in edges { edge.ring < index and outlines[edge.ring].has_edge(edge) }
-
-    edges.append(outline.edges(index))
-  }
-
-  edges
-}
-
-// What one sweep across a shape's edges finds.
-data Survey { tangles: List<Fault>, has_more_tangles: Bool, nesting: Nesting, touches: List<Touch> }
-
-// The sweep ends as soon as it has found more than `max_tangles` tangles.
-fn survey(edges: [Edge], labels: [Role?], max_tangles: TangleLimit) -> Survey {
-  proved require are_chained(edges)
-  claim result.nesting.labels == labels and result.nesting.is_among(edges)
-  claim are_tangles_among(result.tangles, edges) and result.tangles.size <= max_tangles
-  claim if result.has_more_tangles { result.tangles.size == max_tangles }
-  claim if edges_are_apart(edges) { result.tangles.is_empty() and result.touches.is_empty() }
-  claim every touch in result.touches { touch.is_among(edges) }
-
-  var tangles = List<Fault>(), nesting = Nesting.new(labels), touches = List<Touch>()
-  sweep(edges.map(edge => edge.segment), stop => {
-    invariant if edges_are_apart(edges) { tangles.is_empty() and touches.is_empty() }
-    invariant are_tangles_among(tangles, edges) and nesting.is_among(edges)
-    invariant every touch in touches { touch.is_among(edges) }
-
-    tangles.append(tangles_at(edges, stop, max_tangles - tangles.size))
-    nesting.visit(edges, stop)
-
-    // Touches are only needed for finding cuts, which aren't checked in a tangled shape.
-    if tangles.is_empty() and stop.place is :corner(point) and not is_lone_corner(stop) {
-      (first, last) = (stop.through[0], stop.through[stop.through.size - 1])
-      if edges[first].ring != edges[last].ring {
-        proof apart.at_shared_point(edges, first, last, point)
-        touch = Touch { point, edges: stop.through.map(id => edges[id]) }
-
-        // This step makes the proof much quicker.
-        prove touch.is_among(edges)
-        touches.push(touch)
-      }
-    }
-
-    tangles.size <= max_tangles
-  })
-
-  has_more_tangles = tangles.size > max_tangles
-  if has_more_tangles { tangles.truncate(max_tangles) }
-  Survey { tangles, has_more_tangles, nesting, touches }
 }
 
 fn repair(outlines: [Outline], twice_areas: [Integer], nesting: Nesting) -> RepairedShape {
