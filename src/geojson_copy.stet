@@ -1,6 +1,7 @@
 // Makes the repaired copy of a GeoJSON file, by replacing a few spans of its text.
 import ./geojson { Collection, RingSpans, ShapeSpans }
-import ./inspect { Inspection, RepairedShape }
+import ./inspect { Inspection }
+import ./repair { RepairedShape }
 import ./shapes { Shape }
 import ./spans { Span }
 

@@ -3,9 +3,10 @@
 import random { Rng }
 import ./geometry { Point }
 import ./helpers { Polygon, corners_text, high_limit, shape_of, without_polygons }
-import ./inspect { RepairedRing, inspect }
+import ./inspect { inspect }
 import ./model
 import ./random_shapes { random_polygons }
+import ./repair { RepairedRing }
 
 // Some JSON, as it's written in the file and in the copy. It's empty there if it's removed.
 pub data Piece { text: Text, repaired: Text }

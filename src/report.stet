@@ -4,8 +4,9 @@ import printf
 import ./area { area_text }
 import ./faults { Edge, Fault, Location }
 import ./grid { Grid }
-import ./inspect { Inspection, RepairedRing, Verdict }
+import ./inspect { Inspection, Verdict }
 import ./markers { marker }
+import ./repair { RepairedRing }
 import ./segments { Segment }
 import ./shapes { Shape, Unit }
 

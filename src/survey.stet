@@ -1,13 +1,13 @@
 // Gathers what one sweep across a shape's edges finds.
 import ./apart { edges_are_apart, rings_are_apart }
 import ./faults { Edge, Fault }
+import ./inspect
 import ./nesting { Nesting }
 import ./pinches { Touch }
 import ./shapes { Role }
 import ./sweep { sweep }
 import ./tangles { are_chained, are_tangles_among, is_lone_corner, tangles_at }
 import ./tidy { Outline }
-import ./inspect
 
 pub data Survey {
   tangles: List<Fault>,
