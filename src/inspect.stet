@@ -7,10 +7,10 @@ import ./ground { same_ground }
 import ./nesting { Nesting, is_as_labeled, runs_right_way }
 import ./pinches { pinch_faults }
 import ./repair { RepairedShape, repair }
-import ./rings { check_ring, comes_back, is_whole }
+import ./rings { check_ring, is_closed, is_closed_and_tidy }
 import ./shapes { Shape }
 import ./survey { Survey, all_edges, survey }
-import ./tidy { Outline, is_closed, is_only_trip, is_tidy, tidy, without_trip }
+import ./tidy { Outline, ends_at_start, is_only_trip, is_tidy, tidy, without_trip }
 
 pub type Verdict = sound | repairable | rejected
 
@@ -36,8 +36,8 @@ pub fn inspect(shape: Shape, max_tangles: TangleLimit) -> Inspection {
       and repaired.has_exact_areas()
       and repaired.has_roles()
       and every index, ring in shape.rings {
-        is_closed(ring.points)
-          and is_closed(repaired.rings[index].points)
+        ends_at_start(ring.points)
+          and ends_at_start(repaired.rings[index].points)
           and is_tidy(repaired.rings[index].points)
           and same_ground(repaired.rings[index].points, ring.points)
       }
@@ -63,7 +63,7 @@ pub fn inspect(shape: Shape, max_tangles: TangleLimit) -> Inspection {
   claim every fault in result.faults { fault.is_in(shape) }
 
   // It's never rejected if, without their spikes, its rings enclose something and don't meet.
-  claim if every ring in shape.rings { comes_back(ring.points) and ring.label is none } {
+  claim if every ring in shape.rings { is_closed(ring.points) and ring.label is none } {
     tidied = shape.rings.map(ring => tidy(ring.points))
     if rings_are_apart(tidied) and any outline in tidied { not outline.is_collapsed() } {
       result.repaired is not none
@@ -115,14 +115,16 @@ pub fn inspect(shape: Shape, max_tangles: TangleLimit) -> Inspection {
   var faults = List<Fault>(), outlines = List<Outline>()
   for index, ring in shape.rings {
     invariant needs_guesswork(faults) or every at in 0..index {
-      comes_back(shape.rings[at].points) and outlines[at].is_tidied(shape.rings[at].points)
+      is_closed(shape.rings[at].points)
+        and outlines[at].is_result_of_tidying(shape.rings[at].points)
     }
 
-    invariant faults.is_empty() == every at in 0..index { is_whole(shape.rings[at].points) }
+    invariant faults.is_empty()
+      == every at in 0..index { is_closed_and_tidy(shape.rings[at].points) }
     invariant every fault in faults { fault.is_in(shape) }
     invariant tangle_count(faults) == 0
     invariant every at in 0..index { outlines[at].is_numbered_as_in(shape.rings[at].points) }
-    invariant if every at in 0..index { comes_back(shape.rings[at].points) } {
+    invariant if every at in 0..index { is_closed(shape.rings[at].points) } {
       not needs_guesswork(faults)
         and every at in 0..index { outlines[at] == tidy(shape.rings[at].points) }
     }

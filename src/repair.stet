@@ -5,7 +5,7 @@ import ./faults { has_corner }
 import ./geometry { Point }
 import ./ground { Spot, same_ground, winding }
 import ./nesting { Nesting, Placement, roles_alternate, runs_right_way }
-import ./tidy { Outline, is_closed, is_tidy, reversing_keeps_tidy }
+import ./tidy { Outline, ends_at_start, is_tidy, reversing_keeps_tidy }
 
 // A collapsed ring has no placement and no area.
 pub data RepairedRing {
@@ -67,7 +67,7 @@ pub fn repair(outlines: [Outline], twice_areas: [Integer], nesting: Nesting) -> 
   proved require twice_areas.size == outlines.size and nesting.placements.size == outlines.size
   proved require roles_alternate(nesting.placements)
   proved require every index, outline in outlines {
-    is_closed(outline.points)
+    ends_at_start(outline.points)
       and is_tidy(outline.points)
       and twice_areas[index].value() == shoelace(outline.points)
   }
@@ -75,7 +75,7 @@ pub fn repair(outlines: [Outline], twice_areas: [Integer], nesting: Nesting) -> 
   claim result.rings.size == outlines.size and result.has_exact_areas() and result.has_roles()
   claim every index, ring in result.rings {
     same_ground(ring.points, outlines[index].points)
-      and is_closed(ring.points)
+      and ends_at_start(ring.points)
       and is_tidy(ring.points)
       and ring.placement == nesting.placements[index]
       and ring.is_picked_from(outlines[index])
@@ -93,7 +93,7 @@ pub fn repair(outlines: [Outline], twice_areas: [Integer], nesting: Nesting) -> 
         and ring.is_picked_from(outlines[at])
         and (ring.placement is none) == (ring.points.size < 2)
         and same_ground(ring.points, outlines[at].points)
-        and is_closed(ring.points)
+        and ends_at_start(ring.points)
         and is_tidy(ring.points)
         and (ring.points == outlines[at].points) == ring.could_keep(outlines[at].points)
     }
@@ -110,7 +110,7 @@ pub fn repair(outlines: [Outline], twice_areas: [Integer], nesting: Nesting) -> 
 fn repair_ring(outline: Outline, twice_area: Integer, placement: Placement?) -> RepairedRing {
   // The copy leaves out a ring that has no placement, so the sweep must have met all the others.
   require (placement is none) == (outline.points.size < 2)
-  proved require is_closed(outline.points)
+  proved require ends_at_start(outline.points)
     and is_tidy(outline.points)
     and twice_area.value() == shoelace(outline.points)
   claim result.is_picked_from(outline)
@@ -118,7 +118,7 @@ fn repair_ring(outline: Outline, twice_area: Integer, placement: Placement?) -> 
     and result.placement == placement
     and result.points.size == outline.points.size
   claim same_ground(result.points, outline.points)
-    and is_closed(result.points)
+    and ends_at_start(result.points)
     and is_tidy(result.points)
   claim (result.points == outline.points) == result.could_keep(outline.points)
 

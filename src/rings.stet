@@ -2,23 +2,23 @@
 import ./faults { Edge, Fault, needs_guesswork, tangle_count }
 import ./geometry { Point }
 import ./segments { Segment }
-import ./tidy { Outline, is_closed, is_spike, is_tidy, tidy }
+import ./tidy { Outline, ends_at_start, is_spike, is_tidy, tidy }
 
 // The ring, as it's written, lists its first corner again as its last. Otherwise it's open.
-pub spec fn comes_back(points: [Point]) -> Bool { points.size >= 2 and is_closed(points) }
+pub spec fn is_closed(points: [Point]) -> Bool { points.size >= 2 and ends_at_start(points) }
 
 // The ring isn't open, and has no repeated corner and no spike.
-pub spec fn is_whole(points: [Point]) -> Bool { comes_back(points) and is_tidy(points) }
+pub spec fn is_closed_and_tidy(points: [Point]) -> Bool { is_closed(points) and is_tidy(points) }
 
 // Returns the tidied ring, or none if it's open.
 pub fn check_ring(ring: Size, points: [Point], edit faults: List<Fault>) -> Outline? {
   require points.size > 0
-  claim (result is not none) == comes_back(points)
-  claim if result is some(outline) { outline.is_tidied(points) }
+  claim (result is not none) == is_closed(points)
+  claim if result is some(outline) { outline.is_result_of_tidying(points) }
 
   claim needs_guesswork(faults) == (result is none or needs_guesswork(old faults))
   claim tangle_count(faults) == tangle_count(old faults)
-  claim faults.is_empty() == ((old faults).is_empty() and is_whole(points))
+  claim faults.is_empty() == ((old faults).is_empty() and is_closed_and_tidy(points))
   claim if result is some(outline) {
     outline.is_numbered_as_in(points) and outline == tidy(points)
   }

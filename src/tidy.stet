@@ -51,7 +51,8 @@ pub fn is_spike(a: Point, b: Point, c: Point) -> Bool {
   side(a, b, c) is :on_line and ((a < b and c < b) or (b < a and b < c))
 }
 
-pub spec fn is_closed(points: [Point]) -> Bool {
+// This is true of a single corner too, which is all that tidying leaves of a ring with no area.
+pub spec fn ends_at_start(points: [Point]) -> Bool {
   points.size > 0 and points[0] == points[points.size - 1]
 }
 
@@ -88,9 +89,9 @@ pub spec fn Outline.loses_only_the_trip_of(self, ring: [Point]) -> Bool {
 }
 
 // This is the closed ring without its repeated corners and spikes, if it has any.
-pub spec fn Outline.is_tidied(self, ring: [Point]) -> Bool {
-  is_closed(ring)
-    and is_closed(@points)
+pub spec fn Outline.is_result_of_tidying(self, ring: [Point]) -> Bool {
+  ends_at_start(ring)
+    and ends_at_start(@points)
     and is_tidy(@points)
     and (not is_tidy(ring) or @points == ring)
     and @loses_only_the_trip_of(ring)
@@ -111,7 +112,7 @@ spec fn Outline.is_picked_from(self, other: Outline) -> Bool {
 // A ring that has no area shrinks to a single corner.
 pub fn tidy(points: [Point]) -> Outline {
   require points.size > 0 and points[0] == points[points.size - 1]
-  claim is_closed(result.points) and is_tidy(result.points)
+  claim ends_at_start(result.points) and is_tidy(result.points)
   claim if is_tidy(points) { result.points == points }
   claim result.loses_only_the_trip_of(points)
   claim result.is_numbered_as_in(points)
@@ -126,8 +127,8 @@ pub fn tidy(points: [Point]) -> Outline {
 
 // Takes out the repeated corners, and each trip from a corner to one spot and straight back.
 fn without_trips(points: [Point]) -> Outline {
-  proved require is_closed(points)
-  claim is_closed(result.points) and result.points.size <= points.size
+  proved require ends_at_start(points)
+  claim ends_at_start(result.points) and result.points.size <= points.size
   claim result.is_numbered_as_in(points)
   claim if is_tidy(points) { result.points == points }
   claim result.loses_only_the_trip_of(points)
@@ -164,7 +165,7 @@ fn without_trips(points: [Point]) -> Outline {
       only_the_trip_returns(points, tip, at)
     }
 
-    kept.go_back_to(corner, at + 1)
+    kept.push_dropping_trip(corner, at + 1)
   }
 
   // The ring may start at the tip of a trip.
@@ -208,7 +209,7 @@ fn without_trips(points: [Point]) -> Outline {
 
 // Adds a corner to a path that's listed backward. If the corner is repeated, or a trip leaves from
 // it, this listing replaces the later one.
-fn Outline.go_back_to(edit self, corner: Point, number: Size) {
+fn Outline.push_dropping_trip(edit self, corner: Point, number: Size) {
   claim every spot: Spot {
     winding(@points, spot) == winding(old @points + [corner], spot)
   }
@@ -230,8 +231,8 @@ fn Outline.go_back_to(edit self, corner: Point, number: Size) {
 
 // Going around from the ring's start, drops each corner where it turns straight back.
 fn without_spikes(ring: Outline) -> Outline {
-  proved require is_closed(ring.points)
-  claim is_closed(result.points) and is_tidy(result.points)
+  proved require ends_at_start(ring.points)
+  claim ends_at_start(result.points) and is_tidy(result.points)
   claim if is_tidy(ring.points) { result.points == ring.points }
   claim result.is_picked_from(ring)
   claim every spot: Spot { winding(result.points, spot) == winding(ring.points, spot) }
@@ -245,17 +246,17 @@ fn without_spikes(ring: Outline) -> Outline {
     invariant if is_tidy(points) { kept.points == points[..at] }
     invariant every spot: Spot { winding(kept.points, spot) == winding(points[..at], spot) }
 
-    kept.extend(0, points[at], numbers[at])
+    kept.push_dropping_spikes(0, points[at], numbers[at])
   }
 
   // The ring may start at the tip of a spike. If so, start it one corner later, which puts the tip
-  // where `extend` can cut it off.
+  // at the end, where it's dropped like any other.
   var start: Size = 0
   while kept.starts_at_spike(start) {
     decreases kept.points.size - start
     invariant keeps_going(kept.points, start) and kept.is_picked_from(ring)
 
-    invariant start < kept.points.size and is_closed(kept.points[start..])
+    invariant start < kept.points.size and ends_at_start(kept.points[start..])
 
     // Starting later leaves the ring around the same ground.
     invariant every spot: Spot { winding(kept.points[start..], spot) == winding(points, spot) }
@@ -269,7 +270,7 @@ fn without_spikes(ring: Outline) -> Outline {
     }
 
     start += 1
-    kept.extend(start, kept.points[start], kept.numbers[start])
+    kept.push_dropping_spikes(start, kept.points[start], kept.numbers[start])
   }
 
   Outline { points: kept.points[start..], numbers: kept.numbers[start..] }
@@ -285,7 +286,7 @@ fn Outline.ends_at_spike(self, start: Size, next: Point) -> Bool {
 }
 
 // Continues the path that begins at `start` to the next corner, and cuts off any spike that makes.
-fn Outline.extend(edit self, start: Size, next: Point, number: Size) {
+fn Outline.push_dropping_spikes(edit self, start: Size, next: Point, number: Size) {
   require start < @points.size
   claim start < @points.size and @points[start] == old @points[start]
   claim @points[@points.size - 1] == next
@@ -330,11 +331,11 @@ fn Outline.extend(edit self, start: Size, next: Point, number: Size) {
 }
 
 pub proof fn tidying_twice_changes_nothing(points: [Point]) {
-  require is_closed(points)
+  require ends_at_start(points)
   claim tidy(tidy(points).points).points == tidy(points).points
 }
 
 pub proof fn reversing_keeps_tidy(points: [Point]) {
-  require is_closed(points) and is_tidy(points)
-  claim is_closed(points.reversed()) and is_tidy(points.reversed())
+  require ends_at_start(points) and is_tidy(points)
+  claim ends_at_start(points.reversed()) and is_tidy(points.reversed())
 }
