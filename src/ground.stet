@@ -54,6 +54,12 @@ pub proof fn without_first(points: [Point], spot: Spot) {
     == ray_crossing(points[0], points[1], spot) + winding(points[1..], spot)
 }
 
+pub proof fn reversing_negates_winding(points: [Point]) {
+  claim every spot: Spot { winding(points.reversed(), spot) == -winding(points, spot) } by {
+    ring_reversed(points, spot)
+  }
+}
+
 pub proof fn ring_reversed(points: [Point], spot: Spot) {
   claim winding(points.reversed(), spot) == -winding(points, spot)
 

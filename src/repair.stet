@@ -3,7 +3,7 @@ import big { Integer }
 import ./area { shoelace }
 import ./faults { has_corner }
 import ./geometry { Point }
-import ./ground { Spot, same_ground, winding }
+import ./ground { same_ground }
 import ./nesting { Nesting, Placement, roles_alternate, runs_right_way }
 import ./tidy { Outline, ends_at_start, is_tidy, reversing_keeps_tidy }
 
@@ -132,10 +132,7 @@ fn repair_ring(outline: Outline, twice_area: Integer, placement: Placement?) -> 
     return RepairedRing { points, numbers, placement, twice_area }
   }
 
-  prove every spot: Spot { winding(points.reversed(), spot) == -winding(points, spot) } by {
-    ground.ring_reversed(points, spot)
-  }
-
+  proof ground.reversing_negates_winding(points)
   proof reversing_keeps_tidy(points)
   proof area.shoelace_reversed(points)
 

@@ -1,7 +1,7 @@
 // Takes the repeated corners and the spikes out of a closed ring.
 import ./faults { Edge, has_corner }
 import ./geometry { Point, side, turn }
-import ./ground { Spot, ray_crossing, winding }
+import ./ground { Spot, ray_crossing, reversing_negates_winding, winding }
 import ./segments { Segment }
 
 part proofs/tidy
@@ -134,77 +134,56 @@ fn without_trips(points: [Point]) -> Outline {
   claim result.loses_only_the_trip_of(points)
   claim every spot: Spot { winding(result.points, spot) == winding(points, spot) }
 
-  // In "a, b, a, b", either corner could be the tip. Working backward keeps the first listing of
-  // both.
-  var kept = Outline { points: [], numbers: [] }
-  kept.points.reserve(points.size)
-  kept.numbers.reserve(points.size)
-  spec backward = points.reversed()
-  for at, corner in reverse points {
-    invariant kept.points.size <= points.size - at and kept.is_numbered_as_in(points)
-    invariant if at < points.size {
-      kept.points.first() == points[0] and kept.points.last() == points[at]
-    }
-
-    invariant if is_tidy(points) { kept.points == backward[..points.size - at] }
-    invariant every tip in 0..points.size {
-      if is_only_trip(points, tip) { kept.points == left_from(points, tip, at).reversed() }
-    }
-
-    invariant every spot: Spot {
-      winding(kept.points, spot) == winding(backward[..points.size - at], spot)
-    }
-
-    prove every tip in 0..points.size {
-      if is_only_trip(points, tip)
-          and kept.points.size >= 2
-          and kept.points[kept.points.size - 2] == corner {
-        left_from(points, tip, at) == left_from(points, tip, at + 1)[1..]
-      }
-    } by {
-      only_the_trip_returns(points, tip, at)
-    }
-
-    kept.push_dropping_trip(corner, at + 1)
-  }
-
-  // The ring may start at the tip of a trip.
-  var start: Size = 0, end = kept.points.size
-  while end - start >= 3 and kept.points[start + 1] == kept.points[end - 2] {
-    decreases end
-    invariant start < end <= kept.points.size and kept.points[start] == kept.points[end - 1]
-    invariant if is_tidy(kept.points.reversed()) { start == 0 and end == kept.points.size }
-    invariant every spot: Spot {
-      winding(kept.points[start..end], spot) == winding(backward, spot)
-    }
-
-    prove every spot: Spot {
-      winding(kept.points[start + 1..end - 1], spot) == winding(kept.points[start..end], spot)
-    } by {
-      ground.without_first(kept.points[start..end - 1], spot)
-      ground.detour_on_line(
-        kept.points[start + 1],
-        kept.points[start],
-        kept.points[start + 1],
-        spot,
-      )
-    }
-
-    start += 1
-    end -= 1
-  }
-
-  prove every spot: Spot {
-    winding(kept.points[start..end].reversed(), spot) == winding(points, spot)
-  } by {
-    ground.ring_reversed(points, spot)
-    ground.ring_reversed(kept.points[start..end], spot)
-  }
+  kept = backward_without_trips(points)
+  start = trip_count_at_start(kept.points)
+  end = kept.points.size - start
+  proof reversing_negates_winding(points)
+  proof reversing_negates_winding(kept.points[start..end])
 
   Outline {
     points: kept.points[start..end].reversed(),
     numbers: kept.numbers[start..end].reversed(),
   }
+}
+
+// Lists the ring from its end to its start, without the repeats and trips that lie between those.
+// In "a, b, a, b", either corner could be the tip. Working backward keeps the first listing of
+// both.
+fn backward_without_trips(points: [Point]) -> Outline {
+  proved require ends_at_start(points)
+  claim result.has_worked_back_to(points, 0)
+
+  var kept = Outline { points: [], numbers: [] }
+  kept.points.reserve(points.size)
+  kept.numbers.reserve(points.size)
+  for at, corner in reverse points {
+    invariant kept.has_worked_back_to(points, at)
+
+    proof only_a_trip_is_dropped(points, kept.points, at)
+    kept.push_dropping_trip(corner, at + 1)
+  }
+
+  kept
+}
+
+// A ring may start at the tip of a trip, and taking that out may uncover another. Each one has a
+// corner at both ends of the list.
+fn trip_count_at_start(points: [Point]) -> Size {
+  proved require ends_at_start(points)
+  claim can_trim(points, result)
+  claim if is_tidy(points.reversed()) { result == 0 }
+
+  var count: Size = 0
+  while points.size - 2 * count >= 3 and points[count + 1] == points[points.size - count - 2] {
+    decreases points.size - count
+    invariant can_trim(points, count)
+    invariant if is_tidy(points.reversed()) { count == 0 }
+
+    proof trimming_a_trip(points, count)
+    count += 1
+  }
+
+  count
 }
 
 // Adds a corner to a path that's listed backward. If the corner is repeated, or a trip leaves from
