@@ -2,7 +2,6 @@
 import ./geojson { Collection, RingSpans, ShapeSpans }
 import ./inspect { Inspection }
 import ./repair { RepairedShape }
-import ./shapes { Shape }
 import ./spans { Span }
 
 data Edit { span: Span, replacement: List<u8> }
@@ -14,7 +13,7 @@ pub fn repaired_copy(text: [u8], collection: Collection, inspections: [Inspectio
   var edits = List<Edit>()
   for index, spans in collection.spans {
     edits.append(match inspections[index].repaired {
-      some(repaired) => repair_edits(text, collection.shapes[index], spans, repaired)
+      some(repaired) => repair_edits(text, spans, repaired)
       none => rejection_edits(text, spans)
     })
   }
@@ -50,26 +49,19 @@ fn rejection_edits(text: [u8], spans: ShapeSpans) -> List<Edit> {
 }
 
 // A shape that's accepted keeps a ring, so a Polygon's one list of rings is never removed.
-fn repair_edits(
-  text: [u8],
-  shape: Shape,
-  spans: ShapeSpans,
-  repaired: RepairedShape,
-) -> List<Edit> {
+fn repair_edits(text: [u8], spans: ShapeSpans, repaired: RepairedShape) -> List<Edit> {
   var edits = List<Edit>(), is_emptied = List<Bool>(), first_ring: Size = 0
   for polygon in spans.polygons {
-    written = shape.rings[first_ring..first_ring + polygon.rings.size]
     rings = repaired.rings[first_ring..first_ring + polygon.rings.size]
     first_ring += rings.size
 
-    is_collapsed = rings.map(ring => ring.placement is none)
-    is_emptied.push(is_collapsed.has(true) and not is_collapsed.has(false))
+    is_emptied.push(not rings.is_empty() and rings.all(ring => ring is :dropped))
     if is_emptied.last() == true { continue }
 
-    edits.append(removals(polygon.rings.map(ring => ring.whole), at => is_collapsed[at]))
+    edits.append(removals(polygon.rings.map(ring => ring.whole), at => rings[at] is :dropped))
     for at, ring in rings {
-      if not is_collapsed[at] and ring.points != written[at].points {
-        edits.append(ring_edits(text, polygon.rings[at], ring.numbers))
+      if ring is :rewritten(sound) {
+        edits.append(ring_edits(text, polygon.rings[at], sound.outline.numbers))
       }
     }
   }

@@ -5,6 +5,7 @@ import ./line_format { parse }
 import ./line_format_copy { repaired_copy }
 import ./segments { Segment }
 import ./shapes { Origin, Ring, Shape }
+import ./tidy { Outline }
 
 // Reads corners that are written as in a file.
 pub fn points(text: Str) -> List<Point> { parse("shape a\nring {text}")[0].rings[0].points }
@@ -41,6 +42,15 @@ pub fn without_polygons(take shape: Shape) -> Shape {
 
 // No shape has this many tangles, so all of them are listed.
 pub const high_limit = Int.max_value()
+
+// Returns what's left of a lone shell whose faults are harmless.
+pub fn repaired_outline(written: [Point]) -> Outline {
+  repaired = inspect(shape_of([[written]]), high_limit).repaired else panic("it's harmless")
+  match repaired.rings[0] {
+    :kept(sound) | :rewritten(sound) => sound.outline
+    :dropped => panic("an accepted shape keeps a ring")
+  }
+}
 
 // Returns the repaired copy of a file in the line format.
 pub fn repair_lines(text: Str) -> Text {

@@ -4,13 +4,13 @@ import ./apart { rings_are_apart }
 import ./area { twice_signed_area }
 import ./faults { Fault, needs_guesswork, tangle_count }
 import ./ground { same_ground }
-import ./nesting { Nesting, is_as_labeled, runs_right_way }
+import ./nesting { Nesting, is_as_labeled, roles_alternate, runs_right_way }
 import ./pinches { pinch_faults }
 import ./repair { RepairedShape, repair }
 import ./rings { check_ring, is_closed, is_closed_and_tidy }
 import ./shapes { Shape }
 import ./survey { Survey, all_edges, survey }
-import ./tidy { Outline, ends_at_start, is_only_trip, is_tidy, tidy, without_trip }
+import ./tidy { Outline, tidy }
 
 pub type Verdict = sound | repairable | rejected
 
@@ -31,16 +31,18 @@ pub type TangleLimit = Int where it >= 1
 
 pub fn inspect(shape: Shape, max_tangles: TangleLimit) -> Inspection {
   claim (result.repaired is none) == result.faults.any(fault => not fault.kind.is_harmless)
+
+  // Each ring keeps its ground, so one that's dropped had none.
   claim if result.repaired is some(repaired) {
-    repaired.rings.size == shape.rings.size
-      and repaired.has_exact_areas()
-      and repaired.has_roles()
-      and every index, ring in shape.rings {
-        ends_at_start(ring.points)
-          and ends_at_start(repaired.rings[index].points)
-          and is_tidy(repaired.rings[index].points)
-          and same_ground(repaired.rings[index].points, ring.points)
-      }
+    repaired.rings.size == shape.rings.size and every index, ring in repaired.rings {
+      same_ground(ring.points(), shape.rings[index].points)
+        and (ring is :dropped or is_closed_and_tidy(ring.points()))
+    }
+  }
+
+  // The areas are exact, and the rings are shells and holes by turns, from outside in.
+  claim if result.repaired is some(repaired) {
+    repaired.has_exact_areas() and roles_alternate(repaired.rings.map(ring => ring.placement()))
   }
 
   // A repair only picks among a ring's own corners, so none is moved or rounded.
@@ -73,43 +75,33 @@ pub fn inspect(shape: Shape, max_tangles: TangleLimit) -> Inspection {
   // A ring is changed only if it needs repair, and then needs no more.
   claim if result.repaired is some(repaired) {
     every index, ring in repaired.rings {
-      ring.could_keep(ring.points)
-        and (ring.points == shape.rings[index].points) == ring.could_keep(shape.rings[index].points)
-        and is_as_labeled(ring.placement, shape.rings[index].label)
+      ring.is_changed_only_if_faulty(shape.rings[index].points)
+        and is_as_labeled(ring.placement(), shape.rings[index].label)
     }
   }
 
   // A ring that would need no repair without one trip loses just that trip.
   claim if result.repaired is some(repaired) {
-    every index, ring in repaired.rings {
-      written = shape.rings[index].points
-      every tip in 0..written.size {
-        if is_only_trip(written, tip) and ring.could_keep(without_trip(written, tip)) {
-          ring.points == without_trip(written, tip)
-        }
-      }
-    }
+    every index, ring in repaired.rings { ring.loses_only_the_trip_of(shape.rings[index].points) }
   }
 
-  // If every ring is a polygon's shell or hole, then each hole that's kept is directly inside its
-  // own polygon's shell, which is kept too. So dropping collapsed rings never makes a hole a shell.
+  // If every ring is a polygon's shell or hole, then each hole that stays is directly inside its
+  // own polygon's shell, which stays too. So dropping collapsed rings never makes a hole a shell.
   claim if result.repaired is some(repaired)
       and every ring in shape.rings { ring.origin.unit is :polygon and ring.label is not none } {
     every index, ring in shape.rings {
-      if ring.label == :hole and repaired.rings[index].placement is some(placement) {
+      if ring.label == :hole and repaired.rings[index].placement() is some(placement) {
         placement.parent is some(parent)
           and shape.rings[parent].origin == ring.origin
           and shape.rings[parent].label == :shell
-          and repaired.rings[parent].placement is not none
+          and repaired.rings[parent] is not :dropped
       }
     }
   }
 
   // A shape that isn't rejected is called sound exactly when every ring is kept as it was.
   claim if result.repaired is some(repaired) {
-    result.faults.is_empty() == every index, ring in repaired.rings {
-      ring.placement is not none and ring.points == shape.rings[index].points
-    }
+    result.faults.is_empty() == every ring in repaired.rings { ring is :kept(_) }
   }
 
   var faults = List<Fault>(), outlines = List<Outline>()
@@ -141,7 +133,8 @@ pub fn inspect(shape: Shape, max_tangles: TangleLimit) -> Inspection {
     return Inspection { faults, has_more_tangles, repaired: none }
   }
 
-  Inspection { faults, has_more_tangles, repaired: repair(outlines, twice_areas, nesting) }
+  repaired = repair(shape, outlines, twice_areas, nesting.placements)
+  Inspection { faults, has_more_tangles, repaired }
 }
 
 data Layout { nesting: Nesting, has_more_tangles: Bool }

@@ -1,5 +1,5 @@
 import ./area
-import ./helpers { high_limit, points, shape_of }
+import ./helpers { high_limit, points, repaired_outline, shape_of }
 import ./line_format { parse }
 import ./report
 
@@ -186,10 +186,7 @@ test "another polygon's stray hole isn't a shell" {
     == "rejected; stray hole at (0 0) 2:1-2; stray hole at (2 2) 4:4-5 2:1-2"
 }
 
-fn kept_corners(ring: Str) -> List<Size> {
-  repaired = inspect(shape_of([[points(ring)]]), high_limit).repaired else panic("it's harmless")
-  repaired.rings[0].numbers
-}
+fn kept_corners(ring: Str) -> List<Size> { repaired_outline(points(ring)).numbers }
 
 test "a repaired ring says which corners it kept, and ends with its first" {
   expect kept_corners("0 0, 4 0, 4 0, 0 4, 0 0") == [1, 2, 4, 1]

@@ -20,10 +20,10 @@ pub fn repaired_copy(text: Str, shapes: [Shape], inspections: [Inspection]) -> T
 
     for at, ring in shape.rings {
       edit line = lines[ring.origin.number - 1]
-      if repaired.rings[at].placement is none {
-        line.insert(0, "# collapsed: ")
-      } else if repaired.rings[at].points != ring.points {
-        line = with_points(line, ring, repaired.rings[at].points)
+      match repaired.rings[at] {
+        :kept(_) => {}
+        :rewritten(sound) => line = with_points(line, ring, sound.outline.points)
+        :dropped => line.insert(0, "# collapsed: ")
       }
     }
   }

@@ -74,8 +74,10 @@ fn MixedFeatures.ring(self, edit rng: Rng, corners: [Point], repaired: RepairedR
     positions.push(array(edit rng, numbers))
   }
 
-  if repaired is some(ring) and (ring.placement is none or ring.points != corners) {
-    kept = if ring.placement is none { [] } else { ring.numbers.map(at => positions[at - 1].text) }
+  if repaired is some(:dropped) {
+    for edit position in positions { position.repaired = "" }
+  } else if repaired is some(:kept(ring) | :rewritten(ring)) and ring.outline.points != corners {
+    kept = ring.outline.numbers.map(at => positions[at - 1].text)
     for at, edit position in positions { position.repaired = kept.get(at) else "" }
   }
 

@@ -1,6 +1,7 @@
 // Draws a file of many shapes, and works out all that a run should print and write. It keeps its
 // own count of the lines, and takes verdicts, roles and areas from the model.
 import random { Rng }
+import ./geometry { Point }
 import ./helpers { corners_text, high_limit }
 import ./inspect { inspect }
 import ./line_format { parse }
@@ -124,7 +125,11 @@ fn MixedFile.add_ring(edit self, edit rng: Rng, drawn: Shape, index: Size) -> Si
   ending = line_ending(edit rng)
   line = "{start}{corners_text(ring.points, ",")}{ending}"
   repaired = inspect(drawn, high_limit).repaired else return @add_line(line, "# rejected: {line}")
-  corners = repaired.rings[index].points
+  corners: List<Point> = match repaired.rings[index] {
+    :kept(sound) | :rewritten(sound) => sound.outline.points
+    :dropped => []
+  }
+
   in_copy = if model.ring_descriptions(drawn)[index] == "collapsed" {
     "# collapsed: {line}"
   } else if corners == ring.points {

@@ -1,145 +1,155 @@
 // Builds the repair of a shape whose faults are all harmless.
 import big { Integer }
 import ./area { shoelace }
-import ./faults { has_corner }
 import ./geometry { Point }
 import ./ground { same_ground }
-import ./nesting { Nesting, Placement, roles_alternate, runs_right_way }
-import ./tidy { Outline, ends_at_start, is_tidy, reversing_keeps_tidy }
+import ./nesting { Placement, runs_right_way }
+import ./rings { is_closed_and_tidy }
+import ./shapes { Shape }
+import ./tidy { Outline, is_only_trip, is_tidy, reversing_keeps_tidy, without_trip }
 
-// A collapsed ring has no placement and no area.
-pub data RepairedRing {
-  points: List<Point>,
-  numbers: List<Size>,  // of those corners in the file, counted from 1
-  placement: Placement?,
+// There's a ring here for each of the shape's.
+pub data RepairedShape { rings: List<RepairedRing>, twice_area: Integer }
+
+// What becomes of a ring in the copy. It's dropped if it has collapsed.
+pub type RepairedRing = kept(SoundRing) | rewritten(SoundRing) | dropped
+
+// A hole's area is negative.
+pub data SoundRing { outline: Outline, placement: Placement, twice_area: Integer }
+
+pub fn repair(
+  shape: Shape,
+  outlines: [Outline],
+  twice_areas: [Integer],
+  placements: [Placement?],
+) -> RepairedShape {
+  proved require outlines.size == shape.rings.size and placements.size == shape.rings.size
+  proved require twice_areas.size == shape.rings.size and every index, ring in shape.rings {
+    ring.points.size >= 2
+      and outlines[index].is_result_of_tidying(ring.points)
+      and outlines[index].is_numbered_as_in(ring.points)
+      and twice_areas[index].value() == shoelace(outlines[index].points)
+  }
+
+  claim result.rings.size == shape.rings.size and result.has_exact_areas()
+  claim every index, ring in result.rings {
+    ring.is_repair_of(shape.rings[index].points) and ring.placement() == placements[index]
+  }
+
+  var repaired = List<RepairedRing>(), total = Integer.from_int(0)
+  for index, written in shape.rings {
+    // The total is the signed area of the rings so far.
+    invariant repaired.size == index
+      and total.value() == repaired.sum(ring => shoelace(ring.points()))
+    invariant every at, ring in repaired {
+      ring.has_exact_area()
+        and ring.is_repair_of(shape.rings[at].points)
+        and ring.placement() == placements[at]
+    }
+
+    ring = repair_ring(written.points, outlines[index], twice_areas[index], placements[index])
+    if ring is :kept(sound) | :rewritten(sound) { total = total.add(sound.twice_area) }
+    repaired.push(ring)
+  }
+
+  RepairedShape { rings: repaired, twice_area: total }
+}
+
+// Turns a tidied ring around, if it runs the wrong way for its role.
+fn repair_ring(
+  written: [Point],
+  tidied: Outline,
   twice_area: Integer,
+  found: Placement?,
+) -> RepairedRing {
+  // The sweep is only tested, so check that it has met just the rings that have edges.
+  require (found is none) == tidied.is_collapsed()
+  proved require written.size >= 2 and twice_area.value() == shoelace(tidied.points)
+  proved require tidied.is_result_of_tidying(written) and tidied.is_numbered_as_in(written)
+  claim result.is_repair_of(written) and result.has_exact_area() and result.placement() == found
+
+  placement = found else return :dropped
+
+  // The file's last position may differ from its first in its spelling or its height.
+  var outline = copy tidied
+  outline.numbers[outline.numbers.size - 1] = outline.numbers[0]
+
+  if placement.is_backward(twice_area) {
+    proof ground.reversing_negates_winding(outline.points)
+    proof reversing_keeps_tidy(outline.points)
+    proof area.shoelace_reversed(outline.points)
+    turned = Outline { points: outline.points.reversed(), numbers: outline.numbers.reversed() }
+    return :rewritten(SoundRing { outline: turned, placement, twice_area: twice_area.neg() })
+  }
+
+  sound = SoundRing { outline, placement, twice_area }
+  if sound.outline.points == written { :kept(sound) } else { :rewritten(sound) }
+}
+
+pub spec fn RepairedRing.points(self) -> [Point] {
+  if self is :kept(sound) | :rewritten(sound) { sound.outline.points } else { [] }
+}
+
+pub spec fn RepairedRing.placement(self) -> Placement? {
+  if self is :kept(sound) | :rewritten(sound) { sound.placement } else { none }
+}
+
+// All that a repair promises of one ring's corners.
+pub spec fn RepairedRing.is_repair_of(self, written: [Point]) -> Bool {
+  same_ground(@points(), written)
+    and (self is :dropped or is_closed_and_tidy(@points()))
+    and @is_made_of(written)
+    and @is_changed_only_if_faulty(written)
+    and @loses_only_the_trip_of(written)
 }
 
 // Each corner is the one that has its number in the written ring, and the last is the first again.
 pub spec fn RepairedRing.is_made_of(self, written: [Point]) -> Bool {
-  @numbers.size == @points.size
-    and @numbers.last() == @numbers.first()
-    and every at, corner in @points { has_corner(written, @numbers[at], corner) }
+  match self {
+    :kept(sound) | :rewritten(sound) => sound.outline.is_numbered_as_in(written)
+      and sound.outline.numbers.last() == sound.outline.numbers.first()
+    :dropped => true
+  }
 }
 
-// The same, for a ring that was repaired from this outline.
-spec fn RepairedRing.is_picked_from(self, outline: Outline) -> Bool {
-  @numbers.size == @points.size
-    and @numbers.last() == @numbers.first()
-    and every at, corner in @points {
-      any from, other in outline.points {
-        other == corner and outline.numbers[from] == @numbers[at]
-      }
+// The ring is kept just when it needs no repair, and otherwise it needs no more.
+pub spec fn RepairedRing.is_changed_only_if_faulty(self, written: [Point]) -> Bool {
+  @could_keep(@points())
+    and (self is :kept(_)) == @could_keep(written)
+    and (self is :kept(_)) == (@points() == written)
+}
+
+// A ring that would need no repair without one trip loses just that trip. It's dropped only if the
+// trip was all of it.
+pub spec fn RepairedRing.loses_only_the_trip_of(self, written: [Point]) -> Bool {
+  every tip in 0..written.size {
+    if is_only_trip(written, tip) and @could_keep(without_trip(written, tip)) {
+      if self is :dropped { written.size == 3 } else { @points() == without_trip(written, tip) }
     }
-}
-
-// The ring's area, added for a shell and taken away for a hole, whichever way it runs.
-pub spec fn RepairedRing.twice_area_by_role(self) -> Int {
-  placement = @placement else return 0
-  if placement.role is :shell { shoelace(@points).abs() } else { -shoelace(@points).abs() }
+  }
 }
 
 // Whether these corners would need no repair, in this ring's role.
-pub spec fn RepairedRing.could_keep(self, points: [Point]) -> Bool {
-  is_tidy(points) and runs_right_way(@placement, shoelace(points))
+spec fn RepairedRing.could_keep(self, points: [Point]) -> Bool {
+  is_tidy(points) and runs_right_way(@placement(), shoelace(points))
 }
 
-// There's a ring here for each of the shape's. A hole's area is negative.
-pub data RepairedShape { rings: List<RepairedRing>, twice_area: Integer }
-
 pub spec fn RepairedShape.has_exact_areas(self) -> Bool {
-  @twice_area.value() == @rings.sum(ring => shoelace(ring.points))
+  @twice_area.value() == @rings.sum(ring => shoelace(ring.points()))
     and @twice_area.value() == @rings.sum(ring => ring.twice_area_by_role())
     and every ring in @rings { ring.has_exact_area() }
 }
 
-pub spec fn RepairedRing.has_exact_area(self) -> Bool {
-  @twice_area.value() == shoelace(@points) and @twice_area.value() == @twice_area_by_role()
+spec fn RepairedRing.has_exact_area(self) -> Bool {
+  match self {
+    :kept(sound) | :rewritten(sound) => sound.twice_area.value() == shoelace(@points())
+      and sound.twice_area.value() == @twice_area_by_role()
+    :dropped => true
+  }
 }
 
-// Only a collapsed ring has no role, and the others are shells and holes by turns, from outside in.
-pub spec fn RepairedShape.has_roles(self) -> Bool {
-  roles_alternate(@rings.map(ring => ring.placement))
-    and every ring in @rings { (ring.placement is none) == (ring.points.size < 2) }
-}
-
-pub fn repair(outlines: [Outline], twice_areas: [Integer], nesting: Nesting) -> RepairedShape {
-  proved require twice_areas.size == outlines.size and nesting.placements.size == outlines.size
-  proved require roles_alternate(nesting.placements)
-  proved require every index, outline in outlines {
-    ends_at_start(outline.points)
-      and is_tidy(outline.points)
-      and twice_areas[index].value() == shoelace(outline.points)
-  }
-
-  claim result.rings.size == outlines.size and result.has_exact_areas() and result.has_roles()
-  claim every index, ring in result.rings {
-    same_ground(ring.points, outlines[index].points)
-      and ends_at_start(ring.points)
-      and is_tidy(ring.points)
-      and ring.placement == nesting.placements[index]
-      and ring.is_picked_from(outlines[index])
-      and ring.could_keep(ring.points)
-      and (ring.points == outlines[index].points) == ring.could_keep(outlines[index].points)
-  }
-
-  var rings = List<RepairedRing>(), total = Integer.from_int(0)
-  for index, outline in outlines {
-    // The total is the signed area of the rings so far.
-    invariant rings.size == index and total.value() == rings.sum(ring => shoelace(ring.points))
-    invariant every at, ring in rings {
-      ring.has_exact_area()
-        and ring.placement == nesting.placements[at]
-        and ring.is_picked_from(outlines[at])
-        and (ring.placement is none) == (ring.points.size < 2)
-        and same_ground(ring.points, outlines[at].points)
-        and ends_at_start(ring.points)
-        and is_tidy(ring.points)
-        and (ring.points == outlines[at].points) == ring.could_keep(outlines[at].points)
-    }
-
-    ring = repair_ring(outline, twice_areas[index], nesting.placements[index])
-    total = total.add(ring.twice_area)
-    rings.push(ring)
-  }
-
-  RepairedShape { rings, twice_area: total }
-}
-
-// Turns a tidied ring around, if it runs the wrong way for its role.
-fn repair_ring(outline: Outline, twice_area: Integer, placement: Placement?) -> RepairedRing {
-  // The copy leaves out a ring that has no placement, so the sweep must have met all the others.
-  require (placement is none) == (outline.points.size < 2)
-  proved require ends_at_start(outline.points)
-    and is_tidy(outline.points)
-    and twice_area.value() == shoelace(outline.points)
-  claim result.is_picked_from(outline)
-  claim result.has_exact_area()
-    and result.placement == placement
-    and result.points.size == outline.points.size
-  claim same_ground(result.points, outline.points)
-    and ends_at_start(result.points)
-    and is_tidy(result.points)
-  claim (result.points == outline.points) == result.could_keep(outline.points)
-
-  points = outline.points
-
-  // The file's last position may differ from its first in its spelling or its height.
-  var numbers = copy outline.numbers
-  numbers[numbers.size - 1] = numbers[0]
-
-  if not (placement is some(found) and found.is_backward(twice_area)) {
-    return RepairedRing { points, numbers, placement, twice_area }
-  }
-
-  proof ground.reversing_negates_winding(points)
-  proof reversing_keeps_tidy(points)
-  proof area.shoelace_reversed(points)
-
-  RepairedRing {
-    points: points.reversed(),
-    numbers: numbers.reversed(),
-    placement,
-    twice_area: twice_area.neg(),
-  }
+// The ring's area, added for a shell and taken away for a hole, whichever way it runs.
+spec fn RepairedRing.twice_area_by_role(self) -> Int {
+  placement = @placement() else return 0
+  if placement.role is :shell { shoelace(@points()).abs() } else { -shoelace(@points()).abs() }
 }

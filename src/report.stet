@@ -94,9 +94,13 @@ fn fault_row(shape: Shape, fault: Fault, grid: Grid) -> List<Text> {
 }
 
 pub fn ring_text(ring: RepairedRing) -> Text {
-  placement = ring.placement else return "collapsed"
-  inside = if placement.parent is some(parent) { " in ring {parent + 1}" } else { "" }
-  "{placement.role.name}{inside}, area {area_text(ring.twice_area.abs())}"
+  match ring {
+    :kept(sound) | :rewritten(sound) => {
+      inside = if sound.placement.parent is some(parent) { " in ring {parent + 1}" } else { "" }
+      "{sound.placement.role.name}{inside}, area {area_text(sound.twice_area.abs())}"
+    }
+    :dropped => "collapsed"
+  }
 }
 
 pub fn fault_text(fault: Fault, grid: Grid = Grid {}) -> Text {

@@ -3,7 +3,7 @@ import big { Integer }
 import random
 import ./faults { Edge, Fault, Kind, Location }
 import ./geometry { Point }
-import ./helpers { Polygon, high_limit, repair_lines, shape_of, without_polygons }
+import ./helpers { Polygon, high_limit, repair_lines, repaired_outline, shape_of, without_polygons }
 import ./inspect { Inspection, inspect }
 import ./line_format { parse }
 import ./model { Judgment, Step, encloses, finding, judge, step_name, walk }
@@ -230,8 +230,7 @@ test "nested rings get the model's faults, however they're labeled or sorted int
 
 // `numbers` are those of the corners that should be kept, up to the closing one.
 fn expect_repaired_to(written: [Point], ring: [Point], numbers: [Int]) {
-  repaired = inspect(shape_of([[written]]), high_limit).repaired else panic("it's harmless")
-  kept = repaired.rings[0]
+  kept = repaired_outline(written)
   expect (written, kept.points) == (written, ring)
   expect (written, kept.numbers.map(number => Int(number))) == (written, numbers + numbers[..1])
 }
