@@ -1,7 +1,9 @@
 // What it means for rings not to meet themselves or each other. Only claims use this module.
+import big { Integer }
 import ./faults { Edge }
 import ./geometry { Point, turn }
 import ./ground { Spot, turn_to }
+import ./rings { TidiedRing }
 import ./segments { Crossing, Segment, share_exactly }
 import ./tidy { Outline }
 
@@ -16,12 +18,14 @@ pub spec fn are_clear(a: Segment, b: Segment, is_one_ring: Bool) -> Bool {
 
 // No ring meets itself or another. One that does so where an edge ends also does where the next
 // starts.
-pub spec fn rings_are_apart(outlines: [Outline]) -> Bool {
-  every r, a in outlines {
-    every s, b in outlines {
-      every i in 1..a.points.size {
-        every j in 1..b.points.size {
-          (r == s and i == j) or are_clear(a.segment_to(i), b.segment_to(j), r == s)
+pub spec fn rings_are_apart(tidied: [TidiedRing]) -> Bool {
+  every r, first in tidied {
+    every s, second in tidied {
+      if first is :outlined(a, _) and second is :outlined(b, _) {
+        every i in 1..a.points.size {
+          every j in 1..b.points.size {
+            (r == s and i == j) or are_clear(a.segment_to(i), b.segment_to(j), r == s)
+          }
         }
       }
     }
@@ -77,10 +81,14 @@ pub proof fn at_shared_point(edges: [Edge], first: Size, second: Size, point: Po
 
 // An ordinary shape, a square with a hole, meets the definition. So claims that assume it aren't
 // empty.
-pub proof fn a_field_with_a_pond_is_apart(field: Outline, pond: Outline) {
+pub proof fn a_field_with_a_pond_is_apart(
+  field: Outline,
+  pond: Outline,
+  areas: (Integer, Integer),
+) {
   require field.points == [corner(0, 0), corner(9, 0), corner(9, 9), corner(0, 9), corner(0, 0)]
   require pond.points == [corner(2, 2), corner(2, 5), corner(5, 2), corner(2, 2)]
-  claim rings_are_apart([field, pond])
+  claim rings_are_apart([:outlined(field, areas.0), :outlined(pond, areas.1)])
 }
 
 fn corner(x: Int, y: Int) -> Point { Point { x, y } }

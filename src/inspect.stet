@@ -1,16 +1,14 @@
 // Finds a shape's faults, and repairs it if they're all harmless.
-import big { Integer }
 import ./apart { rings_are_apart }
-import ./area { twice_signed_area }
+import ./area
 import ./faults { Fault, needs_guesswork, tangle_count }
 import ./ground { same_ground }
-import ./nesting { Nesting, is_as_labeled, roles_alternate, runs_right_way }
+import ./nesting { Nesting, is_as_labeled, roles_alternate }
 import ./pinches { pinch_faults }
 import ./repair { RepairedShape, repair }
-import ./rings { check_ring, is_closed, is_closed_and_tidy }
+import ./rings { TidiedRing, are_rings_of, is_closed, is_closed_and_tidy, ring_faults, tidy_ring }
 import ./shapes { Shape }
 import ./survey { Survey, all_edges, survey }
-import ./tidy { Outline, tidy }
 
 pub type Verdict = sound | repairable | rejected
 
@@ -66,8 +64,8 @@ pub fn inspect(shape: Shape, max_tangles: TangleLimit) -> Inspection {
 
   // It's never rejected if, without their spikes, its rings enclose something and don't meet.
   claim if every ring in shape.rings { is_closed(ring.points) and ring.label is none } {
-    tidied = shape.rings.map(ring => tidy(ring.points))
-    if rings_are_apart(tidied) and any outline in tidied { not outline.is_collapsed() } {
+    tidied = shape.rings.map(ring => tidy_ring(ring.points))
+    if rings_are_apart(tidied) and any ring in tidied { ring is not :collapsed } {
       result.repaired is not none
     }
   }
@@ -104,37 +102,41 @@ pub fn inspect(shape: Shape, max_tangles: TangleLimit) -> Inspection {
     result.faults.is_empty() == every ring in repaired.rings { ring is :kept(_) }
   }
 
-  var faults = List<Fault>(), outlines = List<Outline>()
-  for index, ring in shape.rings {
-    invariant needs_guesswork(faults) or every at in 0..index {
-      is_closed(shape.rings[at].points)
-        and outlines[at].is_result_of_tidying(shape.rings[at].points)
-    }
-
-    invariant faults.is_empty()
-      == every at in 0..index { is_closed_and_tidy(shape.rings[at].points) }
-    invariant every fault in faults { fault.is_in(shape) }
-    invariant tangle_count(faults) == 0
-    invariant every at in 0..index { outlines[at].is_numbered_as_in(shape.rings[at].points) }
-    invariant if every at in 0..index { is_closed(shape.rings[at].points) } {
-      not needs_guesswork(faults)
-        and every at in 0..index { outlines[at] == tidy(shape.rings[at].points) }
-    }
-
-    // An open ring takes no part in the later checks.
-    outlines.push(check_ring(index, ring.points, edit faults)
-      else Outline { points: [], numbers: [] })
-  }
-
-  twice_areas = outlines.map(outline => twice_signed_area(outline.points))
-  Layout { nesting, has_more_tangles } =
-    take check_layout(shape, outlines, twice_areas, max_tangles, edit faults)
+  tidied = shape.rings.map(ring => tidy_ring(ring.points))
+  var faults = written_faults(shape, tidied)
+  Layout { nesting, has_more_tangles } = take check_layout(shape, tidied, max_tangles, edit faults)
   if needs_guesswork(faults) {
     return Inspection { faults, has_more_tangles, repaired: none }
   }
 
-  repaired = repair(shape, outlines, twice_areas, nesting.placements)
+  repaired = repair(shape, tidied, nesting.placements)
   Inspection { faults, has_more_tangles, repaired }
+}
+
+// The faults that show without comparing any edges.
+fn written_faults(shape: Shape, tidied: [TidiedRing]) -> List<Fault> {
+  proved require are_rings_of(shape, tidied)
+  claim every fault in result { fault.is_in(shape) and not fault.kind.is_tangle() }
+  claim needs_guesswork(result)
+    == ((any ring in tidied { ring is :open }) or every ring in tidied { ring is :collapsed })
+  claim result.is_empty()
+    == (shape.rings.size > 0 and every ring in shape.rings { is_closed_and_tidy(ring.points) })
+
+  var faults = List<Fault>()
+  for index, ring in shape.rings {
+    invariant every fault in faults { fault.is_in(shape) and not fault.kind.is_tangle() }
+    invariant needs_guesswork(faults) == any at in 0..index { tidied[at] is :open }
+    invariant faults.is_empty()
+      == every at in 0..index { is_closed_and_tidy(shape.rings[at].points) }
+
+    faults.append(ring_faults(index, ring.points, tidied[index]))
+  }
+
+  if tidied.all(ring => ring is :collapsed) {
+    faults.push(Fault { kind: :empty_shape, location: :whole_shape, edges: [] })
+  }
+
+  faults
 }
 
 data Layout { nesting: Nesting, has_more_tangles: Bool }
@@ -142,13 +144,11 @@ data Layout { nesting: Nesting, has_more_tangles: Bool }
 // Adds the faults in how the tidied rings lie.
 fn check_layout(
   shape: Shape,
-  outlines: [Outline],
-  twice_areas: [Integer],
+  tidied: [TidiedRing],
   max_tangles: TangleLimit,
   edit faults: List<Fault>,
 ) -> Layout {
-  proved require outlines.size == shape.rings.size and twice_areas.size == shape.rings.size
-  proved require every index, ring in shape.rings { outlines[index].is_numbered_as_in(ring.points) }
+  proved require are_rings_of(shape, tidied)
   proved require every fault in faults { fault.is_in(shape) }
   proved require tangle_count(faults) == 0
   claim tangle_count(faults) <= max_tangles
@@ -159,21 +159,20 @@ fn check_layout(
   claim every fault in faults { fault.is_in(shape) }
   claim if needs_guesswork(old faults) { needs_guesswork(faults) }
   claim result.nesting.labels == shape.rings.map(ring => ring.label)
-  claim if rings_are_apart(outlines) and not needs_guesswork(old faults) {
+  claim if rings_are_apart(tidied) and not needs_guesswork(old faults) {
     needs_guesswork(faults)
-      == ((every outline in outlines { outline.is_collapsed() })
-        or any index in 0..shape.rings.size { not result.nesting.is_as_stated(index, shape.rings) })
+      == (any index in 0..shape.rings.size { not result.nesting.is_as_stated(index, shape.rings) })
   }
 
   claim if not needs_guesswork(faults) {
     (every index in 0..shape.rings.size { result.nesting.is_as_stated(index, shape.rings) })
       and faults.is_empty()
         == ((old faults).is_empty() and every index in 0..shape.rings.size {
-          runs_right_way(result.nesting.placements[index], twice_areas[index].value())
+          result.nesting.needs_no_reversing(index, tidied[index])
         })
   }
 
-  edges = all_edges(outlines)
+  edges = all_edges(tidied)
   prove every edge in edges { edge.is_in(shape) }
   Survey { tangles, has_more_tangles, nesting, touches } =
     take survey(edges, shape.rings.map(ring => ring.label), max_tangles)
@@ -181,10 +180,6 @@ fn check_layout(
 
   // While a ring is open or edges cross, there's no telling what's inside what.
   if needs_guesswork(faults) { return Layout { nesting, has_more_tangles } }
-
-  if edges.is_empty() {
-    faults.push(Fault { kind: :empty_shape, location: :whole_shape, edges: [] })
-  }
 
   for index in 0..shape.rings.size {
     invariant needs_guesswork(faults)
@@ -200,14 +195,13 @@ fn check_layout(
 
   for index in 0..shape.rings.size {
     invariant faults.is_empty()
-      == ((old faults).is_empty() and every at in 0..index {
-        runs_right_way(nesting.placements[at], twice_areas[at].value())
-      })
+      == ((old faults).is_empty()
+        and every at in 0..index { nesting.needs_no_reversing(at, tidied[at]) })
 
     invariant every fault in faults { fault.is_in(shape) }
     invariant tangle_count(faults) == 0 and not needs_guesswork(faults)
 
-    if nesting.direction_fault(index, twice_areas[index]) is some(fault) { faults.push(fault) }
+    if nesting.direction_fault(index, tidied[index]) is some(fault) { faults.push(fault) }
   }
 
   faults.append(pinch_faults(touches, nesting))

@@ -3,6 +3,7 @@
 // overlap.
 import big { Integer }
 import ./faults { Edge, Fault, Kind }
+import ./rings { TidiedRing }
 import ./shapes { Ring, Role }
 import ./sweep { Stop }
 
@@ -151,11 +152,17 @@ pub fn Nesting.label_fault(self, ring: Size, rings: [Ring]) -> Fault? {
   fault
 }
 
-pub fn Nesting.direction_fault(self, ring: Size, twice_area: Integer) -> Fault? {
-  claim (result is none) == runs_right_way(@placements[ring], twice_area.value())
+pub spec fn Nesting.needs_no_reversing(self, ring: Size, tidied: TidiedRing) -> Bool {
+  :outlined(_, twice_area) = tidied else return true
+  runs_right_way(@placements[ring], twice_area.value())
+}
+
+pub fn Nesting.direction_fault(self, ring: Size, tidied: TidiedRing) -> Fault? {
+  claim (result is none) == @needs_no_reversing(ring, tidied)
   claim if result is some(fault) { fault.kind is :wrong_direction and @has_edges_of(fault) }
 
   placement = try @placements[ring]
+  :outlined(_, twice_area) = tidied else return none
   if placement.is_backward(twice_area) { placement.fault(:wrong_direction) } else { none }
 }
 

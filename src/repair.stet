@@ -4,7 +4,7 @@ import ./area { shoelace }
 import ./geometry { Point }
 import ./ground { same_ground }
 import ./nesting { Placement, runs_right_way }
-import ./rings { is_closed_and_tidy }
+import ./rings { TidiedRing, are_rings_of, is_closed_and_tidy }
 import ./shapes { Shape }
 import ./tidy { Outline, is_only_trip, is_tidy, reversing_keeps_tidy, without_trip }
 
@@ -17,20 +17,8 @@ pub type RepairedRing = kept(SoundRing) | rewritten(SoundRing) | dropped
 // A hole's area is negative.
 pub data SoundRing { outline: Outline, placement: Placement, twice_area: Integer }
 
-pub fn repair(
-  shape: Shape,
-  outlines: [Outline],
-  twice_areas: [Integer],
-  placements: [Placement?],
-) -> RepairedShape {
-  proved require outlines.size == shape.rings.size and placements.size == shape.rings.size
-  proved require twice_areas.size == shape.rings.size and every index, ring in shape.rings {
-    ring.points.size >= 2
-      and outlines[index].is_result_of_tidying(ring.points)
-      and outlines[index].is_numbered_as_in(ring.points)
-      and twice_areas[index].value() == shoelace(outlines[index].points)
-  }
-
+pub fn repair(shape: Shape, tidied: [TidiedRing], placements: [Placement?]) -> RepairedShape {
+  proved require are_rings_of(shape, tidied) and placements.size == shape.rings.size
   claim result.rings.size == shape.rings.size and result.has_exact_areas()
   claim every index, ring in result.rings {
     ring.is_repair_of(shape.rings[index].points) and ring.placement() == placements[index]
@@ -47,7 +35,7 @@ pub fn repair(
         and ring.placement() == placements[at]
     }
 
-    ring = repair_ring(written.points, outlines[index], twice_areas[index], placements[index])
+    ring = repair_ring(written.points, tidied[index], placements[index])
     if ring is :kept(sound) | :rewritten(sound) { total = total.add(sound.twice_area) }
     repaired.push(ring)
   }
@@ -56,22 +44,17 @@ pub fn repair(
 }
 
 // Turns a tidied ring around, if it runs the wrong way for its role.
-fn repair_ring(
-  written: [Point],
-  tidied: Outline,
-  twice_area: Integer,
-  found: Placement?,
-) -> RepairedRing {
+fn repair_ring(written: [Point], tidied: TidiedRing, found: Placement?) -> RepairedRing {
   // The sweep is only tested, so check that it has met just the rings that have edges.
-  require (found is none) == tidied.is_collapsed()
-  proved require written.size >= 2 and twice_area.value() == shoelace(tidied.points)
-  proved require tidied.is_result_of_tidying(written) and tidied.is_numbered_as_in(written)
+  require (found is none) == (tidied is :collapsed)
+  proved require tidied is not :open and tidied.comes_from(written)
   claim result.is_repair_of(written) and result.has_exact_area() and result.placement() == found
 
-  placement = found else return :dropped
+  :outlined(corners, twice_area) = tidied else return :dropped
+  placement = found else panic("the sweep has met this ring")
 
   // The file's last position may differ from its first in its spelling or its height.
-  var outline = copy tidied
+  var outline = copy corners
   outline.numbers[outline.numbers.size - 1] = outline.numbers[0]
 
   if placement.is_backward(twice_area) {

@@ -1,58 +1,101 @@
-// The faults that show in one ring's list of corners.
-import ./faults { Edge, Fault, needs_guesswork, tangle_count }
+// What becomes of one ring when it's tidied, and the faults that show in its list of corners.
+import big { Integer }
+import ./area { shoelace, twice_signed_area }
+import ./faults { Edge, Fault, needs_guesswork }
 import ./geometry { Point }
+import ./ground { Spot, winding }
 import ./segments { Segment }
-import ./tidy { Outline, ends_at_start, is_spike, is_tidy, tidy }
+import ./shapes { Shape }
+import ./tidy { Outline, ends_at_start, is_only_trip, is_spike, is_tidy, tidy }
+
+// Only a ring that has an outline takes part in the later checks. Its area is negative if it runs
+// clockwise.
+pub type TidiedRing = open | collapsed | outlined(outline: Outline, twice_area: Integer)
 
 // The ring, as it's written, lists its first corner again as its last. Otherwise it's open.
 pub spec fn is_closed(points: [Point]) -> Bool { points.size >= 2 and ends_at_start(points) }
 
-// The ring isn't open, and has no repeated corner and no spike.
 pub spec fn is_closed_and_tidy(points: [Point]) -> Bool { is_closed(points) and is_tidy(points) }
 
-// Returns the tidied ring, or none if it's open.
-pub fn check_ring(ring: Size, points: [Point], edit faults: List<Fault>) -> Outline? {
-  require points.size > 0
-  claim (result is not none) == is_closed(points)
-  claim if result is some(outline) { outline.is_result_of_tidying(points) }
-
-  claim needs_guesswork(faults) == (result is none or needs_guesswork(old faults))
-  claim tangle_count(faults) == tangle_count(old faults)
-  claim faults.is_empty() == ((old faults).is_empty() and is_closed_and_tidy(points))
-  claim if result is some(outline) {
-    outline.is_numbered_as_in(points) and outline == tidy(points)
+// What each case says of the ring as it's written.
+pub spec fn TidiedRing.comes_from(self, written: [Point]) -> Bool {
+  match self {
+    :open => not is_closed(written)
+    :collapsed => is_closed(written)
+      and not is_tidy(written)
+      and (every spot: Spot { winding(written, spot) == 0 })
+      and (written.size == 3 or every tip in 0..written.size { not is_only_trip(written, tip) })
+    :outlined(outline, twice_area) => is_closed(written)
+      and is_closed(outline.points)
+      and outline.is_result_of_tidying(written)
+      and outline.is_numbered_as_in(written)
+      and twice_area.value() == shoelace(outline.points)
   }
+}
 
-  claim (old faults).is_prefix_of(faults)
-  claim every at in (old faults).size..faults.size { faults[at].is_in_ring(ring, points) }
+pub spec fn TidiedRing.has_edge(self, edge: Edge) -> Bool {
+  self is :outlined(outline, _) and outline.has_edge(edge)
+}
 
-  (first, last) = (points[0], points[points.size - 1])
-  if points.size == 1 {
+pub spec fn are_rings_of(shape: Shape, tidied: [TidiedRing]) -> Bool {
+  tidied.size == shape.rings.size
+    and every index, ring in tidied { ring.comes_from(shape.rings[index].points) }
+}
+
+pub fn tidy_ring(written: [Point]) -> TidiedRing {
+  claim result.comes_from(written)
+  claim if result is :outlined(outline, _) { outline == tidy(written) }
+  claim if result is :collapsed { tidy(written).points.size == 1 }
+
+  if written.size < 2 or written[0] != written[written.size - 1] { return :open }
+
+  outline = tidy(written)
+  if outline.points.size == 1 { return :collapsed }
+
+  twice_area = twice_signed_area(outline.points)
+  :outlined(outline, twice_area)
+}
+
+// `ring` is the ring's index in its shape.
+pub fn ring_faults(ring: Size, written: [Point], tidied: TidiedRing) -> List<Fault> {
+  require written.size > 0
+  proved require tidied.comes_from(written)
+  claim result.is_empty() == is_closed_and_tidy(written)
+  claim needs_guesswork(result) == (tidied is :open)
+  claim every fault in result { fault.kind.is_harmless or fault.kind is :open_ring }
+  claim every fault in result { fault.is_in_ring(ring, written) }
+
+  match tidied {
+    :open => [open_ring_fault(ring, written)]
+    :collapsed => {
+      edge = written_edge(ring, written, 0)
+      [Fault { kind: :collapsed_ring, location: :point(written[0]), edges: [edge] }]
+    }
+    :outlined(outline, _) => {
+      if outline.points == written { return [] }
+      repeats_and_spikes(List.filled_by(written.size - 1, at => written_edge(ring, written, at)))
+    }
+  }
+}
+
+// The edge that leaves the corner at this index.
+fn written_edge(ring: Size, written: [Point], at: Size) -> Edge {
+  segment = Segment { from: written[at], to: written[at + 1] }
+  Edge { ring, from_corner: at + 1, to_corner: at + 2, segment }
+}
+
+// Names the edges at the ring's loose ends.
+fn open_ring_fault(ring: Size, written: [Point]) -> Fault {
+  gap = Segment { from: written[written.size - 1], to: written[0] }
+  if written.size == 1 {
     // A ring of one corner has no edge, so that corner stands for one.
-    edge = Edge { ring, from_corner: 1, to_corner: 1, segment: Segment { from: first, to: first } }
-    faults.push(Fault { kind: :open_ring, location: :point(first), edges: [edge] })
-    return none
+    edge = Edge { ring, from_corner: 1, to_corner: 1, segment: gap }
+    return Fault { kind: :open_ring, location: :point(written[0]), edges: [edge] }
   }
 
-  edges = Outline { points, numbers: List.filled_by(points.size, at => at + 1) }.edges(ring)
-  if first != last {
-    faults.push(Fault {
-      kind: :open_ring,
-      location: :stretch(Segment { from: last, to: first }),
-      edges: if edges.size == 1 { edges } else { [edges[0], edges[edges.size - 1]] },
-    })
-
-    return none
-  }
-
-  outline = tidy(points)
-  if outline.is_collapsed() {
-    faults.push(Fault { kind: :collapsed_ring, location: :point(first), edges: [edges[0]] })
-  } else if outline.points != points {
-    faults.append(repeats_and_spikes(edges))
-  }
-
-  outline
+  var edges: List<Edge> = [written_edge(ring, written, 0)]
+  if written.size > 2 { edges.push(written_edge(ring, written, written.size - 2)) }
+  Fault { kind: :open_ring, location: :stretch(gap), edges }
 }
 
 // A spike is reported once, at its tip, however many corners lead out to it.

@@ -4,10 +4,10 @@ import ./faults { Edge, Fault }
 import ./inspect
 import ./nesting { Nesting }
 import ./pinches { Touch }
+import ./rings { TidiedRing, is_closed }
 import ./shapes { Role }
 import ./sweep { sweep }
 import ./tangles { are_chained, are_tangles_among, is_lone_corner, tangles_at }
-import ./tidy { Outline }
 
 pub data Survey {
   tangles: List<Fault>,
@@ -55,21 +55,23 @@ pub fn survey(edges: [Edge], labels: [Role?], max_tangles: inspect.TangleLimit) 
   Survey { tangles, has_more_tangles, nesting, touches }
 }
 
-pub fn all_edges(outlines: [Outline]) -> List<Edge> {
-  claim are_chained(result)
-  claim result.is_empty() == every outline in outlines { outline.is_collapsed() }
-  claim if rings_are_apart(outlines) { edges_are_apart(result) }
-  claim every edge in result {
-    edge.ring < outlines.size and outlines[edge.ring].has_edge(edge)
+pub fn all_edges(tidied: [TidiedRing]) -> List<Edge> {
+  proved require every ring in tidied {
+    if ring is :outlined(outline, _) { is_closed(outline.points) }
   }
 
-  var edges = List<Edge>()
-  for index, outline in outlines {
-    invariant are_chained(edges)
-    invariant if rings_are_apart(outlines) { edges_are_apart(edges) }
-    invariant every edge in edges { edge.ring < index and outlines[edge.ring].has_edge(edge) }
+  claim are_chained(result)
+  claim result.is_empty() == every ring in tidied { ring is :open | :collapsed }
+  claim if rings_are_apart(tidied) { edges_are_apart(result) }
+  claim every edge in result { edge.ring < tidied.size and tidied[edge.ring].has_edge(edge) }
 
-    edges.append(outline.edges(index))
+  var edges = List<Edge>()
+  for index, ring in tidied {
+    invariant are_chained(edges)
+    invariant if rings_are_apart(tidied) { edges_are_apart(edges) }
+    invariant every edge in edges { edge.ring < index and tidied[edge.ring].has_edge(edge) }
+
+    if ring is :outlined(outline, _) { edges.append(outline.edges(index)) }
   }
 
   edges

@@ -9,8 +9,6 @@ part proofs/tidy
 // The corners of a ring that are left, each with its number in the file, counted from 1.
 pub data Outline { points: List<Point>, numbers: List<Size> } where numbers.size == points.size
 
-pub fn Outline.is_collapsed(self) -> Bool { @points.size < 2 }
-
 pub spec fn Outline.segment_to(self, at: Int) -> Segment {
   require 1 <= at < @points.size
 
