@@ -24,11 +24,6 @@ pub fn Kind.is_tangle(self) -> Bool {
   self is :self_crossing | :rings_cross | :self_touch | :overlap
 }
 
-// While a shape has such a fault, some of its checks are left out.
-pub fn Kind.may_hide_others(self) -> Bool {
-  @is_tangle() or self is :open_ring | :stray_hole | :nested_shell
-}
-
 // `ring` is an index in the shape's rings. The corners are numbered as in the file, from 1. They're
 // neighbors there, unless a spike or a repeated corner between them has been taken out.
 pub data Edge { ring: Size, from_corner: Size, to_corner: Size, segment: Segment }
@@ -38,6 +33,13 @@ pub type Location = point(Point) | crossing(Crossing) | stretch(Segment) | whole
 pub data Fault { kind: Kind, location: Location, edges: List<Edge> }
 
 pub fn needs_guesswork(faults: [Fault]) -> Bool { faults.any(fault => not fault.kind.is_harmless) }
+
+// While a shape has such a fault, `inspect` leaves out its later checks, and the report says so.
+pub fn may_hide_others(faults: [Fault]) -> Bool {
+  faults.any(fault => {
+    fault.kind.is_tangle() or fault.kind is :open_ring | :stray_hole | :nested_shell
+  })
+}
 
 pub spec fn tangle_count(faults: [Fault]) -> Int { faults.count(fault => fault.kind.is_tangle()) }
 

@@ -1,14 +1,14 @@
-// Finds a shape's faults, and repairs it if they're all harmless.
+// Judges a shape: runs the checks in order, and has it repaired if its faults are all harmless.
 import ./apart { rings_are_apart }
 import ./area
-import ./faults { Fault, needs_guesswork, tangle_count }
+import ./faults { Fault, may_hide_others, needs_guesswork, tangle_count }
 import ./ground { same_ground }
 import ./nesting { Nesting, is_as_labeled, roles_alternate }
 import ./pinches { pinch_faults }
 import ./repair { RepairedShape, repair }
 import ./rings { TidiedRing, are_rings_of, is_closed, is_closed_and_tidy, ring_faults, tidy_ring }
 import ./shapes { Shape }
-import ./survey { Survey, all_edges, survey }
+import ./survey { Survey, TangleLimit, survey }
 
 pub type Verdict = sound | repairable | rejected
 
@@ -23,9 +23,6 @@ pub fn Inspection.verdict(self) -> Verdict {
   if @repaired is none { return :rejected }
   if @faults.is_empty() { :sound } else { :repairable }
 }
-
-// How many tangles to list for a shape.
-pub type TangleLimit = Int where it >= 1
 
 pub fn inspect(shape: Shape, max_tangles: TangleLimit) -> Inspection {
   claim (result.repaired is none) == result.faults.any(fault => not fault.kind.is_harmless)
@@ -104,7 +101,18 @@ pub fn inspect(shape: Shape, max_tangles: TangleLimit) -> Inspection {
 
   tidied = shape.rings.map(ring => tidy_ring(ring.points))
   var faults = written_faults(shape, tidied)
-  Layout { nesting, has_more_tangles } = take check_layout(shape, tidied, max_tangles, edit faults)
+  Survey { tangles, has_more_tangles, nesting, touches } = take survey(shape, tidied, max_tangles)
+  faults.append(tangles)
+
+  // While a ring is open or edges cross, there's no telling what's inside what.
+  if not may_hide_others(faults) { faults.append(label_faults(shape, nesting)) }
+
+  // And while a label is wrong, there's no telling which way a ring should run, or what's ground.
+  if not may_hide_others(faults) {
+    faults.append(direction_faults(tidied, nesting))
+    faults.append(pinch_faults(touches, nesting))
+  }
+
   if needs_guesswork(faults) {
     return Inspection { faults, has_more_tangles, repaired: none }
   }
@@ -139,71 +147,40 @@ fn written_faults(shape: Shape, tidied: [TidiedRing]) -> List<Fault> {
   faults
 }
 
-data Layout { nesting: Nesting, has_more_tangles: Bool }
-
-// Adds the faults in how the tidied rings lie.
-fn check_layout(
-  shape: Shape,
-  tidied: [TidiedRing],
-  max_tangles: TangleLimit,
-  edit faults: List<Fault>,
-) -> Layout {
-  proved require are_rings_of(shape, tidied)
-  proved require every fault in faults { fault.is_in(shape) }
-  proved require tangle_count(faults) == 0
-  claim tangle_count(faults) <= max_tangles
-  claim if result.has_more_tangles {
-    needs_guesswork(faults) and tangle_count(faults) == max_tangles
+fn label_faults(shape: Shape, nesting: Nesting) -> List<Fault> {
+  proved require nesting.placements.size == shape.rings.size
+  claim every fault in result {
+    fault.kind is :stray_hole | :nested_shell and nesting.has_edges_of(fault)
   }
 
-  claim every fault in faults { fault.is_in(shape) }
-  claim if needs_guesswork(old faults) { needs_guesswork(faults) }
-  claim result.nesting.labels == shape.rings.map(ring => ring.label)
-  claim if rings_are_apart(tidied) and not needs_guesswork(old faults) {
-    needs_guesswork(faults)
-      == (any index in 0..shape.rings.size { not result.nesting.is_as_stated(index, shape.rings) })
-  }
+  claim result.is_empty()
+    == every index in 0..shape.rings.size { nesting.is_as_stated(index, shape.rings) }
 
-  claim if not needs_guesswork(faults) {
-    (every index in 0..shape.rings.size { result.nesting.is_as_stated(index, shape.rings) })
-      and faults.is_empty()
-        == ((old faults).is_empty() and every index in 0..shape.rings.size {
-          result.nesting.needs_no_reversing(index, tidied[index])
-        })
-  }
-
-  edges = all_edges(tidied)
-  prove every edge in edges { edge.is_in(shape) }
-  Survey { tangles, has_more_tangles, nesting, touches } =
-    take survey(edges, shape.rings.map(ring => ring.label), max_tangles)
-  faults.append(tangles)
-
-  // While a ring is open or edges cross, there's no telling what's inside what.
-  if needs_guesswork(faults) { return Layout { nesting, has_more_tangles } }
-
+  var faults = List<Fault>()
   for index in 0..shape.rings.size {
-    invariant needs_guesswork(faults)
-      or (faults == old faults and every at in 0..index { nesting.is_as_stated(at, shape.rings) })
-    invariant every fault in faults { fault.is_in(shape) }
-    invariant tangle_count(faults) == 0
+    invariant faults.is_empty() == every at in 0..index { nesting.is_as_stated(at, shape.rings) }
 
     if nesting.label_fault(index, shape.rings) is some(fault) { faults.push(fault) }
   }
 
-  // While a label is wrong, there's no telling which way a ring should run, or what's ground.
-  if needs_guesswork(faults) { return Layout { nesting, has_more_tangles } }
+  faults
+}
 
-  for index in 0..shape.rings.size {
-    invariant faults.is_empty()
-      == ((old faults).is_empty()
-        and every at in 0..index { nesting.needs_no_reversing(at, tidied[at]) })
-
-    invariant every fault in faults { fault.is_in(shape) }
-    invariant tangle_count(faults) == 0 and not needs_guesswork(faults)
-
-    if nesting.direction_fault(index, tidied[index]) is some(fault) { faults.push(fault) }
+fn direction_faults(tidied: [TidiedRing], nesting: Nesting) -> List<Fault> {
+  proved require nesting.placements.size == tidied.size
+  claim every fault in result {
+    fault.kind is :wrong_direction and nesting.has_edges_of(fault)
   }
 
-  faults.append(pinch_faults(touches, nesting))
-  Layout { nesting, has_more_tangles }
+  claim result.is_empty() == every index, ring in tidied { nesting.needs_no_reversing(index, ring) }
+
+  var faults = List<Fault>()
+  for index, ring in tidied {
+    invariant faults.is_empty()
+      == every at in 0..index { nesting.needs_no_reversing(at, tidied[at]) }
+
+    if nesting.direction_fault(index, ring) is some(fault) { faults.push(fault) }
+  }
+
+  faults
 }

@@ -5,11 +5,12 @@ import system
 import ./geojson { Collection }
 import ./geojson_copy
 import ./grid { Decimals, Grid }
-import ./inspect { Inspection, TangleLimit, inspect }
+import ./inspect { Inspection, inspect }
 import ./line_format
 import ./line_format_copy
 import ./report
 import ./shapes { Shape, Unit }
+import ./survey { TangleLimit }
 
 claim never uses files except [io.read, io.read_text, io.is_same_file, io.save_or_print]
 claim never uses io.save_or_print except [run]

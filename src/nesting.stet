@@ -4,7 +4,7 @@
 import big { Integer }
 import ./faults { Edge, Fault, Kind }
 import ./rings { TidiedRing }
-import ./shapes { Ring, Role }
+import ./shapes { Ring, Role, Shape }
 import ./sweep { Stop }
 
 pub data Placement {
@@ -51,6 +51,12 @@ pub spec fn roles_alternate(placements: [Placement?]) -> Bool {
 pub spec fn Nesting.is_among(self, edges: [Edge]) -> Bool {
   every found in @placements {
     if found is some(placement) { edges.has(placement.first_edge) }
+  }
+}
+
+pub spec fn Nesting.is_in(self, shape: Shape) -> Bool {
+  @placements.size == shape.rings.size and every found in @placements {
+    if found is some(placement) { placement.first_edge.is_in(shape) }
   }
 }
 

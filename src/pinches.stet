@@ -4,12 +4,17 @@ import ./cycles { links_on_cycles }
 import ./faults { Edge, Fault }
 import ./geometry { Point }
 import ./nesting { Nesting }
+import ./shapes { Shape }
 
 // A point where rings meet, and their edges there, ring by ring.
 pub data Touch { point: Point, edges: List<Edge> }
 
 pub spec fn Touch.is_among(self, edges: [Edge]) -> Bool {
   every edge in @edges { edges.has(edge) and edge.segment.has_point(@point) }
+}
+
+pub spec fn Touch.is_in(self, shape: Shape) -> Bool {
+  every edge in @edges { edge.is_in(shape) and edge.segment.has_point(@point) }
 }
 
 // There are some of these edges, and each is in a touch at the point.

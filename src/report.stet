@@ -2,7 +2,7 @@
 import csv
 import printf
 import ./area { area_text }
-import ./faults { Edge, Fault, Location }
+import ./faults { Edge, Fault, Location, may_hide_others }
 import ./grid { Grid }
 import ./inspect { Inspection, Verdict }
 import ./markers { marker }
@@ -78,7 +78,7 @@ pub fn fault_table(shapes: [Shape], inspections: [Inspection], unit: Unit, grid:
 // The words that end a list of faults that may not be complete.
 fn caveat(inspection: Inspection) -> Str? {
   if inspection.has_more_tangles { return "more tangles not listed (see --max-tangles)" }
-  if not inspection.faults.any(fault => fault.kind.may_hide_others()) { return none }
+  if not may_hide_others(inspection.faults) { return none }
   "other faults may show once these are mended"
 }
 

@@ -1,13 +1,15 @@
 // Gathers what one sweep across a shape's edges finds.
 import ./apart { edges_are_apart, rings_are_apart }
 import ./faults { Edge, Fault }
-import ./inspect
 import ./nesting { Nesting }
 import ./pinches { Touch }
-import ./rings { TidiedRing, is_closed }
-import ./shapes { Role }
+import ./rings { TidiedRing, are_rings_of, is_closed }
+import ./shapes { Role, Shape }
 import ./sweep { sweep }
 import ./tangles { are_chained, are_tangles_among, is_lone_corner, tangles_at }
+
+// How many tangles to list for a shape.
+pub type TangleLimit = Int where it >= 1
 
 pub data Survey {
   tangles: List<Fault>,
@@ -16,8 +18,22 @@ pub data Survey {
   touches: List<Touch>,
 }
 
+pub fn survey(shape: Shape, tidied: [TidiedRing], max_tangles: TangleLimit) -> Survey {
+  proved require are_rings_of(shape, tidied)
+  claim result.nesting.labels == shape.rings.map(ring => ring.label) and result.nesting.is_in(shape)
+  claim every fault in result.tangles { fault.kind.is_tangle() and fault.is_in(shape) }
+  claim result.tangles.size <= max_tangles
+  claim if result.has_more_tangles { result.tangles.size == max_tangles }
+  claim if rings_are_apart(tidied) { result.tangles.is_empty() and result.touches.is_empty() }
+  claim every touch in result.touches { touch.is_in(shape) }
+
+  edges = all_edges(tidied)
+  prove every edge in edges { edge.is_in(shape) }
+  survey_edges(edges, shape.rings.map(ring => ring.label), max_tangles)
+}
+
 // The sweep ends as soon as it has found more than `max_tangles` tangles.
-pub fn survey(edges: [Edge], labels: [Role?], max_tangles: inspect.TangleLimit) -> Survey {
+fn survey_edges(edges: [Edge], labels: [Role?], max_tangles: TangleLimit) -> Survey {
   proved require are_chained(edges)
   claim result.nesting.labels == labels and result.nesting.is_among(edges)
   claim are_tangles_among(result.tangles, edges) and result.tangles.size <= max_tangles
@@ -55,7 +71,7 @@ pub fn survey(edges: [Edge], labels: [Role?], max_tangles: inspect.TangleLimit) 
   Survey { tangles, has_more_tangles, nesting, touches }
 }
 
-pub fn all_edges(tidied: [TidiedRing]) -> List<Edge> {
+fn all_edges(tidied: [TidiedRing]) -> List<Edge> {
   proved require every ring in tidied {
     if ring is :outlined(outline, _) { is_closed(outline.points) }
   }
