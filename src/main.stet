@@ -35,6 +35,17 @@ Options is cli.Cli {
   decimals as "--decimals N"
 }
 
+// The files that a run can save, in the order that it saves them. Each is named as its option is.
+type Output = repaired | areas | faults
+
+fn Options.file_for(self, output: Output) -> cli.File? {
+  match output {
+    :repaired => @repaired
+    :areas => @areas
+    :faults => @faults
+  }
+}
+
 // The ways that a run can fail. Each one holds the message for the user.
 type Failure = bad_input(Text) | write_failed(Text)
 
@@ -77,6 +88,14 @@ fn Input.repaired_copy(self, inspections: [Inspection]) -> List<u8> {
   }
 }
 
+fn Output.contents(self, input: Input, inspections: [Inspection], grid: Grid) -> List<u8> {
+  match self {
+    :repaired => input.repaired_copy(inspections)
+    :areas => report.area_table(input.shapes(), inspections, input.unit()).into_bytes()
+    :faults => report.fault_table(input.shapes(), inspections, input.unit(), grid).into_bytes()
+  }
+}
+
 // Returns whether the shapes are fit to use: all are sound, or will be in the repaired copy.
 fn run(options: Options) -> Bool {
   // Nothing is saved until it has been found not to be the input.
@@ -90,13 +109,9 @@ fn run(options: Options) -> Bool {
   inspections = parsed.map(shape => inspect(shape, options.max_tangles))
 
   // Files come first, so that they're written even if the report's reader goes away.
-  if options.repaired is some(out) { save(options, out, input.repaired_copy(inspections)) }
-  if options.areas is some(out) {
-    save(options, out, report.area_table(parsed, inspections, input.unit()))
-  }
-
-  if options.faults is some(out) {
-    save(options, out, report.fault_table(parsed, inspections, input.unit(), grid))
+  for output in Output.all {
+    out = options.file_for(output) else continue
+    save(options, out, output.contents(input, inspections, grid))
   }
 
   io.with_stdout(add => {
@@ -116,12 +131,17 @@ fn run(options: Options) -> Bool {
 // The names are compared before each save, since two names for a new file only show as the same
 // once it exists.
 fn save(options: Options, out: cli.File, text: [u8]) {
-  refuse_same_file(options.repaired, options.file, "--repaired names the input file")
-  refuse_same_file(options.areas, options.file, "--areas names the input file")
-  refuse_same_file(options.faults, options.file, "--faults names the input file")
-  refuse_same_file(options.areas, options.repaired, "--areas and --repaired name the same file")
-  refuse_same_file(options.faults, options.repaired, "--faults and --repaired name the same file")
-  refuse_same_file(options.faults, options.areas, "--faults and --areas name the same file")
+  for output in Output.all {
+    refuse_same_file(options.file_for(output), options.file, "--{output.name} names the input file")
+  }
+
+  for at, output in Output.all {
+    for earlier in Output.all[..at] {
+      message = "--{output.name} and --{earlier.name} name the same file"
+      refuse_same_file(options.file_for(output), options.file_for(earlier), message)
+    }
+  }
+
   io.save_or_print(out.path(), add => add(text)) catch e { fail Failure.write_failed("{e}") }
 }
 
