@@ -25,7 +25,14 @@ None.
 ## Other rules
 
 ### Faults and repairs
-- A ring's direction never decides its role.
+- Each label is judged by the ring directly around it, which counts as what its own label says.
+  Without a label, a ring counts as a hole if the ring directly around it counts as a shell, and
+  otherwise as a shell. A ring's direction never decides its role.
+- An open ring is only reported as open. Labels, directions and cuts aren't checked while a shape has
+  an open ring or a tangle, and nor are directions and cuts while it has a wrong label.
+- Trips from a corner to one spot and straight back go first, even along the ring's own edge, with
+  any that this uncovers. Then, going around from the ring's start, each corner where it turns
+  straight back is dropped, until there's none. So `0 0, 4 0, 7 0, 1 0, 9 0` becomes `0 0, 1 0, 9 0`.
 - A corner in the middle of a straight edge isn't a fault, and is kept.
 - Spikes are cut off before edges are compared, so a spike that crosses something is still harmless.
 - Where a ring lists a corner twice in a row, or comes back to it from a trip, the first listing is
@@ -38,11 +45,11 @@ None.
 - Names needn't differ. The line's or feature's number tells shapes apart, and is the same in the
   repaired copy.
 - The report shows a name's control characters as U+FFFD. The tables and the copy keep names exactly.
-  A spreadsheet may run a name that begins with `=` as a formula.
 - An edge is named by its corners' numbers in the file. They aren't neighbors if a spike or a
   repeated corner lay between them.
 - A ring of one listed corner is an `open ring at` that corner, and names corners 1-1.
-- A spike is reported once, at its tip.
+- A spike is reported once, at its tip, wherever the written ring turns straight back, even at a
+  corner that stays.
 - A fault in a whole ring's role or direction is reported at its leftmost corner, the lowest if
   there are several. A wrong label also names the leftmost edge of the ring around it, if there is
   one. A cut is reported at each of its pinch points.
@@ -50,14 +57,20 @@ None.
   that begin at one spot, any of those may be listed, but they're the same on every run. Tangles that
   aren't listed cost no time or memory.
 - Two passes through a point that share a stretch from there are reported only as an overlap.
+- A list that the limit cut short ends with `more tangles not listed (see --max-tangles)`, in place
+  of `other faults may show once these are mended`. Only tangles count toward the limit.
+- In the table of faults, either of those is a row with no severity. Such a row, and a fault with no
+  spot, leave the last three columns empty.
 - Areas and crossing points have no limit on their size.
 
 ### Files and options
-- A line that can't be read, such as one with a fractional corner, stops the run before anything is
-  written.
+- Input that's refused, such as a line with a fractional corner, ends the run with 2 before anything
+  is written.
+- A line may end in LF, CR LF or CR, and keeps its ending and its indent in the copy.
 - A marked `shape` line is `# rejected:`, spelled just so, and then the word `shape`, with any blanks
   before either.
 - A file in either format is UTF-8. A byte-order mark at its start is allowed, and is kept in the copy.
+- `--max-tangles` takes a whole number from 1 up that fits in 64 bits with a sign.
 - If an option is given twice, only the last counts.
 - An output that names the input, or another output, ends the run with 2. The copy is written first,
   then the areas, then the faults. If two name one new file, the earlier has been written by then.
@@ -65,8 +78,16 @@ None.
 
 ### GeoJSON
 - A feature needs its `type` and its `geometry`, even if that's null. Its `properties` may be missing.
-- An `id` names a shape if it's a string, even an empty one, or a number, which is shown as it's
+- A file is refused for broken JSON, anything but a FeatureCollection of Features, a
+  GeometryCollection, an unknown geometry type, wrongly nested coordinates or a ring with no
+  positions. A refusal names the feature at fault.
+- A shape is named by its `name` property if that's a nonempty string, else by its `id`, else
+  `unnamed`. An `id` counts if it's a string, even an empty one, or a number, which is shown as it's
   spelled. In a name, an escape for half a surrogate pair is read as U+FFFD.
+- Features are numbered from 1, and rings through the whole shape. Each table's `line` column is
+  `feature`. If features were skipped, the summary ends like `; 2 skipped`.
+- A number in a spot, an edge or a marker is a plain decimal if it's on the grid, and otherwise a
+  fraction, as in `(0.05 1/40)`.
 - The members that mustn't be given twice are each `type`, `features` and `geometry`, and in a shape,
   `coordinates`, `properties`, `name`, `id` and `rejected_geometry`. Names are compared once their
   escapes are decoded.
@@ -75,7 +96,9 @@ None.
 - A `bbox` is kept as it was, so after a repair it may be larger than the shape.
 - A polygon that has no rings to begin with takes a number, isn't a fault, and stays in the copy.
 - A hole whose own shell has collapsed is always stray, unless it has collapsed too.
-- A rewritten ring keeps the spacing between as many positions as it still has. What's removed takes
-  one comma with it, and the spacing around that.
+- A rewritten ring is made of its own positions, each spelled as it was, and ends with its first. It
+  keeps the spacing between as many positions as it still has.
+- A polygon is removed if all its rings have collapsed. Whatever is removed takes one comma with it,
+  and the spacing around that.
 - A new `rejected_geometry` comes straight after `geometry`. A feature that isn't rejected keeps any
   that it has.
