@@ -94,3 +94,10 @@ pub spec fn Edge.is_numbered_as_in(self, points: [Point]) -> Bool {
 pub spec fn has_corner(points: [Point], number: Int, corner: Point) -> Bool {
   1 <= number <= points.size and points[number - 1] == corner
 }
+
+pub proof fn adding_tangles(others: [Fault], tangles: [Fault]) {
+  require every fault in others { not fault.kind.is_tangle() }
+  require every fault in tangles { fault.kind.is_tangle() }
+  claim tangle_count(others + tangles) == tangles.size
+  claim tangles.is_empty() or (others + tangles)[others.size].kind.is_tangle()
+}

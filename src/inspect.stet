@@ -1,10 +1,10 @@
 // Judges a shape: runs the checks in order, and has it repaired if its faults are all harmless.
 import ./apart { rings_are_apart }
 import ./area
-import ./faults { Fault, may_hide_others, needs_guesswork, tangle_count }
+import ./faults { Fault, adding_tangles, may_hide_others, needs_guesswork, tangle_count }
 import ./ground { same_ground }
 import ./nesting { Nesting, is_as_labeled, roles_alternate }
-import ./pinches { pinch_faults }
+import ./pinches { Touch, pinch_faults }
 import ./repair { RepairedShape, repair }
 import ./rings { TidiedRing, are_rings_of, is_closed, is_closed_and_tidy, ring_faults, tidy_ring }
 import ./shapes { Shape }
@@ -102,22 +102,30 @@ pub fn inspect(shape: Shape, max_tangles: TangleLimit) -> Inspection {
   tidied = shape.rings.map(ring => tidy_ring(ring.points))
   var faults = written_faults(shape, tidied)
   Survey { tangles, has_more_tangles, nesting, touches } = take survey(shape, tidied, max_tangles)
+  proof adding_tangles(faults, tangles)
   faults.append(tangles)
 
   // While a ring is open or edges cross, there's no telling what's inside what.
-  if not may_hide_others(faults) { faults.append(label_faults(shape, nesting)) }
-
-  // And while a label is wrong, there's no telling which way a ring should run, or what's ground.
   if not may_hide_others(faults) {
-    faults.append(direction_faults(tidied, nesting))
-    faults.append(pinch_faults(touches, nesting))
+    faults.append(nesting_faults(shape, tidied, nesting, touches))
   }
 
   if needs_guesswork(faults) {
     return Inspection { faults, has_more_tangles, repaired: none }
   }
 
+  prove nesting.is_all_as_stated(shape.rings)
+  prove roles_alternate(nesting.placements)
+  prove faults.is_empty() == every index, ring in shape.rings {
+    is_closed_and_tidy(ring.points) and nesting.needs_no_reversing(index, tidied[index])
+  }
+
   repaired = repair(shape, tidied, nesting.placements)
+  prove every index, ring in shape.rings {
+    (repaired.rings[index] is :kept(_))
+      == (is_closed_and_tidy(ring.points) and nesting.needs_no_reversing(index, tidied[index]))
+  }
+
   Inspection { faults, has_more_tangles, repaired }
 }
 
@@ -147,14 +155,40 @@ fn written_faults(shape: Shape, tidied: [TidiedRing]) -> List<Fault> {
   faults
 }
 
+// The faults that depend on which ring is around which.
+fn nesting_faults(
+  shape: Shape,
+  tidied: [TidiedRing],
+  nesting: Nesting,
+  touches: [Touch],
+) -> List<Fault> {
+  proved require tidied.size == shape.rings.size and nesting.is_in(shape)
+  proved require every touch in touches { touch.is_in(shape) }
+  claim every fault in result { fault.is_in(shape) and not fault.kind.is_tangle() }
+  claim needs_guesswork(result) or nesting.is_all_as_stated(shape.rings)
+  claim if touches.is_empty() and nesting.is_all_as_stated(shape.rings) {
+    not needs_guesswork(result)
+  }
+
+  claim if not needs_guesswork(result) {
+    result.is_empty() == every index, ring in tidied { nesting.needs_no_reversing(index, ring) }
+  }
+
+  // While a label is wrong, there's no telling which way a ring should run, or what's ground.
+  wrong_labels = label_faults(shape, nesting)
+  prove wrong_labels.is_empty() or wrong_labels[0].kind is :stray_hole | :nested_shell
+  if may_hide_others(wrong_labels) { return wrong_labels }
+
+  direction_faults(tidied, nesting) + pinch_faults(touches, nesting)
+}
+
 fn label_faults(shape: Shape, nesting: Nesting) -> List<Fault> {
   proved require nesting.placements.size == shape.rings.size
   claim every fault in result {
     fault.kind is :stray_hole | :nested_shell and nesting.has_edges_of(fault)
   }
 
-  claim result.is_empty()
-    == every index in 0..shape.rings.size { nesting.is_as_stated(index, shape.rings) }
+  claim result.is_empty() == nesting.is_all_as_stated(shape.rings)
 
   var faults = List<Fault>()
   for index in 0..shape.rings.size {

@@ -128,6 +128,10 @@ pub spec fn Nesting.is_as_stated(self, ring: Size, rings: [Ring]) -> Bool {
     and not is_in_other_shell(placement, rings[ring], rings)
 }
 
+pub spec fn Nesting.is_all_as_stated(self, rings: [Ring]) -> Bool {
+  every ring in 0..@placements.size { @is_as_stated(ring, rings) }
+}
+
 pub fn Placement.is_backward(self, twice_area: Integer) -> Bool {
   twice_area.sign() == if @role is :shell { -1 } else { 1 }
 }

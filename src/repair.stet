@@ -19,6 +19,7 @@ pub data SoundRing { outline: Outline, placement: Placement, twice_area: Integer
 
 pub fn repair(shape: Shape, tidied: [TidiedRing], placements: [Placement?]) -> RepairedShape {
   proved require are_rings_of(shape, tidied) and placements.size == shape.rings.size
+  proved require every ring in tidied { ring is not :open }
   claim result.rings.size == shape.rings.size and result.has_exact_areas()
   claim every index, ring in result.rings {
     ring.is_repair_of(shape.rings[index].points) and ring.placement() == placements[index]
