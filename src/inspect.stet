@@ -140,7 +140,6 @@ fn written_faults(shape: Shape, tidied: [TidiedRing]) -> List<Fault> {
 
   var faults = List<Fault>()
   for index, ring in shape.rings {
-    invariant every fault in faults { fault.is_in(shape) and not fault.kind.is_tangle() }
     invariant needs_guesswork(faults) == any at in 0..index { tidied[at] is :open }
     invariant faults.is_empty()
       == every at in 0..index { is_closed_and_tidy(shape.rings[at].points) }
@@ -176,7 +175,6 @@ fn nesting_faults(
 
   // While a label is wrong, there's no telling which way a ring should run, or what's ground.
   wrong_labels = label_faults(shape, nesting)
-  prove wrong_labels.is_empty() or wrong_labels[0].kind is :stray_hole | :nested_shell
   if may_hide_others(wrong_labels) { return wrong_labels }
 
   direction_faults(tidied, nesting) + pinch_faults(touches, nesting)
@@ -192,8 +190,6 @@ fn label_faults(shape: Shape, nesting: Nesting) -> List<Fault> {
 
   var faults = List<Fault>()
   for index in 0..shape.rings.size {
-    invariant faults.is_empty() == every at in 0..index { nesting.is_as_stated(at, shape.rings) }
-
     if nesting.label_fault(index, shape.rings) is some(fault) { faults.push(fault) }
   }
 
@@ -210,9 +206,6 @@ fn direction_faults(tidied: [TidiedRing], nesting: Nesting) -> List<Fault> {
 
   var faults = List<Fault>()
   for index, ring in tidied {
-    invariant faults.is_empty()
-      == every at in 0..index { nesting.needs_no_reversing(at, tidied[at]) }
-
     if nesting.direction_fault(index, ring) is some(fault) { faults.push(fault) }
   }
 

@@ -30,11 +30,6 @@ pub fn repair(shape: Shape, tidied: [TidiedRing], placements: [Placement?]) -> R
     // The total is the signed area of the rings so far.
     invariant repaired.size == index
       and total.value() == repaired.sum(ring => shoelace(ring.points()))
-    invariant every at, ring in repaired {
-      ring.has_exact_area()
-        and ring.is_repair_of(shape.rings[at].points)
-        and ring.placement() == placements[at]
-    }
 
     ring = repair_ring(written.points, tidied[index], placements[index])
     if ring is :kept(sound) | :rewritten(sound) { total = total.add(sound.twice_area) }

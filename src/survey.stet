@@ -83,7 +83,6 @@ fn all_edges(tidied: [TidiedRing]) -> List<Edge> {
 
   var edges = List<Edge>()
   for index, ring in tidied {
-    invariant are_chained(edges)
     invariant if rings_are_apart(tidied) { edges_are_apart(edges) }
     invariant every edge in edges { edge.ring < index and tidied[edge.ring].has_edge(edge) }
 

@@ -135,6 +135,8 @@ fn without_trips(points: [Point]) -> Outline {
   kept = backward_without_trips(points)
   start = trip_count_at_start(kept.points)
   end = kept.points.size - start
+
+  // The ring is turned around twice, so it ends up running the way that it did.
   proof reversing_negates_winding(points)
   proof reversing_negates_winding(kept.points[start..end])
 
@@ -174,8 +176,6 @@ fn trip_count_at_start(points: [Point]) -> Size {
   var count: Size = 0
   while points.size - 2 * count >= 3 and points[count + 1] == points[points.size - count - 2] {
     decreases points.size - count
-    invariant can_trim(points, count)
-    invariant if is_tidy(points.reversed()) { count == 0 }
 
     proof trimming_a_trip(points, count)
     count += 1

@@ -75,6 +75,8 @@ proof fn trimming_a_trip(points: [Point], count: Int) {
     winding(points[count + 1..end - 1], spot) == winding(points[count..end], spot)
   } by {
     ground.without_first(points[count..end - 1], spot)
+
+    // The two edges that go are one stretch, out and back, so they cancel.
     ground.detour_on_line(points[count + 1], points[count], points[count + 1], spot)
   }
 }
