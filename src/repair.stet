@@ -57,6 +57,14 @@ fn repair_ring(written: [Point], tidied: TidiedRing, found: Placement?) -> Repai
     proof ground.reversing_negates_winding(outline.points)
     proof reversing_keeps_tidy(outline.points)
     proof area.shoelace_reversed(outline.points)
+
+    // Without its trip the ring still runs the wrong way, so the trip wasn't its only fault.
+    prove every tip in 0..written.size {
+      if is_only_trip(written, tip) {
+        not runs_right_way(placement, shoelace(without_trip(written, tip)))
+      }
+    }
+
     turned = Outline { points: outline.points.reversed(), numbers: outline.numbers.reversed() }
     return :rewritten(SoundRing { outline: turned, placement, twice_area: twice_area.neg() })
   }
